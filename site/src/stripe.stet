@@ -1,0 +1,124 @@
+// One stripe of the blanket. Each square of its cloth is lying flat, rucked up in a fold, or
+// wrapped around a sleeper. Only `wind` and `pay_out` can change a stripe, and they only move
+// squares from one of those places to another.
+import ./bed { Pair, Side, Who }
+
+pub type Stripe {
+  // It lies flat over these columns and all between them.
+  pub readonly left: Int,
+  pub readonly right: Int,
+  // The column of each fold, from left to right. A heap lists its column several times.
+  pub readonly folds: List<Int>,
+  // Wraps are positive if they were wound by rolling right, and negative if by rolling left.
+  pub readonly wraps: Pair,
+}
+  claim @left <= @right
+  claim every fold in @folds { @left <= fold <= @right }
+
+// Returns none if the stripe wouldn't be in one piece.
+pub fn Stripe.laid(left: Int, right: Int, folds: [Int], wraps: Pair) -> Stripe? {
+  if left > right or not folds.all(fold => left <= fold <= right) { return none }
+  Stripe { left, right, folds: folds.sorted(), wraps }
+}
+
+// How many squares of cloth there are, wherever they may be.
+pub spec fn cloth(stripe: Stripe) -> Int {
+  flat = stripe.right - stripe.left + 1
+  flat + stripe.folds.size + stripe.wraps.ada.abs() + stripe.wraps.otto.abs()
+}
+
+pub fn Stripe.covers(self, column: Int) -> Bool { @left <= column <= @right }
+
+pub fn Stripe.edge(self, side: Side) -> Int {
+  if side == :left { @left } else { @right }
+}
+
+pub fn Stripe.wraps_on(self, who: Who) -> Int { @wraps.get(who).abs() }
+
+// A sleeper grips a stripe by being wrapped in it, or by lying under one of its edges.
+pub fn Stripe.is_gripped(self, who: Who, column: Int) -> Bool {
+  @wraps.get(who) != 0 or column == @left or column == @right
+}
+
+pub type Spooling = winds | pays_out | slips
+
+// What it does to this stripe if a sleeper rolls out of the column `from`.
+pub fn Stripe.spooling(self, who: Who, from: Int, toward: Side) -> Spooling {
+  wound_that_way = if toward == :right { @wraps.get(who) } else { -@wraps.get(who) }
+  if wound_that_way < 0 { return :pays_out }
+  if wound_that_way > 0 or from == @edge(toward) { :winds } else { :slips }
+}
+
+// Whether there's too little slack to wind, when the cloth is held at `held_at`. A wrap takes one
+// square, and a sleeper who drags the edge along takes another to lie under.
+pub fn Stripe.is_taut(self, from: Int, toward: Side, held_at: Int) -> Bool {
+  needed = if from == @edge(toward) { 2 } else { 1 }
+  @folds.count(fold => is_between(fold, from + toward.step, held_at)) < needed
+}
+
+// Winds a wrap on to a sleeper who rolls out of `from`, with cloth from behind them. One who has
+// wound it all up already just carries it along. The caller deals with a taut stripe first.
+pub fn Stripe.wind(edit self, who: Who, from: Int, toward: Side) {
+  claim cloth(self) == cloth(old self)
+  claim @wraps.get(who.partner()) == (old @wraps).get(who.partner())
+
+  if @spooling(who, from, toward) != :winds { return }
+  to = from + toward.step
+  if from == @edge(toward) { @drag_edge(toward) }
+  if @draw_in(to, toward.opposite()) { @wraps.add(who, toward.step) }
+}
+
+fn Stripe.drag_edge(edit self, side: Side) {
+  claim cloth(self) == cloth(old self) and @wraps == old @wraps
+
+  @lengthen(side)
+  _ = @draw_in(@edge(side), side.opposite())
+}
+
+// Takes a square from one side of `column`: the nearest fold, or else the far edge. Returns false
+// if there's no cloth left on that side.
+fn Stripe.draw_in(edit self, column: Int, side: Side) -> Bool {
+  if @nearest_fold(column, side) is some(index) {
+    _ = @folds.remove(index)
+  } else if side == :left and @left < min(column, @right) {
+    @left += 1
+  } else if side == :right and @right > max(column, @left) {
+    @right -= 1
+  } else {
+    return false
+  }
+
+  true
+}
+
+fn Stripe.nearest_fold(self, column: Int, side: Side) -> Int? {
+  match side {
+    :left => @folds.find_last_where(fold => fold <= column)
+    :right => @folds.find_where(fold => fold >= column)
+  }
+}
+
+// Takes a wrap off a sleeper, if they have one. It lengthens the stripe on the side `toward`,
+// unless something's in the way, in which case it rucks up at `fold_at`.
+pub fn Stripe.pay_out(edit self, who: Who, toward: Side, fold_at: Int?) {
+  claim cloth(self) == cloth(old self)
+  claim @wraps.get(who).abs() == max((old @wraps).get(who).abs() - 1, 0)
+  claim @wraps.get(who.partner()) == (old @wraps).get(who.partner())
+
+  if @wraps.get(who) == 0 { return }
+  @wraps.add(who, if @wraps.get(who) > 0 { -1 } else { 1 })
+  if fold_at is some(column) {
+    @folds.push(column.clamp(@left, @right))
+    @folds.sort()
+  } else {
+    @lengthen(toward)
+  }
+}
+
+fn Stripe.lengthen(edit self, side: Side) {
+  if side == :left { @left -= 1 } else { @right += 1 }
+}
+
+fn is_between(column: Int, one_end: Int, other_end: Int) -> Bool {
+  min(one_end, other_end) <= column <= max(one_end, other_end)
+}
