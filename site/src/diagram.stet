@@ -9,7 +9,7 @@
 // cold feet, and the toddler (T T), the gap (|), the spring (@) and bare mattress (_).
 //
 // The other lines are the stripes. Each # is a layer of cloth, and c is the cat. A sleeper's square
-// may have <2 or >2 instead, for two wraps that were wound by rolling left or right.
+// may have <2 or >2, which is a layer and two wraps that were wound by rolling left or right.
 import ./bed { Bed, Pair, Row, Square, Who }
 import ./position { Position }
 import ./stripe { Stripe }
@@ -50,7 +50,7 @@ fn cat_in(cells: [Str], row: Row) -> Square? { Square { column: try column_of(ce
 fn parse_stripe(cells: [Str], sleepers: Pair) -> Stripe {
   var flat = List<Int>(), folds = List<Int>()
   for index, cell in cells {
-    layers = if wraps_in(cell) != 0 { 1 } else { cell.bytes.count(mark => mark == '#') }
+    layers = cell.bytes.count(mark => mark is '#' | '<' | '>')
     if layers > 0 { flat.push(index - 1) }
     for _ in 1..layers { folds.push(index - 1) }
   }
@@ -64,8 +64,8 @@ fn parse_stripe(cells: [Str], sleepers: Pair) -> Stripe {
 
 fn wraps_in(cell: Str) -> Int {
   match cell.bytes {
-    ['<', digit] => -Int(digit - '0')
-    ['>', digit] => Int(digit - '0')
+    ['<', digit, ..] => -Int(digit - '0')
+    ['>', digit, ..] => Int(digit - '0')
     else => 0
   }
 }

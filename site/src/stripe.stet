@@ -51,7 +51,8 @@ pub fn Stripe.spooling(self, who: Who, from: Int, toward: Side) -> Spooling {
 
 // Whether there's too little slack to wind, when the cloth is held at `held_at`. A wrap takes one
 // square, and a sleeper who drags the edge along takes another to lie under.
-pub fn Stripe.is_taut(self, from: Int, toward: Side, held_at: Int) -> Bool {
+pub fn Stripe.is_taut(self, who: Who, from: Int, toward: Side, held_at: Int) -> Bool {
+  if @spooling(who, from, toward) != :winds { return false }
   needed = if from == @edge(toward) { 2 } else { 1 }
   @folds.count(fold => is_between(fold, from + toward.step, held_at)) < needed
 }

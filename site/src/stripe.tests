@@ -46,7 +46,7 @@ test "a wrap that has nowhere to go becomes a fold" {
 }
 
 test "only folds on the near side of whatever holds the cloth are slack" {
-  expect not lay(2, 6, folds: [3, 4]).is_taut(2, :left, 4)
-  expect lay(2, 6, folds: [3, 5]).is_taut(2, :left, 4)
-  expect not lay(1, 6, folds: [3], ada: -1).is_taut(2, :left, 4)
+  expect not lay(2, 6, folds: [3, 4]).is_taut(:ada, 2, :left, 4)
+  expect lay(2, 6, folds: [3, 5]).is_taut(:ada, 2, :left, 4)
+  expect not lay(1, 6, folds: [3], ada: -1).is_taut(:ada, 2, :left, 4)
 }

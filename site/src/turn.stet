@@ -1,0 +1,114 @@
+// One turn: a roll, and the pileup that it sets off.
+import ./bed { Bed, Side, Who }
+import ./motion { CatDisturbed }
+import ./position { Position, has_same_cloth, toddler_length }
+
+pub data Roll { who: Who, toward: Side }
+
+pub type Stunt = rolls | winds | pays_out | is_shoved | is_spun | bounces | recoils
+
+// One thing that happens to one sleeper, and where it leaves everyone.
+pub data Beat { who: Who, stunt: Stunt, position: Position }
+
+pub type Turn {
+  pub readonly start: Position,
+  pub readonly end: Position,
+  pub readonly beats: List<Beat>,
+}
+  // The blanket never gains or loses cloth, even in the middle of a pileup.
+  claim has_same_cloth(@end, @start)
+  claim every beat in @beats { has_same_cloth(beat.position, @start) }
+
+// Returns none if any part of the turn would disturb the cat. Then none of it happens.
+pub fn play(bed: Bed, position: Position, roll: Roll) -> Turn? {
+  claim if result is some(turn) { turn.start == position }
+
+  var turn = Turn { start: position, end: position, beats: [] }
+  {
+    turn.roll(bed, roll)
+    turn.bounce(bed, roll)
+    turn.recoil(bed)
+  } catch CatDisturbed(_) {
+    return none
+  }
+
+  turn
+}
+
+fn Turn.add(edit self, who: Who, stunt: Stunt, take position: Position) {
+  proved require has_same_cloth(position, @start)
+
+  @beats.push(Beat { who, stunt, position })
+  @end = position
+}
+
+fn Turn.roll(edit self, bed: Bed, roll: Roll) {
+  var next = @end
+  partner = roll.who.partner()
+  is_shoved = make_room(bed, edit next, roll)
+  is_spun = motion.would_yank_partner(bed, next, roll.who, roll.toward)
+  if is_spun {
+    knock(bed, edit next, partner, roll.toward.opposite(), max(next.most_wraps(partner), 1))
+  }
+
+  motion.turn_over(bed, edit next, roll.who, roll.toward)
+  if is_spun {
+    @add(partner, :is_spun, next)
+  } else if is_shoved {
+    @add(partner, :is_shoved, next)
+  } else {
+    @add(roll.who, plain_stunt(@end, roll), next)
+  }
+}
+
+fn plain_stunt(position: Position, roll: Roll) -> Stunt {
+  from = position.column(roll.who)
+  spoolings = position.stripes.map(stripe => stripe.spooling(roll.who, from, roll.toward))
+  if spoolings.has(:winds) { return :winds }
+  if spoolings.has(:pays_out) { :pays_out } else { :rolls }
+}
+
+// A sleeper who rolls on to the spring is thrown one square further.
+fn Turn.bounce(edit self, bed: Bed, roll: Roll) {
+  if bed.spring != @end.column(roll.who) { return }
+  var next = @end
+  _ = make_room(bed, edit next, roll)
+  knock(bed, edit next, roll.who, roll.toward, 1)
+  @add(roll.who, :bounces, next)
+}
+
+// A sleeper who ends up beside cold feet leaps two squares away.
+fn Turn.recoil(edit self, bed: Bed) {
+  culprit = bed.cold_feet else return
+  are_touching = @end.column(:otto) - @end.column(:ada) == 1
+  if not are_touching or @end.status(bed) == :on_the_floor { return }
+  var next = @end
+  knock(bed, edit next, culprit.partner(), if culprit == :ada { :right } else { :left }, 2)
+  @add(culprit.partner(), :recoils, next)
+}
+
+// Pushes along whoever's in the way of a roll, and returns true if that includes the partner.
+fn make_room(bed: Bed, edit position: Position, roll: Roll) -> Bool {
+  step = roll.toward.step
+  var needed = position.column(roll.who) + step
+  if position.toddler is some(toddler) and toddler <= needed < toddler + toddler_length {
+    position.toddler = toddler + step
+    needed += toddler_length * step
+  }
+
+  if position.column(roll.who.partner()) != needed { return false }
+  knock(bed, edit position, roll.who.partner(), roll.toward, 1)
+  true
+}
+
+// Nobody comes to rest on the spring.
+fn knock(bed: Bed, edit position: Position, who: Who, toward: Side, squares: Int) {
+  lands_on_spring = bed.spring == position.column(who) + squares * toward.step
+  motion.tumble(
+    bed,
+    edit position,
+    who,
+    toward,
+    if lands_on_spring { squares + 1 } else { squares },
+  )
+}
