@@ -5,6 +5,13 @@ import ./position { Position, has_same_cloth, toddler_length }
 
 pub data Roll { who: Who, toward: Side }
 
+pub const every_roll = [
+  Roll { who: :ada, toward: :left },
+  Roll { who: :ada, toward: :right },
+  Roll { who: :otto, toward: :left },
+  Roll { who: :otto, toward: :right },
+]
+
 pub type Stunt = rolls | winds | pays_out | is_shoved | is_spun | bounces | recoils
 
 // One thing that happens to one sleeper, and where it leaves everyone.
