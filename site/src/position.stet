@@ -25,6 +25,13 @@ pub fn Position.most_wraps(self, who: Who) -> Int {
   max(@stripes[0].wraps_on(who), max(@stripes[1].wraps_on(who), @stripes[2].wraps_on(who)))
 }
 
+// Whether both sleepers grip a stripe, with no slack between them.
+pub fn Position.is_stretched(self, row: Row) -> Bool {
+  stripe = @stripe(row)
+  Who.all.all(who => stripe.is_gripped(who, @column(who)))
+    and not stripe.folds.any(fold => @column(:ada) <= fold <= @column(:otto))
+}
+
 // A wrap keeps a chest or knees warm, but toes poke out of the end of it.
 pub fn Position.is_warm(self, who: Who, row: Row) -> Bool {
   pokes_out = row == :toes and @stripe(row).wraps_on(who) > 0

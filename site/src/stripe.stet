@@ -35,6 +35,8 @@ pub fn Stripe.edge(self, side: Side) -> Int {
 
 pub fn Stripe.wraps_on(self, who: Who) -> Int { @wraps.get(who).abs() }
 
+pub fn Stripe.folds_at(self, column: Int) -> Int { @folds.count(fold => fold == column) }
+
 // A sleeper grips a stripe by being wrapped in it, or by lying under one of its edges.
 pub fn Stripe.is_gripped(self, who: Who, column: Int) -> Bool {
   @wraps.get(who) != 0 or column == @left or column == @right

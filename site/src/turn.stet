@@ -75,9 +75,10 @@ fn plain_stunt(position: Position, roll: Roll) -> Stunt {
   if spoolings.has(:pays_out) { :pays_out } else { :rolls }
 }
 
-// A sleeper who rolls on to the spring is thrown one square further.
+// A sleeper who rolls on to the spring is thrown one square further. A fall ends the turn first, or
+// the toddler could be pushed off after a parent.
 fn Turn.bounce(edit self, bed: Bed, roll: Roll) {
-  if bed.spring != @end.column(roll.who) { return }
+  if bed.spring != @end.column(roll.who) or @end.status(bed) == :on_the_floor { return }
   var next = @end
   _ = make_room(bed, edit next, roll)
   knock(bed, edit next, roll.who, roll.toward, 1)

@@ -333,3 +333,19 @@ test "a sleeper who rolls into the gap falls down it" {
   turn = play(bed, position, Roll { who: :ada, toward: :right }) else panic("there's no cat")
   expect turn.end.status(bed) == :on_the_floor
 }
+
+test "a bounce doesn't push the toddler off after a parent" {
+  before = """
+    .  A  T  @T O  _  .
+    #  .  .  .  .  .  .
+    #  .  .  .  .  .  .
+    #  .  .  .  .  .  .
+    """
+  after = """
+    A  T  T  @O _  _  .
+    #  .  .  .  .  .  .
+    #  .  .  .  .  .  .
+    #  .  .  .  .  .  .
+    """
+  expect_turn(before, :otto, :left, [:is_shoved], after)
+}

@@ -1,0 +1,33 @@
+/* The drawings in src/art. Everything is black ink, except for the blanket and the cold. */
+.picture { display: block; width: 100%; overflow: visible; stroke-linecap: round; stroke-linejoin: round; }
+
+.ink { fill: var(--ink); }
+.wash, .sheet { fill: var(--linen); }
+.grid { fill: none; stroke: var(--ink); stroke-width: 2; opacity: 0.16; }
+.pillow { opacity: 0.35; }
+.gap { opacity: 0.6; }
+
+.cloth { fill: var(--red); opacity: 0.89; }
+.knees .cloth { fill: #e2603a; }
+.stitch, .knit, .strain { fill: none; stroke: var(--linen); }
+.stitch { stroke-width: 3.5; stroke-dasharray: 9 11.5; }
+.knit { stroke-width: 3; opacity: 0.45; }
+.strain { stroke: var(--ink); stroke-width: 3; stroke-dasharray: 60 14 22 14; }
+.thread { fill: none; stroke: var(--red); stroke-width: 4; }
+.fold .wash, .cocoon .wash { fill: var(--deep-red); }
+.band { fill: #f7c9a8; }
+.tag rect { fill: var(--linen); stroke: var(--ink); stroke-width: 3; }
+.tag text { fill: var(--ink); font: 700 26px system-ui, sans-serif; text-anchor: middle; }
+.fold-tag text { font-size: 21px; }
+.unwind { fill: none; stroke: var(--ink); stroke-width: 3.5; }
+
+.shiver { fill: none; stroke: var(--cold); stroke-width: 4.5; animation: shiver 0.24s steps(2) infinite; }
+.icy .foot .wash { fill: #9fd3f2; }
+.snowflake circle { fill: var(--cold); stroke: var(--linen); stroke-width: 3; }
+.snowflake .ink, .highlight .ink { fill: var(--linen); }
+
+.cat .wash { fill: var(--ink); }
+.cat .tail { transform-origin: 36px 10px; animation: swish 3s ease-in-out infinite alternate; }
+
+@keyframes shiver { from { translate: -2px 0; } to { translate: 4px 0; } }
+@keyframes swish { to { rotate: -9deg; } }
