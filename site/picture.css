@@ -1,5 +1,5 @@
 /* The drawings in src/art. Everything is black ink, except for the blanket and the cold. */
-.picture { display: block; width: 100%; overflow: visible; stroke-linecap: round; stroke-linejoin: round; }
+.picture { display: block; width: 100%; max-height: 100cqh; overflow: visible; stroke-linecap: round; stroke-linejoin: round; }
 
 .ink { fill: var(--ink); }
 .wash, .sheet { fill: var(--linen); }

@@ -16,4 +16,62 @@
   --font-size: 1.125rem;
 }
 
-body { background: var(--paper); color: var(--ink); }
+html { background: var(--paper); }
+
+.game {
+  display: grid;
+  grid-template: auto auto minmax(14rem, 1fr) auto / minmax(0, 1fr);
+  min-height: 100dvh;
+  padding: 0.9rem 1.5rem 0.6rem;
+  overflow: clip;
+  background: var(--paper);
+  color: var(--ink);
+  transition: background-color 0.6s;
+}
+
+/* The uneven corners make a border look drawn by hand. */
+button {
+  height: auto;
+  min-height: 2.6rem;
+  border: 2.5px solid var(--ink);
+  border-radius: 14px 8px 16px 7px / 8px 16px 7px 14px;
+  background: var(--linen);
+  color: var(--ink);
+  font-weight: 700;
+  touch-action: manipulation;
+}
+
+button:enabled:hover { background: #fbe3c9; }
+button:enabled:active { translate: 0 2px; }
+button:disabled { opacity: 0.35; }
+button.primary { background: var(--ink); color: var(--linen); }
+button.primary:enabled:hover { background: var(--deep-red); }
+button.ghost { border-color: transparent; background: none; color: inherit; }
+
+.masthead { z-index: 1; display: flex; flex-wrap: wrap; gap: 0.25rem 1rem; align-items: center; justify-content: space-between; }
+.masthead h1 svg { display: block; width: min(21rem, 86vw); }
+.red .ink { fill: var(--red); }
+
+/* The parts above and below the bed keep their height, so that the bed doesn't jump about. */
+.marquee { z-index: 1; display: grid; place-content: center; min-height: 6.6rem; text-align: center; }
+.marquee h2 { font-size: 1.8rem; }
+.marquee h2 span { margin-right: 0.3em; color: var(--deep-red); font-style: italic; font-weight: 400; }
+.marquee > p { max-width: 40rem; line-height: 1.3; text-wrap: balance; }
+
+.stage { display: grid; place-items: center; container-type: size; }
+
+.bedside { z-index: 1; display: grid; gap: 0.4rem; align-content: start; justify-items: center; min-height: 8.6rem; text-align: center; }
+.news { min-height: 1.5em; padding: 0 0.5em; border-radius: 0.5em; font-style: italic; }
+.news:not(:empty) { background: var(--paper); }
+
+.controls { display: grid; grid-template-columns: auto auto auto; justify-content: space-between; width: min(100%, 60rem); }
+.pad { display: grid; grid-template-columns: 3.8rem 3.8rem 3.8rem; gap: 0.2rem 0.4rem; align-items: center; }
+.warmth { grid-column: 1 / -1; font-size: 1rem; white-space: nowrap; }
+.warmth.chilly { color: #1d5f8c; }
+.warmth b { color: var(--ink); }
+.roll { flex-direction: column; gap: 0; height: 4rem; padding: 0; }
+.roll svg { width: 2rem; height: 2rem; stroke-width: 3.5; }
+.roll kbd { padding: 0; border: 0; background: none; box-shadow: none; font: 0.75rem system-ui, sans-serif; }
+.tools { display: grid; gap: 0.2rem; grid-template-rows: 4rem auto; align-items: center; }
+.tools .row { justify-content: center; }
+.tally { font-size: 1rem; }

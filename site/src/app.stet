@@ -1,17 +1,38 @@
 import ./art/layout
 import ./art/scene { Scene }
 import ./calendar { nights }
-
-var night_index = 0
+import ./controls { Controls }
+import ./game
+import ./keys
+import ./masthead { Masthead }
+import ./narration
 
 view Page() {
-  night = nights[@night_index]
-
-  <main class="game">
-    <h2>{night.title}</h2>
-    <svg class="picture" viewBox={layout.view_box(night.bed)} role="img" aria-label="The bed">
-      <Scene bed={night.bed} position={night.start}/>
-    </svg>
-    <button on.click={@night_index = (@night_index + 1) % nights.size}>"Next night"</button>
+  <main class="game light" on.keydown={keys.press(event)}>
+    <Masthead/>
+    <div class="marquee">
+      <h2><span>"Night {game.night_index + 1} "</span>{game.night.title}</h2>
+      <p>{game.night.note}</p>
+    </div>
+    <div class="stage">
+      <svg
+        class="picture"
+        viewBox={layout.view_box(game.night.bed)}
+        role="img"
+        aria-label={narration.of_picture(game.night.bed, game.position)}
+      >
+        <Scene bed={game.night.bed} position={game.position}/>
+      </svg>
+    </div>
+    <div class="bedside">
+      <p class="news" role="status">{game.news}</p>
+      if game.status == :asleep {
+        <button on.click={game.open_night((game.night_index + 1) % nights.size)}>
+          "Next night"
+        </button>
+      } else {
+        <Controls/>
+      }
+    </div>
   </main>
 }

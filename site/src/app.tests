@@ -1,4 +1,5 @@
-import test_tabs { css, open_tab }
+import test_tabs { css, open_tab, wait }
+import ./helpers { play, text_of, x_of }
 
 with test_tabs
 
@@ -9,4 +10,38 @@ test "the first night shows Ada in two wraps, and Otto out in the cold" {
   expect tab.count(css(".stripe.chest .patch")) == 2
   expect tab.count(css(".sleeper.ada .shiver")) == 1
   expect tab.count(css(".sleeper.otto .shiver")) == 3
+}
+
+test "a roll moves the sleeper, pays out a wrap, and is reported" {
+  tab = open_tab("/")
+  expect text_of(tab, ".warmth") == "Ada: cold toes | Otto: cold all over"
+  play(tab, "A> A>")
+  wait(1s)
+  expect x_of(tab, ".sleeper.ada") == 250.0 and x_of(tab, ".sleeper.otto") == 450.0
+  expect tab.count(css(".stripe.toes .patch")) == 4 and tab.count(css(".cocoon")) == 0
+  expect text_of(tab, ".news") == "Ada pays out a wrap."
+  expect text_of(tab, ".warmth") == "Ada: snug | Otto: cold all over"
+  expect text_of(tab, ".tally") == "2 rolls · it can be done in 3"
+}
+
+test "after a fall nobody can roll, until it's undone" {
+  tab = open_tab("/")
+  play(tab, "O>")
+  expect text_of(tab, ".news") == "Otto rolls over. Otto is on the floor!"
+  expect tab.is_disabled("Roll Ada right")
+  tab.press("d")
+  expect text_of(tab, ".tally") == "1 roll · it can be done in 3"
+  tab.click("Undo")
+  wait(1s)
+  expect x_of(tab, ".sleeper.otto") == 450.0
+  expect tab.is_disabled("Undo") and tab.is_enabled("Roll Ada right")
+}
+
+test "the keys roll, undo and restart" {
+  tab = open_tab("/")
+  for key in ["z", "left", "left", "right", "d", "a", "z"] { tab.press(key) }
+  wait(1s)
+  expect x_of(tab, ".sleeper.ada") == 150.0 and x_of(tab, ".sleeper.otto") == 350.0
+  tab.press("r")
+  expect x_of(tab, ".sleeper.ada") == 50.0 and x_of(tab, ".sleeper.otto") == 450.0
 }

@@ -1,0 +1,68 @@
+// The buttons under the bed.
+import icons { Icon }
+import widgets/shortcuts
+import ./art/sleeper { Head }
+import ./bed { Side, Who }
+import ./game
+import ./keys
+import ./narration
+import ./turn { Roll }
+
+pub view Controls() {
+  live rolls = game.attempt.turns.size
+
+  <div class="controls">
+    <Pad who={:ada}/>
+    <div class="tools">
+      <div class="row">
+        <button
+          class.primary={game.status == :on_the_floor}
+          disabled={@rolls == 0}
+          on.click={game.undo()}
+        >
+          <Icon name={icons.undo_2}/>"Undo"
+        </button>
+        <button disabled={@rolls == 0} on.click={game.restart()}>
+          <Icon name={icons.rotate_ccw}/>"Restart"
+        </button>
+      </div>
+      <p class="tally">
+        "{@rolls.with_noun("roll", "rolls")} · it can be done in {game.night.fewest_rolls()}"
+      </p>
+    </div>
+    <Pad who={:otto}/>
+  </div>
+}
+
+view Pad(who: Who) {
+  live has_fallen = game.position.has_fallen(game.night.bed, who)
+
+  <div class="pad {who.name}" role="group" aria-label={who.title}>
+    <RollButton who={who} toward={:left}/>
+    <svg viewBox="-58 -72 116 124" aria-hidden="true">
+      <Head
+        who={who}
+        mood={if @has_fallen { :dazed } else if game.position.is_snug(who) { :snug } else { :cold }}
+      />
+    </svg>
+    <RollButton who={who} toward={:right}/>
+    <p class="warmth" class.chilly={not game.position.is_snug(who)}>
+      <b>"{who.title}: "</b>
+      if @has_fallen { "out of bed" } else { {narration.of_warmth(game.position, who)} }
+    </p>
+  </div>
+}
+
+view RollButton(who: Who, toward: Side) {
+  live roll = Roll { who, toward }
+
+  <button
+    class="roll"
+    aria-label={narration.of_roll(@roll)}
+    disabled={game.status != :restless}
+    on.click={game.roll(@roll)}
+  >
+    <Icon name={if toward == :left { icons.chevron_left } else { icons.chevron_right }}/>
+    <shortcuts.KeyCaps keys={keys.for_roll(who, toward)}/>
+  </button>
+}

@@ -1,0 +1,17 @@
+import test_tabs { BrowserTab, css }
+import ./narration
+import ./night { parse_rolls }
+
+// Presses the buttons for rolls such as "A> O<".
+pub fn play(tab: BrowserTab, rolls: Str) {
+  for roll in parse_rolls(rolls) { tab.click(narration.of_roll(roll)) }
+}
+
+pub fn text_of(tab: BrowserTab, selector: Str) -> Text { tab.texts(css(selector)).join(" | ") }
+
+// How far across the picture something is drawn. A square is 100 wide.
+pub fn x_of(tab: BrowserTab, selector: Str) -> F64 {
+  transform = tab.attribute(css(selector), "transform") else panic("it has no transform")
+  (x, _) = (transform.strip_prefix("translate(") else "").cut(' ')
+  x.to_float() else panic("its transform has another form")
+}

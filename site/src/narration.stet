@@ -1,0 +1,69 @@
+// Says in words what the picture shows.
+import ./bed { Bed, Row, Who }
+import ./position { Position }
+import ./turn { Roll, Stunt, Turn }
+
+pub const cat_objects = "That would disturb the cat, so nobody moves."
+
+pub fn of_roll(roll: Roll) -> Text { "Roll {roll.who.title} {roll.toward.name}" }
+
+pub fn of_turn(bed: Bed, turn: Turn) -> Text {
+  stunts = turn.beats.map(beat => "{beat.who.title} {verb(beat.stunt)}.")
+  fallen = Who.all.filter(who => turn.end.has_fallen(bed, who))
+  falls = fallen.map(who => {
+    place = if bed.gap == turn.end.column(who) { "down the gap" } else { "on the floor" }
+    "{who.title} is {place}!"
+  })
+
+  (stunts + falls).join(" ")
+}
+
+table verb(stunt: Stunt) -> Str {
+  :rolls     => "rolls over"
+  :winds     => "winds the blanket on"
+  :pays_out  => "pays out a wrap"
+  :is_shoved => "is shoved along"
+  :is_spun   => "is spun by the taut cloth"
+  :bounces   => "bounces off the spring"
+  :recoils   => "recoils from those feet"
+}
+
+// What's left to cover.
+pub fn of_warmth(position: Position, who: Who) -> Text {
+  cold = Row.all.filter(row => not position.is_warm(who, row))
+  match cold {
+    [] => "snug"
+    [_, _, _] => "cold all over"
+    else => "cold " + cold.map(row => row.name).join(" and ")
+  }
+}
+
+// The whole picture, for someone who can't see it. The mattress's squares count from 1.
+pub fn of_picture(bed: Bed, position: Position) -> Text {
+  var parts: List<Text> = ["A bed {bed.width} squares wide."]
+  for who in Who.all { parts.push("{who.title} is at {position.column(who) + 1}.") }
+  for row in Row.all { parts.push(of_stripe(position, row)) }
+  if bed.cat is some(cat) {
+    parts.push("The cat is at {cat.column + 1}, by the {cat.row.name}.")
+  }
+
+  if bed.cold_feet is some(who) { parts.push("{who.title} has icy feet.") }
+  if position.toddler is some(column) { parts.push("Pip is at {column + 1} and {column + 2}.") }
+  if bed.gap is some(column) { parts.push("The gap is at {column + 1}.") }
+  if bed.spring is some(column) { parts.push("The spring is at {column + 1}.") }
+  parts.join(" ")
+}
+
+fn of_stripe(position: Position, row: Row) -> Text {
+  stripe = position.stripe(row)
+  var text = "The {row.name} stripe covers {stripe.left + 1} to {stripe.right + 1}"
+  for fold in stripe.folds { text += ", with a fold at {fold + 1}" }
+  for who in Who.all {
+    wraps = stripe.wraps_on(who)
+    if wraps > 0 {
+      text += ", with {wraps.with_noun("wrap", "wraps")} on {who.title}"
+    }
+  }
+
+  text + "."
+}
