@@ -31,3 +31,16 @@
 
 @keyframes shiver { from { translate: -2px 0; } to { translate: 4px 0; } }
 @keyframes swish { to { rotate: -9deg; } }
+
+.cat.glaring { animation: bristle 0.5s; }
+.cat.glaring .tail { animation-duration: 0.2s; }
+.splat path { animation: splat 0.22s 0.08s ease-out backwards; }
+.jolted { animation: jolt 0.12s 0.1s 3; }
+
+@keyframes bristle { 30% { scale: 1.5; } }
+@keyframes splat { from { scale: 0; } 70% { scale: 1.12; } }
+@keyframes jolt { 25% { translate: -7px 4px; } 75% { translate: 6px -4px; } }
+
+@media (prefers-reduced-motion: reduce) {
+  * { animation: none !important; }
+}

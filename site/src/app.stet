@@ -1,11 +1,9 @@
-import ./art/layout
-import ./art/scene { Scene }
 import ./calendar { nights }
-import ./controls { Controls }
+import ./controls { Controls, Report }
 import ./game
 import ./keys
 import ./masthead { Masthead }
-import ./narration
+import ./stage { Stage }
 
 view Page() {
   <main class="game light" on.keydown={keys.press(event)}>
@@ -14,18 +12,9 @@ view Page() {
       <h2><span>"Night {game.night_index + 1} "</span>{game.night.title}</h2>
       <p>{game.night.note}</p>
     </div>
-    <div class="stage">
-      <svg
-        class="picture"
-        viewBox={layout.view_box(game.night.bed)}
-        role="img"
-        aria-label={narration.of_picture(game.night.bed, game.position)}
-      >
-        <Scene bed={game.night.bed} position={game.position}/>
-      </svg>
-    </div>
+    <Stage/>
     <div class="bedside">
-      <p class="news" role="status">{game.news}</p>
+      <Report/>
       if game.status == :asleep {
         <button on.click={game.open_night((game.night_index + 1) % nights.size)}>
           "Next night"

@@ -45,3 +45,32 @@ test "the keys roll, undo and restart" {
   tab.press("r")
   expect x_of(tab, ".sleeper.ada") == 50.0 and x_of(tab, ".sleeper.otto") == 450.0
 }
+
+test "a roll is animated, and a fall ends in a splat that undo wipes away" {
+  tab = open_tab("/")
+  play(tab, "O>")
+  wait(100ms)
+  expect 450.0 < x_of(tab, ".sleeper.otto") < 550.0 and tab.count(css(".splat")) == 0
+  wait(1s)
+  expect x_of(tab, ".splat") == 550.0
+  tab.click("Undo")
+  wait(1s)
+  expect tab.count(css(".splat")) == 0
+}
+
+test "restarting in the middle of a roll leaves nothing moving" {
+  tab = open_tab("/")
+  play(tab, "A>")
+  wait(100ms)
+  tab.click("Restart")
+  expect x_of(tab, ".sleeper.ada") == 50.0
+  wait(100ms)
+  expect x_of(tab, ".sleeper.ada") == 50.0
+}
+
+test "with reduced motion, a roll shows at once" {
+  tab = open_tab("/")
+  tab.set_reduced_motion(true)
+  play(tab, "A>")
+  expect x_of(tab, ".sleeper.ada") == 150.0
+}

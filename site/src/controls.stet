@@ -1,12 +1,23 @@
-// The buttons under the bed.
+// The words and buttons under the bed.
 import icons { Icon }
 import widgets/shortcuts
+import ./art/figure { resting_mood }
 import ./art/sleeper { Head }
 import ./bed { Side, Who }
 import ./game
 import ./keys
 import ./narration
 import ./turn { Roll }
+
+pub view Report() {
+  <p class="news" role="status">
+    match game.news {
+      :nothing => {}
+      :rolled(turn) => "{narration.of_turn(game.night.bed, turn)}"
+      :cat_objects => "That would disturb the cat, so nobody moves."
+    }
+  </p>
+}
 
 pub view Controls() {
   live rolls = game.attempt.turns.size
@@ -40,10 +51,7 @@ view Pad(who: Who) {
   <div class="pad {who.name}" role="group" aria-label={who.title}>
     <RollButton who={who} toward={:left}/>
     <svg viewBox="-58 -72 116 124" aria-hidden="true">
-      <Head
-        who={who}
-        mood={if @has_fallen { :dazed } else if game.position.is_snug(who) { :snug } else { :cold }}
-      />
+      <Head who={who} mood={resting_mood(game.night.bed, game.position, who)}/>
     </svg>
     <RollButton who={who} toward={:right}/>
     <p class="warmth" class.chilly={not game.position.is_snug(who)}>

@@ -1,14 +1,15 @@
 // The night that's being played, and everything that a player can do to it.
 import ./attempt { Attempt }
 import ./calendar { nights }
-import ./narration
-import ./turn { Roll }
+import ./playback
+import ./turn { Roll, Turn }
 
 pub var night_index = 0
 pub var attempt = Attempt(nights[0].bed, nights[0].start)
 
-// A sentence or two about what's just happened.
-pub var news = ""
+// What there is to tell the player about the last thing that they did.
+pub type News = nothing | rolled(Turn) | cat_objects
+pub var news = News.nothing
 
 pub live night = nights[@night_index]
 pub live position = @attempt.position()
@@ -17,15 +18,17 @@ pub live status = @attempt.status()
 pub fn roll(chosen: Roll) {
   if @status != :restless { return }
   if @attempt.roll(chosen) and @attempt.turns.last() is some(turn) {
-    @news = narration.of_turn(@night.bed, turn)
+    @news = :rolled(turn)
+    playback.show_turn(turn)
   } else {
-    @news = narration.cat_objects
+    @news = :cat_objects
   }
 }
 
 pub fn undo() {
+  playback.rewind(@attempt.turns.last() else return)
   @attempt.undo()
-  @news = ""
+  @news = :nothing
 }
 
 pub fn restart() { open_night(@night_index) }
@@ -33,5 +36,6 @@ pub fn restart() { open_night(@night_index) }
 pub fn open_night(index: Int) {
   @night_index = index
   @attempt = Attempt(@night.bed, @night.start)
-  @news = ""
+  @news = :nothing
+  playback.stop()
 }

@@ -3,8 +3,6 @@ import ./bed { Bed, Row, Who }
 import ./position { Position }
 import ./turn { Roll, Stunt, Turn }
 
-pub const cat_objects = "That would disturb the cat, so nobody moves."
-
 pub fn of_roll(roll: Roll) -> Text { "Roll {roll.who.title} {roll.toward.name}" }
 
 pub fn of_turn(bed: Bed, turn: Turn) -> Text {
