@@ -1,5 +1,6 @@
 @import "stet/look";
 @import "./picture.css";
+@import "./replay.css";
 
 @palette { color: #d8452b; gray: warm; buttons: ink }
 

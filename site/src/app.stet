@@ -1,26 +1,25 @@
-import ./calendar { nights }
 import ./controls { Controls, Report }
 import ./game
 import ./keys
+import ./marquee { Marquee }
 import ./masthead { Masthead }
+import ./morning { Morning, Ringside }
+import ./playback
 import ./stage { Stage }
 
 view Page() {
-  <main class="game light" on.keydown={keys.press(event)}>
+  <main class="game light {playback.phase.name}" on.keydown={keys.press(event)}>
     <Masthead/>
-    <div class="marquee">
-      <h2><span>"Night {game.night_index + 1} "</span>{game.night.title}</h2>
-      <p>{game.night.note}</p>
-    </div>
+    <Marquee/>
     <Stage/>
     <div class="bedside">
-      <Report/>
-      if game.status == :asleep {
-        <button on.click={game.open_night((game.night_index + 1) % nights.size)}>
-          "Next night"
-        </button>
-      } else {
+      if game.status != :asleep {
+        <Report/>
         <Controls/>
+      } else if playback.phase == :morning {
+        <Morning/>
+      } else {
+        <Ringside/>
       }
     </div>
   </main>

@@ -19,7 +19,11 @@ pub fn roll(chosen: Roll) {
   if @status != :restless { return }
   if @attempt.roll(chosen) and @attempt.turns.last() is some(turn) {
     @news = :rolled(turn)
-    playback.show_turn(turn)
+    if @status == :asleep {
+      playback.show_winning_turn(turn, @attempt.turns)
+    } else {
+      playback.show_turn(turn)
+    }
   } else {
     @news = :cat_objects
   }
@@ -37,5 +41,5 @@ pub fn open_night(index: Int) {
   @night_index = index
   @attempt = Attempt(@night.bed, @night.start)
   @news = :nothing
-  playback.stop()
+  playback.skip_to(:night)
 }

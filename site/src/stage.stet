@@ -1,7 +1,10 @@
 // The picture of the bed.
 import ./art/frame { Frame }
 import ./art/layout
+import ./art/ring { Ring, Scuffle, Sunrise }
 import ./art/scene { Scene }
+import ./art/sleeper { Mood }
+import ./bed { Who }
 import ./game
 import ./narration
 import ./playback
@@ -17,7 +20,25 @@ pub view Stage() {
       role="img"
       aria-label={narration.of_picture(@bed, game.position)}
     >
-      <Scene bed={@bed} frame={@frame} is_cat_glaring={game.news == :cat_objects}/>
+      if playback.phase == :morning { <Sunrise bed={@bed}/> }
+      <Scene
+        bed={@bed}
+        frame={@frame}
+        mood={mood_in(playback.phase)}
+        is_cat_glaring={game.news == :cat_objects}
+      />
+      if playback.phase == :wrestling {
+        <Ring bed={@bed}/>
+        for who in Who.all {
+          <g transform="translate({@frame.sleeper_x(who)} 0)"><Scuffle/></g>
+        }
+      }
     </svg>
   </div>
+}
+
+table mood_in(phase: playback.Phase) -> Mood? {
+  :night     => none
+  :wrestling => :straining
+  :morning   => :beaming
 }

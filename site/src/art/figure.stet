@@ -16,7 +16,7 @@ pub view UnderBlanket(bed: Bed, frame: Frame, who: Who) {
   </g>
 }
 
-pub view OverBlanket(bed: Bed, frame: Frame, who: Who) {
+pub view OverBlanket(bed: Bed, frame: Frame, who: Who, mood: Mood) {
   live position = frame.nearest()
 
   <g
@@ -33,7 +33,7 @@ pub view OverBlanket(bed: Bed, frame: Frame, who: Who) {
       </g>
     }
     <g transform="translate(0 {head_y}) scale({1.0 + 0.35 * frame.height(who)})">
-      <Head who={who} mood={mood(bed, frame, who)} angle={frame.angle(who)}/>
+      <Head who={who} mood={mood} angle={frame.angle(who)}/>
     </g>
   </g>
 }
@@ -44,7 +44,7 @@ fn placement(bed: Bed, frame: Frame, who: Who) -> Text {
   "translate({frame.sleeper_x(who)} 0) rotate({sprawl + lean} 0 {center_y(:knees)})"
 }
 
-fn mood(bed: Bed, frame: Frame, who: Who) -> Mood {
+pub fn natural_mood(bed: Bed, frame: Frame, who: Who) -> Mood {
   if frame.is_thrown(who) { return :startled }
   if frame.squares_moved(who) != 0 { :straining } else { resting_mood(bed, frame.nearest(), who) }
 }

@@ -3,13 +3,15 @@ import ../bed { Bed, Row, Who }
 import ../position { Position }
 import ./blanket { Cloth, FoldTag, Pleats, Strain, Thread }
 import ./brush
-import ./figure { OverBlanket, UnderBlanket }
+import ./figure { OverBlanket, UnderBlanket, natural_mood }
 import ./frame { Frame }
 import ./furniture { Furniture, Spring }
 import ./guests { Cat, Toddler }
 import ./layout { center_x, center_y, head_y, top_y }
+import ./sleeper { Mood }
 
-pub view Scene(bed: Bed, frame: Frame, is_cat_glaring: Bool) {
+// With a `mood`, both sleepers wear it, whatever's happening to them.
+pub view Scene(bed: Bed, frame: Frame, mood: Mood?, is_cat_glaring: Bool) {
   live position = frame.nearest()
 
   <Furniture bed={bed}/>
@@ -21,7 +23,9 @@ pub view Scene(bed: Bed, frame: Frame, is_cat_glaring: Bool) {
   <Seam frame={frame} upper={:knees} lower={:toes}/>
   for row in Row.all { <FlatStripe frame={frame} row={row}/> }
   if bed.spring is some(column) { <Spring column={column}/> }
-  for who in Who.all { <OverBlanket bed={bed} frame={frame} who={who}/> }
+  for who in Who.all {
+    <OverBlanket bed={bed} frame={frame} who={who} mood={mood else natural_mood(bed, frame, who)}/>
+  }
   for row in Row.all { <FoldTags position={@position} row={row}/> }
   if bed.cat is some(cat) {
     <g transform="translate({center_x(cat.column)} {center_y(cat.row)})">

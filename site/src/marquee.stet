@@ -1,0 +1,19 @@
+// The words above the bed.
+import ./game
+import ./playback
+
+pub view Marquee() {
+  <div class="marquee">
+    match playback.phase {
+      :night => {
+        <h2><span>"Night {game.night_index + 1} "</span>{game.night.title}</h2>
+        <p>{game.night.note}</p>
+      }
+      :wrestling => <div class="call" key={playback.call}>{playback.call}</div>
+      :morning => <div class="remarks">
+        <p class="remark ada"><span class="sr-only">"Ada: "</span>{game.night.ada_says}</p>
+        <p class="remark otto"><span class="sr-only">"Otto: "</span>{game.night.otto_says}</p>
+      </div>
+    }
+  </div>
+}

@@ -1,0 +1,31 @@
+// What's under the bed once a night is solved.
+import icons { Icon }
+import ./calendar { nights }
+import ./game
+import ./playback
+
+pub view Ringside() {
+  <p class="news" role="status">"Both covered! Let's see that again."</p>
+  <button autofocus on.click={playback.skip_to(:morning)}>"Skip to morning"</button>
+}
+
+pub view Morning() {
+  live rolls = game.attempt.turns.size
+  live fewest = game.night.fewest_rolls()
+
+  <p class="verdict" role="status">
+    "Night {game.night_index + 1} took {@rolls} rolls. "
+    if @rolls == @fewest { "It can't be done in fewer." } else { "It can be done in {@fewest}." }
+  </p>
+  <div class="row">
+    <button on.click={playback.replay(game.attempt.turns)}>"Watch again"</button>
+    <button on.click={game.restart()}>"Play again"</button>
+    <button
+      class="primary"
+      autofocus
+      on.click={game.open_night((game.night_index + 1) % nights.size)}
+    >
+      "Next night" <Icon name={icons.moon}/>
+    </button>
+  </div>
+}
