@@ -1,6 +1,7 @@
 @import "stet/look";
 @import "./picture.css";
 @import "./replay.css";
+@import "./dialogs.css";
 
 @palette { color: #d8452b; gray: warm; buttons: ink }
 
@@ -18,6 +19,7 @@
 }
 
 html { background: var(--paper); }
+h1, h2, h3 { margin: 0; }
 
 .game {
   display: grid;

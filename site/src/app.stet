@@ -1,4 +1,5 @@
 import ./controls { Controls, Report }
+import ./dialogs { Dialogs }
 import ./game
 import ./keys
 import ./marquee { Marquee }
@@ -22,5 +23,6 @@ view Page() {
         <Ringside/>
       }
     </div>
+    <Dialogs/>
   </main>
 }

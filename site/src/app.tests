@@ -1,5 +1,5 @@
 import test_tabs { css, open_tab, wait }
-import ./helpers { play, text_of, x_of }
+import ./helpers { open_night, play, text_of, x_of }
 
 with test_tabs
 
@@ -73,4 +73,33 @@ test "with reduced motion, a roll shows at once" {
   tab.set_reduced_motion(true)
   play(tab, "A>")
   expect x_of(tab, ".sleeper.ada") == 150.0
+}
+
+test "taut cloth is drawn strained, and spins Otto out of three wraps and off the bed" {
+  tab = open_night(4)
+  expect tab.count(css(".strain")) == 3 and tab.count(css(".sleeper.ada .fist")) == 3
+  play(tab, "A<")
+  wait(1s)
+  expect text_of(tab, ".news") == "Otto is spun by the taut cloth. Otto is on the floor!"
+  expect x_of(tab, ".splat") == 850.0 and tab.count(css(".strain")) == 0
+  expect tab.count(css(".sleeper.otto .cocoon")) == 0
+}
+
+test "a roll that the cat objects to isn't counted" {
+  tab = open_night(8)
+  expect text_of(tab, ".fold-tag") == "+2 | +2 | +2" and tab.count(css(".fold")) == 6
+  play(tab, "A>")
+  expect text_of(tab, ".news") == "That would disturb the cat, so nobody moves."
+  expect tab.count(css(".cat.glaring")) == 1 and tab.is_disabled("Undo")
+  play(tab, "A<")
+  expect tab.count(css(".cat.glaring")) == 0
+}
+
+test "the keys don't roll anyone while the rules are open" {
+  tab = open_tab("/")
+  tab.click("Rules")
+  tab.press("d")
+  tab.press("escape")
+  tab.press("d")
+  expect text_of(tab, ".tally") == "1 roll · it can be done in 3"
 }

@@ -1,11 +1,12 @@
 // The night that's being played, and everything that a player can do to it.
 import ./attempt { Attempt }
 import ./calendar { nights }
+import ./diary
 import ./playback
 import ./turn { Roll, Turn }
 
-pub var night_index = 0
-pub var attempt = Attempt(nights[0].bed, nights[0].start)
+pub var night_index = diary.last_opened_index()
+pub var attempt = Attempt(nights[@night_index].bed, nights[@night_index].start)
 
 // What there is to tell the player about the last thing that they did.
 pub type News = nothing | rolled(Turn) | cat_objects
@@ -20,6 +21,7 @@ pub fn roll(chosen: Roll) {
   if @attempt.roll(chosen) and @attempt.turns.last() is some(turn) {
     @news = :rolled(turn)
     if @status == :asleep {
+      diary.note_solved(@night, @attempt.turns.size)
       playback.show_winning_turn(turn, @attempt.turns)
     } else {
       playback.show_turn(turn)
@@ -41,5 +43,6 @@ pub fn open_night(index: Int) {
   @night_index = index
   @attempt = Attempt(@night.bed, @night.start)
   @news = :nothing
+  diary.note_opened(@night)
   playback.skip_to(:night)
 }

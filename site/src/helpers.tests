@@ -1,6 +1,14 @@
-import test_tabs { BrowserTab, css }
+import test_tabs { BrowserTab, css, open_tab }
+import ./calendar { nights }
 import ./narration
 import ./night { parse_rolls }
+
+pub fn open_night(number: Int) -> BrowserTab {
+  tab = open_tab("/")
+  tab.click("Nights")
+  tab.click("Night {number}: {nights[number - 1].title}")
+  tab
+}
 
 // Presses the buttons for rolls such as "A> O<".
 pub fn play(tab: BrowserTab, rolls: Str) {

@@ -1,4 +1,6 @@
+import icons { Icon }
 import ./art/lettering { Lettering }
+import ./dialogs
 
 pub view Masthead() {
   <header class="masthead">
@@ -10,5 +12,13 @@ pub view Masthead() {
         <g class="red" transform="translate(456 0)"><Lettering text="BLANKET"/></g>
       </svg>
     </h1>
+    <div class="row">
+      <button class="ghost" on.click={dialogs.open(:nights)}>
+        <Icon name={icons.moon}/>"Nights"
+      </button>
+      <button class="ghost" on.click={dialogs.open(:rules)}>
+        <Icon name={icons.book_open}/>"Rules"
+      </button>
+    </div>
   </header>
 }

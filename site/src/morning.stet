@@ -1,6 +1,8 @@
 // What's under the bed once a night is solved.
 import icons { Icon }
 import ./calendar { nights }
+import ./dialogs
+import ./diary
 import ./game
 import ./playback
 
@@ -16,16 +18,17 @@ pub view Morning() {
   <p class="verdict" role="status">
     "Night {game.night_index + 1} took {@rolls} rolls. "
     if @rolls == @fewest { "It can't be done in fewer." } else { "It can be done in {@fewest}." }
+    if diary.solved_count == nights.size { " They've slept through the whole month!" }
   </p>
   <div class="row">
     <button on.click={playback.replay(game.attempt.turns)}>"Watch again"</button>
     <button on.click={game.restart()}>"Play again"</button>
-    <button
-      class="primary"
-      autofocus
-      on.click={game.open_night((game.night_index + 1) % nights.size)}
-    >
-      "Next night" <Icon name={icons.moon}/>
-    </button>
+    if game.night_index + 1 < nights.size {
+      <button class="primary" autofocus on.click={game.open_night(game.night_index + 1)}>
+        "Next night" <Icon name={icons.moon}/>
+      </button>
+    } else {
+      <button class="primary" autofocus on.click={dialogs.open(:nights)}>"See the month"</button>
+    }
   </div>
 }

@@ -1,6 +1,6 @@
 import ../bed { Bed, Row }
 import ./ink { Ink, Shape }
-import ./layout { center_x, center_y, mattress_height, row_height, square_width, top_y }
+import ./layout { center_x, mattress_height, row_height, square_width, top_y }
 
 pub view Furniture(bed: Bed) {
   if bed.gap is some(gap) {
@@ -51,8 +51,8 @@ view Pillow(left: F64, right: F64) {
 }
 
 // It's drawn over the blanket, so that it can't be hidden.
-pub view Spring(column: Int) {
-  <g class="spring" transform="translate({center_x(column)} {center_y(:knees)})">
+pub view Spring() {
+  <g class="spring">
     <Shape width={4} outline="-30,34 -14,24 0,28 16,22 31,35 14,46 0,43 -16,47 -30,34"/>
     <Ink
       width={9}

@@ -22,7 +22,9 @@ pub view Scene(bed: Bed, frame: Frame, mood: Mood?, is_cat_glaring: Bool) {
   <Seam frame={frame} upper={:chest} lower={:knees}/>
   <Seam frame={frame} upper={:knees} lower={:toes}/>
   for row in Row.all { <FlatStripe frame={frame} row={row}/> }
-  if bed.spring is some(column) { <Spring column={column}/> }
+  if bed.spring is some(column) {
+    <g transform="translate({center_x(column)} {center_y(:knees)})"><Spring/></g>
+  }
   for who in Who.all {
     <OverBlanket bed={bed} frame={frame} who={who} mood={mood else natural_mood(bed, frame, who)}/>
   }

@@ -1,0 +1,25 @@
+/* The list of nights, and the rules. */
+dialog {
+  width: min(46rem, 100% - 1rem);
+  max-width: none;
+  border: 4px solid var(--ink);
+  border-radius: 22px 12px 24px 10px / 12px 24px 10px 22px;
+  background: var(--linen);
+  color: var(--ink);
+}
+
+dialog h2 { font-size: 1.6rem; }
+dialog p { color: inherit; }
+
+.chapter { display: flex; flex-wrap: wrap; gap: 0.2rem; align-items: center; }
+.chapter h3 { width: 9rem; }
+.tiles { display: grid; flex: 1 1 20rem; grid-template-columns: repeat(6, minmax(0, 1fr)); gap: 0.3rem; }
+.tile { flex-direction: column; gap: 0; height: 3.3rem; padding: 0; line-height: 1.1; }
+.tile b { font-size: 1.25rem; }
+.tile small { display: flex; gap: 0.15em; align-items: center; color: inherit; font-size: 0.75rem; }
+.tile.solved, .tile.solved:enabled:hover { background: var(--deep-red); color: var(--linen); }
+.tile[aria-current="true"] { box-shadow: 0 0 0 2px var(--ink); }
+.fewest svg { display: block; width: 1em; height: 1em; fill: #ffd34e; stroke: #ffd34e; }
+
+.rules { display: grid; grid-template-columns: repeat(auto-fit, minmax(min(17rem, 100%), 1fr)); gap: 0.7rem 1.4rem; padding: 0; }
+.rules li { display: grid; grid-template-columns: 3.8rem 1fr; gap: 0.7rem; align-items: start; margin: 0; font-size: 1rem; line-height: 1.3; }
