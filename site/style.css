@@ -73,6 +73,7 @@ button.ghost { border-color: transparent; background: none; color: inherit; }
 .warmth.chilly { color: #1d5f8c; }
 .warmth b { color: var(--ink); }
 .roll { flex-direction: column; gap: 0; height: 4rem; padding: 0; }
+.roll.hinted, .roll.hinted:enabled:hover { background: #ffd34e; }
 .roll svg { width: 2rem; height: 2rem; stroke-width: 3.5; }
 .roll kbd { padding: 0; border: 0; background: none; box-shadow: none; font: 0.75rem system-ui, sans-serif; }
 .tools { display: grid; gap: 0.2rem; grid-template-rows: 4rem auto; align-items: center; }

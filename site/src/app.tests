@@ -103,3 +103,25 @@ test "the keys don't roll anyone while the rules are open" {
   tab.press("d")
   expect text_of(tab, ".tally") == "1 roll · it can be done in 3"
 }
+
+test "following the hints solves a night, even after a detour" {
+  tab = open_night(22)
+  play(tab, "O>")
+  for _ in 0..6 {
+    if tab.is_visible("Skip to morning") { break }
+    tab.click("Hint")
+    tab.click(css(".hinted"))
+    expect tab.count(css(".hinted")) == 0
+  }
+
+  expect tab.is_visible("Skip to morning")
+}
+
+test "a hint counts the rolls that are left, or the rolls to take back" {
+  tab = open_night(7)
+  tab.press("h")
+  expect text_of(tab, ".news") == "Roll Ada right. Sleep is 4 rolls away."
+  play(tab, "O> O> O> O>")
+  tab.press("h")
+  expect text_of(tab, ".news") == "There's no sleep from here. Undo 1 roll."
+}

@@ -15,6 +15,7 @@ pub view Report() {
       :nothing => {}
       :rolled(turn) => "{narration.of_turn(game.night.bed, turn)}"
       :cat_objects => "That would disturb the cat, so nobody moves."
+      :hint(advice) => "{narration.of_advice(advice)}"
     }
   </p>
 }
@@ -36,6 +37,7 @@ pub view Controls() {
         <button disabled={@rolls == 0} on.click={game.restart()}>
           <Icon name={icons.rotate_ccw}/>"Restart"
         </button>
+        <button on.click={game.ask_for_hint()}><Icon name={icons.lamp}/>"Hint"</button>
       </div>
       <p class="tally">
         "{@rolls.with_noun("roll", "rolls")} · it can be done in {game.night.fewest_rolls()}"
@@ -66,6 +68,7 @@ view RollButton(who: Who, toward: Side) {
 
   <button
     class="roll"
+    class.hinted={game.news is :hint(:roll(next, _)) and next == @roll}
     aria-label={narration.of_roll(@roll)}
     disabled={game.status != :restless}
     on.click={game.roll(@roll)}

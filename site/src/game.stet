@@ -3,13 +3,14 @@ import ./attempt { Attempt }
 import ./calendar { nights }
 import ./diary
 import ./playback
+import ./solver { Advice }
 import ./turn { Roll, Turn }
 
 pub var night_index = diary.last_opened_index()
 pub var attempt = Attempt(nights[@night_index].bed, nights[@night_index].start)
 
 // What there is to tell the player about the last thing that they did.
-pub type News = nothing | rolled(Turn) | cat_objects
+pub type News = nothing | rolled(Turn) | cat_objects | hint(Advice)
 pub var news = News.nothing
 
 pub live night = nights[@night_index]
@@ -36,6 +37,8 @@ pub fn undo() {
   @attempt.undo()
   @news = :nothing
 }
+
+pub fn ask_for_hint() { @news = :hint(solver.advise(@attempt) else return) }
 
 pub fn restart() { open_night(@night_index) }
 

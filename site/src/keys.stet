@@ -5,7 +5,7 @@ import ./game
 import ./narration
 import ./turn { Roll, every_roll }
 
-pub type Action = roll(Roll) | undo | restart
+pub type Action = roll(Roll) | undo | restart | hint
 
 pub table for_roll(who: Who, toward: Side) -> Keys {
   :ada  | :left  => "a"
@@ -17,6 +17,7 @@ pub table for_roll(who: Who, toward: Side) -> Keys {
 pub const commands: List<Command<Action>> = every_roll.map(roll_command) + [
   Command { id: Action.undo, label: "Undo", keys: "z" },
   Command { id: Action.restart, label: "Restart", keys: "r" },
+  Command { id: Action.hint, label: "Hint", keys: "h" },
 ]
 
 fn roll_command(roll: Roll) -> Command<Action> {
@@ -35,5 +36,6 @@ pub fn press(event: KeyEvent) {
     :roll(roll) => game.roll(roll)
     :undo => game.undo()
     :restart => game.restart()
+    :hint => game.ask_for_hint()
   }
 }

@@ -1,6 +1,7 @@
 // Says in words what the picture shows.
 import ./bed { Bed, Row, Who }
 import ./position { Position }
+import ./solver { Advice }
 import ./turn { Roll, Stunt, Turn }
 
 pub fn of_roll(roll: Roll) -> Text { "Roll {roll.who.title} {roll.toward.name}" }
@@ -24,6 +25,14 @@ table verb(stunt: Stunt) -> Str {
   :is_spun   => "is spun by the taut cloth"
   :bounces   => "bounces off the spring"
   :recoils   => "recoils from those feet"
+}
+
+pub fn of_advice(advice: Advice) -> Text {
+  match advice {
+    :roll(next, rolls_left) =>
+      "{of_roll(next)}. Sleep is {rolls_left.with_noun("roll", "rolls")} away."
+    :undo(rolls) => "There's no sleep from here. Undo {rolls.with_noun("roll", "rolls")}."
+  }
 }
 
 // What's left to cover.

@@ -1,4 +1,5 @@
 // Finds the shortest way to sleep, for hints.
+import ./attempt { Attempt }
 import ./bed { Bed }
 import ./position { Position }
 import ./turn { Roll, every_roll, play }
@@ -25,4 +26,18 @@ pub fn shortest_solution(bed: Bed, start: Position) -> List<Roll>? {
   }
 
   none
+}
+
+pub type Advice = roll(next: Roll, rolls_left: Int) | undo(rolls: Int)
+
+// Returns none if they're already asleep.
+pub fn advise(attempt: Attempt) -> Advice? {
+  if shortest_solution(attempt.bed, attempt.position()) is some(rolls) {
+    return :roll(try rolls.first(), rolls.size)
+  }
+
+  // Once a night is hopeless it stays so, which lets this bisect for the mistake.
+  good_turns =
+    attempt.turns.partition_point(turn => shortest_solution(attempt.bed, turn.end) is not none)
+  :undo(attempt.turns.size - good_turns)
 }

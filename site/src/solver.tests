@@ -1,3 +1,4 @@
+import ./calendar { nights }
 import ./diagram
 
 test "it finds the shortest way" {
@@ -18,4 +19,17 @@ test "it finds no way if the blanket can't span the toddler" {
     .  #  #  #  .  .  .
     """)
   expect shortest_solution(bed, start) is none
+}
+
+test "advice to undo goes back to the last position that can be solved" (rolls: List<Roll>) {
+  night = nights[14]
+  var attempt = Attempt(night.bed, night.start)
+  for roll in rolls { _ = attempt.roll(roll) }
+  some(:undo(count)) = advise(attempt) else return
+  for _ in 0..count {
+    expect shortest_solution(night.bed, attempt.position()) is none
+    attempt.undo()
+  }
+
+  expect shortest_solution(night.bed, attempt.position()) is not none
 }
