@@ -1,6 +1,8 @@
 /* The drawings in src/art. Everything is black ink, except for the blanket and the cold. */
 .picture { display: block; width: 100%; max-height: 100cqh; overflow: visible; stroke-linecap: round; stroke-linejoin: round; }
 
+.night .picture { cursor: grab; touch-action: pan-y pinch-zoom; user-select: none; }
+
 .ink { fill: var(--ink); }
 .wash, .sheet { fill: var(--linen); }
 .grid { fill: none; stroke: var(--ink); stroke-width: 2; opacity: 0.16; }
@@ -25,6 +27,9 @@
 .icy .foot .wash { fill: #9fd3f2; }
 .snowflake circle { fill: var(--cold); stroke: var(--linen); stroke-width: 3; }
 .snowflake .ink, .highlight .ink { fill: var(--linen); }
+
+.forecast rect { fill: #ffd34e55; stroke: var(--ink); stroke-width: 4; stroke-dasharray: 2 10; }
+.forecast > g { opacity: 0.45; }
 
 .cat .wash { fill: var(--ink); }
 .cat .tail { transform-origin: 36px 10px; animation: swish 3s ease-in-out infinite alternate; }

@@ -1,6 +1,7 @@
 // The words and buttons under the bed.
 import icons { Icon }
 import widgets/shortcuts
+import ./aim
 import ./art/figure { resting_mood }
 import ./art/sleeper { Head }
 import ./bed { Side, Who }
@@ -12,7 +13,9 @@ import ./turn { Roll }
 pub view Report() {
   <p class="news" role="status">
     match game.news {
-      :nothing => {}
+      :nothing => if game.night_index == 0 {
+        "Drag a sleeper sideways, or use the buttons or their keys."
+      }
       :rolled(turn) => "{narration.of_turn(game.night.bed, turn)}"
       :cat_objects => "That would disturb the cat, so nobody moves."
       :hint(advice) => "{narration.of_advice(advice)}"
@@ -72,6 +75,8 @@ view RollButton(who: Who, toward: Side) {
     aria-label={narration.of_roll(@roll)}
     disabled={game.status != :restless}
     on.click={game.roll(@roll)}
+    on.pointerenter={if not event.touch { aim.hover(@roll) }}
+    on.pointerleave={aim.hover(none)}
   >
     <Icon name={if toward == :left { icons.chevron_left } else { icons.chevron_right }}/>
     <shortcuts.KeyCaps keys={keys.for_roll(who, toward)}/>

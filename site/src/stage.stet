@@ -1,4 +1,6 @@
 // The picture of the bed.
+import ./aim
+import ./art/forecast { Forecast }
 import ./art/frame { Frame }
 import ./art/layout
 import ./art/ring { Ring, Scuffle, Sunrise }
@@ -8,6 +10,7 @@ import ./bed { Who }
 import ./game
 import ./narration
 import ./playback
+import ./turn { Turn, play }
 
 pub view Stage() {
   live bed = game.night.bed
@@ -19,6 +22,10 @@ pub view Stage() {
       viewBox={layout.view_box(@bed)}
       role="img"
       aria-label={narration.of_picture(@bed, game.position)}
+      on.pointerdown={aim.grab(event)}
+      on.pointermove={aim.pull(event)}
+      on.pointerup={aim.release(event)}
+      on.pointercancel={aim.cancel()}
     >
       if playback.phase == :morning { <Sunrise bed={@bed}/> }
       <Scene
@@ -27,6 +34,7 @@ pub view Stage() {
         mood={mood_in(playback.phase)}
         is_cat_glaring={game.news == :cat_objects}
       />
+      if intended_turn() is some(turn) { <Forecast bed={@bed} turn={turn}/> }
       if playback.phase == :wrestling {
         <Ring bed={@bed}/>
         for who in Who.all {
@@ -35,6 +43,11 @@ pub view Stage() {
       }
     </svg>
   </div>
+}
+
+fn intended_turn() -> Turn? {
+  if game.status != :restless or playback.current is not none { return none }
+  play(game.night.bed, game.position, try aim.intended)
 }
 
 table mood_in(phase: playback.Phase) -> Mood? {
