@@ -4,6 +4,7 @@ import ./calendar { nights }
 import ./diary
 import ./playback
 import ./solver { Advice }
+import ./sound
 import ./turn { Roll, Turn }
 
 pub var night_index = diary.last_opened_index()
@@ -20,15 +21,25 @@ pub live status = @attempt.status()
 pub fn roll(chosen: Roll) {
   if @status != :restless { return }
   if @attempt.roll(chosen) and @attempt.turns.last() is some(turn) {
-    @news = :rolled(turn)
-    if @status == :asleep {
-      diary.note_solved(@night, @attempt.turns.size)
-      playback.show_winning_turn(turn, @attempt.turns)
-    } else {
-      playback.show_turn(turn)
-    }
+    announce(turn)
   } else {
     @news = :cat_objects
+    sound.make(:meow)
+  }
+}
+
+fn announce(turn: Turn) {
+  @news = :rolled(turn)
+  match @status {
+    :restless => playback.show_turn(turn)
+    :on_the_floor => {
+      playback.show_turn(turn)
+      sound.make(:splat)
+    }
+    :asleep => {
+      diary.note_solved(@night, @attempt.turns.size)
+      playback.show_winning_turn(turn, @attempt.turns)
+    }
   }
 }
 

@@ -1,6 +1,7 @@
 import icons { Icon }
 import ./art/lettering { Lettering }
 import ./dialogs
+import ./sound
 
 pub view Masthead() {
   <header class="masthead">
@@ -18,6 +19,9 @@ pub view Masthead() {
       </button>
       <button class="ghost" on.click={dialogs.open(:rules)}>
         <Icon name={icons.book_open}/>"Rules"
+      </button>
+      <button class="ghost" aria-pressed={sound.is_on} on.click={sound.toggle()}>
+        <Icon name={if sound.is_on { icons.volume_2 } else { icons.volume_x }}/>"Sound"
       </button>
     </div>
   </header>

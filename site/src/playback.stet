@@ -2,6 +2,7 @@
 // an animation short.
 import ./art/frame { Frame, frames_of }
 import ./commentary
+import ./sound
 import ./turn { Stunt, Turn }
 
 pub type Phase = night | wrestling | morning
@@ -44,12 +45,14 @@ action animate(beats: List<Frame>, bout: List<Frame>) {
   if not beats.is_empty() { await sleep(800ms) }
   await wrestle(bout)
   @phase = :morning
+  sound.make(:birdsong)
 }
 
 fn wrestle(bout: [Frame]) {
   @phase = :wrestling
   @current = Frame.still(bout[0].from)
   @call = commentary.opening
+  sound.make(:bell)
   await sleep(1s)
   for number, beat in bout {
     @call = commentary.call(beat.who, beat.stunt, number)
@@ -68,6 +71,7 @@ fn wrestle(bout: [Frame]) {
 }
 
 fn show_beat(beat: Frame, speed: F64 = 1.0) {
+  sound.make(:stunt(beat.stunt))
   if Window.matches_media("(prefers-reduced-motion: reduce)") { return }
   @current = beat
   var last_frame = await Window.next_frame(), progress = 0.0

@@ -1,0 +1,13 @@
+import test_tabs { open_tab, wait }
+import ./helpers { play }
+
+test "sound is off at first, and stays on once it's chosen" with test_tabs {
+  tab = open_tab("/")
+  expect tab.attribute("Sound", "aria-pressed") == "false"
+  tab.click("Sound")
+  tab.reload()
+  expect tab.attribute("Sound", "aria-pressed") == "true"
+  play(tab, "A> A> O<")
+  wait(10s)
+  expect tab.is_visible("Next night")
+}
