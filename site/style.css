@@ -79,3 +79,43 @@ button.ghost { border-color: transparent; background: none; color: inherit; }
 .tools { display: grid; gap: 0.2rem; grid-template-rows: 4rem auto; align-items: center; }
 .tools .row { justify-content: center; }
 .tally { font-size: 1rem; }
+
+@media (width < 50rem) {
+  .game { grid-template-rows: auto auto minmax(12rem, 1fr) auto; padding: 0.75rem 0.5rem; }
+  .masthead { justify-content: space-around; }
+  .marquee { min-height: 7.2rem; }
+  .marquee h2 { font-size: 1.4rem; }
+  .marquee > p, .news { font-size: 1rem; }
+  .bedside { min-height: 14.2rem; }
+  .bedside .row { justify-content: center; }
+  .news { min-height: 2.5em; line-height: 1.25; }
+  .controls { grid-template-columns: auto auto; gap: 0.5rem; justify-content: space-around; }
+  .pad { grid-template-columns: repeat(3, min(3.6rem, 13.5vw)); gap: 0.2rem; }
+  .warmth { display: flex; gap: 0.25em; justify-content: center; font-size: 0.85rem; }
+  .tools { grid-area: 2 / 1 / 3 / 3; grid-template-rows: auto auto; }
+  .tools button, .masthead button { padding-inline: 0.5em; }
+}
+
+/* On a phone that's held sideways, the bed goes between the two pads. */
+@media (height < 32rem) and (orientation: landscape) {
+  .game { grid-template: auto minmax(9rem, 1fr) auto auto / 11rem minmax(0, 1fr) 11rem; padding: 0.4rem 0.75rem; }
+  .masthead { align-content: start; justify-content: start; }
+  .masthead h1 svg { width: 10.5rem; }
+  .masthead .row { gap: 0; }
+  .masthead button { padding-inline: 0.3em; font-size: 0.9rem; }
+  .masthead button svg { display: none; }
+  .marquee { grid-area: 1 / 2 / 2 / 4; min-height: 4.4rem; }
+  .marquee h2 { font-size: 1.2rem; }
+  .marquee > p, .remark, .news, .tally, .warmth { min-height: 1.3em; font-size: 0.85rem; line-height: 1.3; }
+  .stage { grid-area: 2 / 2; }
+  .bedside, .controls { display: contents; }
+  .bedside > * { z-index: 1; grid-column: 1 / -1; justify-self: center; margin: 0; }
+  .news, .verdict { grid-row: 3; }
+  .pad { z-index: 1; grid-area: 2 / 1; grid-template-columns: repeat(3, 1fr); align-self: center; }
+  .pad.otto { grid-column: 3; }
+  .tools { z-index: 1; display: flex; grid-area: 4 / 1 / 5 / 4; gap: 1rem; justify-content: center; }
+}
+
+@media (hover: none) and (pointer: coarse) {
+  .roll kbd { display: none; }
+}

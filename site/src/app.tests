@@ -125,3 +125,18 @@ test "a hint counts the rolls that are left, or the rolls to take back" {
   tab.press("h")
   expect text_of(tab, ".news") == "There's no sleep from here. Undo 1 roll."
 }
+
+test "the bed and the controls fit on a phone, held either way" {
+  (width, height) = each((360, 640), (844, 390))
+  tab = open_night(23)
+  tab.resize(width, height)
+  for selector in [".picture", ".pad.ada", ".pad.otto", ".tools"] {
+    box = tab.bounding_box(css(selector))
+    expect box.x >= 0.0 and box.x + box.width <= F64(width) and box.y + box.height <= F64(height)
+  }
+}
+
+test "nothing that's pressed at random breaks the page" {
+  set_time_limit(120s)
+  open_night(each(1, 31)).run_random_steps(80)
+}
