@@ -28,7 +28,7 @@
 .snowflake circle { fill: var(--cold); stroke: var(--linen); stroke-width: 3; }
 .snowflake .ink, .highlight .ink { fill: var(--linen); }
 
-.forecast rect { fill: #ffd34e55; stroke: var(--ink); stroke-width: 4; stroke-dasharray: 2 10; }
+.forecast rect { fill: #ffd34e38; stroke: var(--ink); stroke-width: 4; stroke-dasharray: 2 10; }
 .forecast > g { opacity: 0.45; }
 
 .cat .wash { fill: var(--ink); }

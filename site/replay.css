@@ -2,6 +2,8 @@
 .game.wrestling { background: var(--ink); color: var(--linen); }
 .wrestling h1 { --ink: var(--linen); }
 .game.wrestling .news { background: none; }
+.wrestling .gap { --ink: #b5ab9c; }
+.wrestling .bedside > button { margin-top: 0.6rem; }
 .wrestling .picture { animation: quake 0.42s linear infinite; }
 
 .call {

@@ -59,4 +59,8 @@ test "pointing at a button shows the whole pileup, without playing it" {
   expect tab.is_disabled("Undo")
   tab.hover("Hint")
   expect tab.count(css(".forecast")) == 0
+  tab.hover("Roll Otto left")
+  tab.click("Roll Otto left")
+  wait(1s)
+  expect tab.count(css(".forecast")) == 0
 }

@@ -74,7 +74,10 @@ view RollButton(who: Who, toward: Side) {
     class.hinted={game.news is :hint(:roll(next, _)) and next == @roll}
     aria-label={narration.of_roll(@roll)}
     disabled={game.status != :restless}
-    on.click={game.roll(@roll)}
+    on.click={
+      aim.hover(none)
+      game.roll(@roll)
+    }
     on.pointerenter={if not event.touch { aim.hover(@roll) }}
     on.pointerleave={aim.hover(none)}
   >

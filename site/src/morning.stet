@@ -6,9 +6,10 @@ import ./diary
 import ./game
 import ./playback
 
+// The button comes first, so that a double click on it doesn't land on one of the morning's.
 pub view Ringside() {
-  <p class="news" role="status">"Both covered! Let's see that again."</p>
   <button autofocus on.click={playback.skip_to(:morning)}>"Skip to morning"</button>
+  <p class="news" role="status">"Both covered! Let's see that again."</p>
 }
 
 pub view Morning() {

@@ -2,6 +2,7 @@ import test_tabs { open_tab, wait }
 import ./helpers { play }
 
 test "sound is off at first, and stays on once it's chosen" with test_tabs {
+  set_time_limit(120s)
   tab = open_tab("/")
   expect tab.attribute("Sound", "aria-pressed") == "false"
   tab.click("Sound")

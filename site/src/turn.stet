@@ -1,5 +1,5 @@
 // One turn: a roll, and the pileup that it sets off.
-import ./bed { Bed, Side, Who }
+import ./bed { Bed, Row, Side, Who }
 import ./motion { CatDisturbed }
 import ./position { Position, has_same_cloth, toddler_length }
 
@@ -64,15 +64,14 @@ fn Turn.roll(edit self, bed: Bed, roll: Roll) {
   } else if is_shoved {
     @add(partner, :is_shoved, next)
   } else {
-    @add(roll.who, plain_stunt(@end, roll), next)
+    @add(roll.who, plain_stunt(@end, next, roll.who), next)
   }
 }
 
-fn plain_stunt(position: Position, roll: Roll) -> Stunt {
-  from = position.column(roll.who)
-  spoolings = position.stripes.map(stripe => stripe.spooling(roll.who, from, roll.toward))
-  if spoolings.has(:winds) { return :winds }
-  if spoolings.has(:pays_out) { :pays_out } else { :rolls }
+fn plain_stunt(before: Position, after: Position, who: Who) -> Stunt {
+  gained = Row.all.map(row => after.stripe(row).wraps_on(who) - before.stripe(row).wraps_on(who))
+  if gained.has(1) { return :winds }
+  if gained.has(-1) { :pays_out } else { :rolls }
 }
 
 // A sleeper who rolls on to the spring is thrown one square further. A fall ends the turn first, or

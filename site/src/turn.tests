@@ -349,3 +349,13 @@ test "a bounce doesn't push the toddler off after a parent" {
     """
   expect_turn(before, :otto, :left, [:is_shoved], after)
 }
+
+test "carrying a blanket that's all wound up isn't called winding" {
+  before = """
+    .  A  _  O  .
+    .  >3 .  .  .
+    .  >3 .  .  .
+    .  >3 .  .  .
+    """
+  expect play_from(before, :ada, :right)?.beats is some([Beat { stunt: :rolls, .. }])
+}
