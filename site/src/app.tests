@@ -140,3 +140,16 @@ test "nothing that's pressed at random breaks the page" {
   set_time_limit(120s)
   open_night(each(1, 31)).run_random_steps(80)
 }
+
+test "the cloth and each hazard are drawn where the night puts them" {
+  tab = open_night(31)
+  expect x_of(tab, ".pip") == 400.0 and x_of(tab, "g:has(> .spring)") == 550.0
+  expect tab.attribute(css("g:has(> .cat)"), "transform") == "translate(350 293)"
+  expect tab.count(css(".stripe.chest .patch")) == 4 and tab.count(css(".stripe.knees .patch")) == 5
+  expect x_of(tab, ".stripe.knees .cloth + .patch") == 100.0
+  expect tab.attribute(css(".sleeper.ada .chest .unwind"), "transform") == "scale(-1 1)"
+
+  hotel = open_night(24)
+  expect x_of(hotel, ".gap") == 350.0
+  expect hotel.count(css(".snowflake")) == 1 and hotel.count(css(".otto .snowflake")) == 1
+}

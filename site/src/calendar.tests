@@ -73,3 +73,10 @@ test "every position that a player can reach makes sense, and no cloth slides un
   // A hint may have to try each roll from all of these while the player waits.
   expect seen.count(position => position.status(night.bed) == :restless) < 3000
 }
+
+test "a solution that stops short, or goes on too long, doesn't count" {
+  for night in nights {
+    expect not Night { ..night, solution: night.solution[1..] }.is_solvable()
+    expect not Night { ..night, solution: night.solution + night.solution }.is_solvable()
+  }
+}

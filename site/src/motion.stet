@@ -49,6 +49,9 @@ fn would_yank_cat(bed: Bed, position: Position, who: Who, toward: Side) -> Bool 
 // Rolls a sleeper one square, winding or paying out each stripe that they grip.
 pub fn turn_over(bed: Bed, edit position: Position, who: Who, toward: Side) {
   claim has_same_cloth(position, old position)
+  claim if succeeds {
+    position.columns.get(who) == (old position).columns.get(who) + toward.step
+  }
 
   from = position.column(who)
   if would_yank_cat(bed, position, who, toward) { fail CatDisturbed {} }

@@ -63,6 +63,7 @@ pub fn Stripe.is_taut(self, who: Who, from: Int, toward: Side, held_at: Int) -> 
 // wound it all up already just carries it along. The caller deals with a taut stripe first.
 pub fn Stripe.wind(edit self, who: Who, from: Int, toward: Side) {
   claim cloth(self) == cloth(old self)
+  claim 0 <= @wraps.get(who).abs() - (old @wraps).get(who).abs() <= 1
   claim @wraps.get(who.partner()) == (old @wraps).get(who.partner())
 
   if @spooling(who, from, toward) != :winds { return }
