@@ -64,3 +64,12 @@ test "pointing at a button shows the whole pileup, without playing it" {
   wait(1s)
   expect tab.count(css(".forecast")) == 0
 }
+
+test "a button that was pointed at when the night was won leaves no sketch behind" {
+  tab = open_tab("/")
+  tab.hover("Roll Ada right")
+  for key in ["d", "d", "left"] { tab.press(key) }
+  tab.hover("Rules")
+  tab.press("r")
+  expect tab.count(css(".forecast")) == 0
+}

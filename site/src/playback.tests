@@ -1,5 +1,5 @@
-import test_tabs { css, open_tab, wait }
-import ./helpers { play, text_of, x_of }
+import test_tabs { becomes_true, css, open_tab, wait }
+import ./helpers { open_night, play, text_of, x_of }
 
 with test_tabs
 
@@ -57,4 +57,13 @@ test "in the morning, the match can be watched again or the night played again" 
   wait(10s)
   tab.click("Play again")
   expect text_of(tab, ".tally") == "0 rolls · it can be done in 3"
+}
+
+test "a recoil starts from where the roll before it ended" {
+  tab = open_night(13)
+  play(tab, "A>")
+  expect becomes_true(1s, () => tab.count(css(".sleeper.ada .startled")) == 1)
+  expect x_of(tab, ".sleeper.ada") > 300.0
+  wait(1s)
+  expect x_of(tab, ".sleeper.ada") == 150.0
 }
