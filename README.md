@@ -37,6 +37,11 @@ SPEC.md leaves the details open, so these are choices, as are shoves and the spr
   doesn't happen. A sleeper who ends up beside **cold feet** recoils two squares. **The toddler**
   takes up two squares, and passes on shoves. **The gap** is a fall for whoever stops there.
   **The spring** throws whoever lands on it one square further.
+- A turn has up to three stages: the roll with its shove or spin, then the roller's bounce off the
+  spring, then a recoil. **A fall by either sleeper cancels the stages after it.** So a roller whose
+  partner has just fallen stays on the spring, as Otto does if he starts night 27 by rolling right.
+  And after a fall nobody recoils, even from cold feet in the next square. A sleeper who's shoved,
+  spun or recoils on to the spring goes past it within that stage, so nothing cancels that.
 
 ## What's proved
 

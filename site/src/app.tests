@@ -85,6 +85,14 @@ test "taut cloth is drawn strained, and spins Otto out of three wraps and off th
   expect tab.count(css(".sleeper.otto .cocoon")) == 0
 }
 
+test "Otto stays on the spring when his roll has spun Ada off the bed" {
+  tab = open_night(27)
+  play(tab, "O>")
+  wait(2s)
+  expect text_of(tab, ".news") == "Ada is spun by the taut cloth. Ada is on the floor!"
+  expect x_of(tab, ".sleeper.otto") == 450.0 and x_of(tab, "g:has(> .spring)") == 450.0
+}
+
 test "a roll that the cat objects to isn't counted" {
   tab = open_night(8)
   expect text_of(tab, ".fold-tag") == "+2 | +2 | +2" and tab.count(css(".fold")) == 6

@@ -49,7 +49,10 @@ pub view Rulebook() {
     >
       <Cat is_glaring={false}/>
     </Rule>
-    <Rule name="Cold feet." text="Whoever ends up beside them recoils two squares.">
+    <Rule
+      name="Cold feet."
+      text="Whoever ends up beside them recoils two squares, unless someone has fallen."
+    >
       <g class="icy" transform="scale(1.4) translate(0 -426)"><Feet/></g>
     </Rule>
     <Rule name="Pip." text="The toddler takes up two squares, and passes on any shove.">
@@ -58,7 +61,12 @@ pub view Rulebook() {
     <Rule name="The gap." text="It's as bad as the floor, but a spin or a recoil can clear it.">
       <Ink class="gap" width={34} strokes="-16,-46 -14,0 -17,48 / 16,46 14,0 17,-48"/>
     </Rule>
-    <Rule name="The spring." text="Whoever lands on it goes one square further."><Spring/></Rule>
+    <Rule
+      name="The spring."
+      text="Whoever lands on it goes one square further, unless someone fell first."
+    >
+      <Spring/>
+    </Rule>
   </ul>
   <h3>"Keys"</h3>
   <shortcuts.Sheet commands={keys.commands}/>

@@ -84,7 +84,7 @@ fn Turn.bounce(edit self, bed: Bed, roll: Roll) {
   @add(roll.who, :bounces, next)
 }
 
-// A sleeper who ends up beside cold feet leaps two squares away.
+// A sleeper who ends up beside cold feet leaps two squares away, unless a fall has ended the turn.
 fn Turn.recoil(edit self, bed: Bed) {
   culprit = bed.cold_feet else return
   are_touching = @end.column(:otto) - @end.column(:ada) == 1

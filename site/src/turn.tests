@@ -350,6 +350,70 @@ test "a bounce doesn't push the toddler off after a parent" {
   expect_turn(before, :otto, :left, [:is_shoved], after)
 }
 
+test "nobody recoils from the cold feet of a partner who has fallen" {
+  before = """
+    .  _  _  A  O* .
+    #  .  .  .  .  .
+    #  .  .  .  .  .
+    #  .  .  .  .  .
+    """
+  after = """
+    .  _  _  _  A  O*
+    #  .  .  .  .  .
+    #  .  .  .  .  .
+    #  .  .  .  .  .
+    """
+  expect_turn(before, :ada, :right, [:is_shoved], after)
+}
+
+test "nobody recoils out of the gap" {
+  before = """
+    .  _  A  |  O* .
+    #  .  .  .  .  .
+    #  .  .  .  .  .
+    #  .  .  .  .  .
+    """
+  after = """
+    .  _  _  |A O* .
+    #  .  .  .  .  .
+    #  .  .  .  .  .
+    #  .  .  .  .  .
+    """
+  expect_turn(before, :ada, :right, [:rolls], after)
+}
+
+test "a fall in a bounce cancels the recoil" {
+  before = """
+    .  A  @  O* .
+    #  .  .  .  .
+    #  .  .  .  .
+    #  .  .  .  .
+    """
+  after = """
+    .  _  @  A  O*
+    #  .  .  .  .
+    #  .  .  .  .
+    #  .  .  .  .
+    """
+  expect_turn(before, :ada, :right, [:rolls, :bounces], after)
+}
+
+test "a partner who's spun on to the spring goes past it, even as the roller falls" {
+  before = """
+    .  A  O  @  _  .
+    .  #  #  .  .  .
+    .  #  #  .  .  .
+    .  #  #  .  .  .
+    """
+  after = """
+    A  _  _  @  O  .
+    <1 .  .  .  .  .
+    <1 .  .  .  .  .
+    <1 .  .  .  .  .
+    """
+  expect_turn(before, :ada, :left, [:is_spun], after)
+}
+
 test "carrying a blanket that's all wound up isn't called winding" {
   before = """
     .  A  _  O  .
