@@ -20,6 +20,11 @@ pub fn Side.opposite(self) -> Side {
   if self == :left { :right } else { :left }
 }
 
+// A distance toward one side, as a change of column.
+pub spec fn along(side: Side, squares: Int) -> Int {
+  if side == :left { -squares } else { squares }
+}
+
 // The rows that a sleeper lies along. The blanket has a stripe for each.
 pub type Row = chest | knees | toes
 

@@ -1,7 +1,7 @@
 // One stripe of the blanket. Each square of its cloth is lying flat, rucked up in a fold, or
 // wrapped around a sleeper. Only `wind` and `pay_out` can change a stripe, and they only move
 // squares from one of those places to another.
-import ./bed { Pair, Side, Who }
+import ./bed { Pair, Side, Who, along }
 
 pub type Stripe {
   // It lies flat over these columns and all between them.
@@ -14,6 +14,9 @@ pub type Stripe {
 }
   claim @left <= @right
   claim every fold in @folds { @left <= fold <= @right }
+  claim every later in 0..@folds.size {
+    every earlier in 0..later { @folds[earlier] <= @folds[later] }
+  }
 
 // Returns none if the stripe wouldn't be in one piece.
 pub fn Stripe.laid(left: Int, right: Int, folds: [Int], wraps: Pair) -> Stripe? {
@@ -25,6 +28,33 @@ pub fn Stripe.laid(left: Int, right: Int, folds: [Int], wraps: Pair) -> Stripe? 
 pub spec fn cloth(stripe: Stripe) -> Int {
   flat = stripe.right - stripe.left + 1
   flat + stripe.folds.size + stripe.wraps.ada.abs() + stripe.wraps.otto.abs()
+}
+
+// The folds in two columns, and in all between them.
+pub spec fn slack(stripe: Stripe, one_end: Int, other_end: Int) -> Int {
+  stripe.folds.count(fold => min(one_end, other_end) <= fold <= max(one_end, other_end))
+}
+
+// A roll pulls on a stripe if it goes the way that the wraps were wound, or if there are none and
+// it goes out past the edge.
+pub spec fn pulls(stripe: Stripe, who: Who, from: Int, toward: Side) -> Bool {
+  wraps = stripe.wraps.get(who)
+  if wraps == 0 { from == stripe.edge(toward) } else { along(toward, wraps) > 0 }
+}
+
+// A pull takes a square for the wrap, and another if it drags the edge along.
+pub spec fn squares_pulled(stripe: Stripe, from: Int, toward: Side) -> Int {
+  if from == stripe.edge(toward) { 2 } else { 1 }
+}
+
+// All of it is in wraps, but for one square to lie under.
+pub spec fn is_wound_up(stripe: Stripe) -> Bool {
+  stripe.left == stripe.right and stripe.folds.size == 0
+}
+
+// What's left of some wraps once `count` have come off. They never wind back on the other way.
+pub spec fn unwound(wraps: Int, count: Int) -> Int {
+  if wraps > 0 { max(wraps - count, 0) } else { min(wraps + count, 0) }
 }
 
 pub fn Stripe.covers(self, column: Int) -> Bool { @left <= column <= @right }
@@ -54,6 +84,10 @@ pub fn Stripe.spooling(self, who: Who, from: Int, toward: Side) -> Spooling {
 // Whether there's too little slack to wind, when the cloth is held at `held_at`. A wrap takes one
 // square, and a sleeper who drags the edge along takes another to lie under.
 pub fn Stripe.is_taut(self, who: Who, from: Int, toward: Side, held_at: Int) -> Bool {
+  claim result
+    == (pulls(self, who, from, toward)
+      and slack(self, from + along(toward, 1), held_at) < squares_pulled(self, from, toward))
+
   if @spooling(who, from, toward) != :winds { return false }
   needed = if from == @edge(toward) { 2 } else { 1 }
   @folds.count(fold => is_between(fold, from + toward.step, held_at)) < needed
@@ -62,9 +96,39 @@ pub fn Stripe.is_taut(self, who: Who, from: Int, toward: Side, held_at: Int) -> 
 // Winds a wrap on to a sleeper who rolls out of `from`, with cloth from behind them. One who has
 // wound it all up already just carries it along. The caller deals with a taut stripe first.
 pub fn Stripe.wind(edit self, who: Who, from: Int, toward: Side) {
+  spec before = old self
+  spec landing = from + along(toward, 1)
+  spec is_pulled = pulls(before, who, from, toward) and before.left <= from <= before.right
   claim cloth(self) == cloth(old self)
   claim 0 <= @wraps.get(who).abs() - (old @wraps).get(who).abs() <= 1
   claim @wraps.get(who.partner()) == (old @wraps).get(who.partner())
+  claim if not pulls(before, who, from, toward) { identical(self, before) }
+
+  // A pull winds exactly one wrap, unless there's no cloth left to wind.
+  claim if is_pulled {
+    @wraps.get(who)
+      == before.wraps.get(who) + along(toward, if is_wound_up(before) { 0 } else { 1 })
+  }
+
+  // The edge ahead moves only if it's dragged, and the sleeper stays under the stripe.
+  claim if is_pulled {
+    @edge(toward) == (if from == before.edge(toward) { landing } else { before.edge(toward) })
+      and @left <= landing <= @right
+  }
+
+  // The folds behind are used up first, starting with the nearest. Since no cloth is lost, the far
+  // edge makes up the rest.
+  claim if is_pulled {
+    every column: Int {
+      if along(toward, column - landing) <= 0 {
+        slack(self, landing, column)
+          == max(slack(before, landing, column) - squares_pulled(before, from, toward), 0)
+      } else {
+        slack(self, landing + along(toward, 1), column)
+          == slack(before, landing + along(toward, 1), column)
+      }
+    }
+  }
 
   if @spooling(who, from, toward) != :winds { return }
   to = from + toward.step
@@ -108,6 +172,16 @@ pub fn Stripe.pay_out(edit self, who: Who, toward: Side, fold_at: Int?) {
   claim cloth(self) == cloth(old self)
   claim @wraps.get(who).abs() == max((old @wraps).get(who).abs() - 1, 0)
   claim @wraps.get(who.partner()) == (old @wraps).get(who.partner())
+  claim @wraps.get(who) == unwound((old @wraps).get(who), 1)
+  claim if (old @wraps).get(who) == 0 {
+    identical(self, old self)
+  } else if fold_at is some(column) {
+    @left == old @left
+      and @right == old @right
+      and is_permutation(@folds, old @folds + [column.clamp(@left, @right)])
+  } else {
+    @folds == old @folds and @edge(toward) == (old self).edge(toward) + along(toward, 1)
+  }
 
   if @wraps.get(who) == 0 { return }
   @wraps.add(who, if @wraps.get(who) > 0 { -1 } else { 1 })
