@@ -6,6 +6,7 @@ import ./nights/hotel
 import ./nights/moving_in
 import ./nights/old_mattress
 import ./nights/toddler
+import ./sense { is_sensible }
 
 pub data Chapter { key title: Text, nights: List<Night> }
 
@@ -24,3 +25,8 @@ pub const nights: List<Night> = chapters.flat_map(chapter => chapter.nights)
 const are_all_solvable: Bool = nights.all(night => night.is_solvable())
 
 claim are_all_solvable
+
+// The claims about turns are for sensible positions, so every night has to start in one.
+const are_all_sensible: Bool = nights.all(night => is_sensible(night.bed, night.start))
+
+claim are_all_sensible

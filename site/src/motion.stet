@@ -1,7 +1,10 @@
 // The two ways that a sleeper moves, and what each does to the blanket. They either turn over by
 // choice, or are sent tumbling.
-import ./bed { Bed, Row, Side, Who }
+import ./bed { Bed, Row, Side, Who, along }
+import ./laws { landing, meets_cat, yanks, yanks_cat, yanks_partner }
 import ./position { Position, has_same_cloth }
+import ./sense { blanket_fits, stripe_fits }
+import ./stripe { unwound }
 
 // Nobody may cross the cat, or pull the cloth from under it.
 pub data CatDisturbed {}
@@ -11,6 +14,22 @@ data Hold { holder: Holder, column: Int }
 
 // The nearest thing that holds a stripe still, on one side of a sleeper.
 fn nearest_hold(bed: Bed, position: Position, who: Who, row: Row, side: Side) -> Hold? {
+  spec held = position.stripes[Int(row)]
+  spec here = position.columns.get(who)
+  spec there = position.columns.get(who.partner())
+  spec partner_holds = held.is_gripped(who.partner(), there) and along(side, there - here) > 0
+  claim if bed.cat is some(cat)
+      and cat.row == row
+      and held.covers(cat.column)
+      and along(side, cat.column - here) > 0
+      and not (partner_holds and along(side, cat.column - there) > 0) {
+    result == Hold { holder: :cat, column: cat.column }
+  } else if partner_holds {
+    result == Hold { holder: :partner, column: there }
+  } else {
+    result is none
+  }
+
   stripe = position.stripe(row)
   var holds = List<Hold>()
   if bed.cat is some(cat) and cat.row == row and stripe.covers(cat.column) {
@@ -29,6 +48,10 @@ fn nearest_hold(bed: Bed, position: Position, who: Who, row: Row, side: Side) ->
 
 // Whether a roll would need more cloth than the sleeper's partner leaves slack, in any stripe.
 pub fn would_yank_partner(bed: Bed, position: Position, who: Who, toward: Side) -> Bool {
+  // It overlooks a stripe that the cat holds nearer by, and then she stops the roll.
+  claim if result { yanks_partner(position, who, toward) }
+  claim if yanks_partner(position, who, toward) { result or yanks_cat(bed, position, who, toward) }
+
   from = position.column(who)
   Row.all.any(row => {
     stripe = position.stripe(row)
@@ -53,11 +76,26 @@ pub fn turn_over(bed: Bed, edit position: Position, who: Who, toward: Side) {
     position.columns.get(who) == (old position).columns.get(who) + toward.step
   }
 
+  claim others_stay(position, old position, who)
+  claim fails
+    == (yanks_cat(bed, old position, who, toward)
+      or bed.has_cat_at((old position).columns.get(who) + along(toward, 1)))
+  claim if succeeds and is_free_to_roll(bed, old position, who, toward) {
+    blanket_fits(bed, position)
+  }
+
   from = position.column(who)
   if would_yank_cat(bed, position, who, toward) { fail CatDisturbed {} }
   step(bed, edit position, who, toward)
-  for row in Row.all {
+  for done, row in Row.all {
     invariant has_same_cloth(position, old position)
+    invariant others_stay(position, old position, who)
+    invariant every later in done..3 { position.stripes[later] == (old position).stripes[later] }
+    invariant if is_free_to_roll(bed, old position, who, toward) {
+      every earlier in 0..done {
+        stripe_fits(bed, position.columns, position.stripes[earlier])
+      }
+    }
 
     match position.stripe(row).spooling(who, from, toward) {
       :winds => position.stripes[Int(row)].wind(who, from, toward)
@@ -70,14 +108,32 @@ pub fn turn_over(bed: Bed, edit position: Position, who: Who, toward: Side) {
 // Knocks a sleeper along, which unwinds a wrap of each stripe for each square. They fly over the
 // gap, and only the floor stops them early.
 pub fn tumble(bed: Bed, edit position: Position, who: Who, toward: Side, squares: Int) {
+  spec from = (old position).columns.get(who)
+  spec starts_well = squares >= 0 and -1 <= from <= bed.width and blanket_fits(bed, old position)
   claim has_same_cloth(position, old position)
+  claim others_stay(position, old position, who)
+  claim if succeeds and starts_well {
+    has_tumbled(bed, position, old position, who, toward, squares)
+  }
 
-  for _ in 0..squares {
+  for gone in 0..squares {
     invariant has_same_cloth(position, old position)
+    invariant others_stay(position, old position, who)
+    invariant if starts_well { has_tumbled(bed, position, old position, who, toward, gone) }
 
+    spec before = position
     if position.column(who) != bed.floor(toward) { step(bed, edit position, who, toward) }
-    for row in Row.all {
+    for done, row in Row.all {
       invariant has_same_cloth(position, old position)
+      invariant others_stay(position, old position, who)
+      invariant every later in done..3 { position.stripes[later] == before.stripes[later] }
+      invariant if starts_well {
+        every earlier in 0..done {
+          stripe_fits(bed, position.columns, position.stripes[earlier])
+            and position.stripes[earlier].wraps.get(who)
+              == unwound(before.stripes[earlier].wraps.get(who), 1)
+        }
+      }
 
       pay_out(bed, edit position, who, row, toward)
     }
@@ -92,7 +148,27 @@ fn step(bed: Bed, edit position: Position, who: Who, toward: Side) {
 // A wrap rucks up where the sleeper lies if the cloth ahead is held, and heaps up on the floor if
 // the stripe already reaches that far.
 fn pay_out(bed: Bed, edit position: Position, who: Who, row: Row, toward: Side) {
+  spec before = (old position).stripes[Int(row)]
+  spec here = (old position).columns.get(who)
+  spec there = (old position).columns.get(who.partner())
   claim has_same_cloth(position, old position)
+  claim position.columns == (old position).columns and others_stay(position, old position, who)
+  claim every other in 0..3 {
+    other == Int(row) or position.stripes[other] == (old position).stripes[other]
+  }
+
+  claim position.stripes[Int(row)].wraps.get(who) == unwound(before.wraps.get(who), 1)
+
+  // The stripe catches up with a sleeper who has just come out from under its edge.
+  claim if -1 <= before.left
+      and before.right <= bed.width
+      and -1 <= here <= bed.width
+      and (before.wraps.get(who.partner()) == 0 or before.covers(there))
+      and (before.wraps.get(who) == 0
+        or before.covers(here)
+        or here == before.edge(toward) + along(toward, 1)) {
+    stripe_fits(bed, position.columns, position.stripes[Int(row)])
+  }
 
   fold_at: Int? = if nearest_hold(bed, position, who, row, toward) is not none {
     position.column(who)
@@ -103,4 +179,46 @@ fn pay_out(bed: Bed, edit position: Position, who: Who, row: Row, toward: Side) 
   }
 
   position.stripes[Int(row)].pay_out(who, toward, fold_at)
+}
+
+// The partner keeps their place and their wraps, and the toddler stays put.
+spec fn others_stay(after: Position, before: Position, who: Who) -> Bool {
+  partner = who.partner()
+  after.columns.get(partner) == before.columns.get(partner)
+    and after.toddler == before.toddler
+    and every row in 0..3 {
+      after.stripes[row].wraps.get(partner) == before.stripes[row].wraps.get(partner)
+    }
+}
+
+// The roller is on the bed, and won't drag a stripe off a partner who's wrapped in it.
+pub spec fn is_free_to_roll(bed: Bed, position: Position, who: Who, toward: Side) -> Bool {
+  from = position.columns.get(who)
+  partner_at = position.columns.get(who.partner())
+  blanket_fits(bed, position)
+    and 0 <= from < bed.width
+    and partner_at != from
+    and every row in 0..3 {
+      stripe = position.stripes[row]
+      stripe.wraps.get(who.partner()) == 0 or not yanks(stripe, who, from, toward, partner_at)
+    }
+}
+
+// A sleeper has gone so many squares, and lost as many wraps, without meeting the cat.
+spec fn has_tumbled(
+  bed: Bed,
+  after: Position,
+  before: Position,
+  who: Who,
+  toward: Side,
+  squares: Int,
+) -> Bool {
+  from = before.columns.get(who)
+  to = after.columns.get(who)
+  to == landing(bed, from, toward, squares)
+    and not meets_cat(bed, from, to)
+    and blanket_fits(bed, after)
+    and every row in 0..3 {
+      after.stripes[row].wraps.get(who) == unwound(before.stripes[row].wraps.get(who), squares)
+    }
 }

@@ -2,6 +2,7 @@
 import ./bed { Bed, Row, Side, Who }
 import ./motion { CatDisturbed }
 import ./position { Position, has_same_cloth, toddler_length }
+import ./sense { is_playable, is_sensible, keeps_sides_of_cat }
 
 pub data Roll { who: Who, toward: Side }
 
@@ -26,9 +27,20 @@ pub type Turn {
   claim has_same_cloth(@end, @start)
   claim every beat in @beats { has_same_cloth(beat.position, @start) }
 
+// At every stage, nobody has passed through anyone or crossed the cat, and whoever's wrapped in a
+// stripe lies under it.
+pub spec fn makes_sense(bed: Bed, turn: Turn) -> Bool {
+  is_sensible(bed, turn.end)
+    and keeps_sides_of_cat(bed, turn.end, turn.start)
+    and every beat in turn.beats {
+      is_sensible(bed, beat.position) and keeps_sides_of_cat(bed, beat.position, turn.start)
+    }
+}
+
 // Returns none if any part of the turn would disturb the cat. Then none of it happens.
 pub fn play(bed: Bed, position: Position, roll: Roll) -> Turn? {
   claim if result is some(turn) { turn.start == position }
+  claim if is_playable(bed, position) and result is some(turn) { makes_sense(bed, turn) }
 
   var turn = Turn { start: position, end: position, beats: [] }
   {
@@ -50,6 +62,10 @@ fn Turn.add(edit self, who: Who, stunt: Stunt, take position: Position) {
 }
 
 fn Turn.roll(edit self, bed: Bed, roll: Roll) {
+  claim if succeeds and makes_sense(bed, old self) and is_playable(bed, old @end) {
+    makes_sense(bed, self)
+  }
+
   var next = @end
   partner = roll.who.partner()
   is_shoved = make_room(bed, edit next, roll)
@@ -77,6 +93,8 @@ fn plain_stunt(before: Position, after: Position, who: Who) -> Stunt {
 // A sleeper who rolls on to the spring is thrown one square further. A fall ends the turn first, or
 // the toddler could be pushed off after a parent.
 fn Turn.bounce(edit self, bed: Bed, roll: Roll) {
+  claim if succeeds and makes_sense(bed, old self) { makes_sense(bed, self) }
+
   if bed.spring != @end.column(roll.who) or @end.status(bed) == :on_the_floor { return }
   var next = @end
   _ = make_room(bed, edit next, roll)
@@ -86,6 +104,8 @@ fn Turn.bounce(edit self, bed: Bed, roll: Roll) {
 
 // A sleeper who ends up beside cold feet leaps two squares away, unless a fall has ended the turn.
 fn Turn.recoil(edit self, bed: Bed) {
+  claim if succeeds and makes_sense(bed, old self) { makes_sense(bed, self) }
+
   culprit = bed.cold_feet else return
   are_touching = @end.column(:otto) - @end.column(:ada) == 1
   if not are_touching or @end.status(bed) == :on_the_floor { return }
