@@ -1,10 +1,10 @@
 // The two ways that a sleeper moves, and what each does to the blanket. They either turn over by
 // choice, or are sent tumbling.
 import ./bed { Bed, Row, Side, Who, along }
-import ./laws { landing, meets_cat, yanks, yanks_cat, yanks_partner }
+import ./laws { landing, meets_cat, spooled, yanks, yanks_cat, yanks_partner }
 import ./position { Position, has_same_cloth }
 import ./sense { blanket_fits, stripe_fits }
-import ./stripe { unwound }
+import ./stripe { Stripe, unwound }
 
 // Nobody may cross the cat, or pull the cloth from under it.
 pub data CatDisturbed {}
@@ -82,6 +82,7 @@ pub fn turn_over(bed: Bed, edit position: Position, who: Who, toward: Side) {
       or bed.has_cat_at((old position).columns.get(who) + along(toward, 1)))
   claim if succeeds and is_free_to_roll(bed, old position, who, toward) {
     blanket_fits(bed, position)
+      and every row in 0..3 { has_spooled(position, old position, who, row, toward) }
   }
 
   from = position.column(who)
@@ -94,6 +95,7 @@ pub fn turn_over(bed: Bed, edit position: Position, who: Who, toward: Side) {
     invariant if is_free_to_roll(bed, old position, who, toward) {
       every earlier in 0..done {
         stripe_fits(bed, position.columns, position.stripes[earlier])
+          and has_spooled(position, old position, who, earlier, toward)
       }
     }
 
@@ -132,6 +134,7 @@ pub fn tumble(bed: Bed, edit position: Position, who: Who, toward: Side, squares
           stripe_fits(bed, position.columns, position.stripes[earlier])
             and position.stripes[earlier].wraps.get(who)
               == unwound(before.stripes[earlier].wraps.get(who), 1)
+            and spreads(position.stripes[earlier], before.stripes[earlier], who, toward)
         }
       }
 
@@ -158,6 +161,8 @@ fn pay_out(bed: Bed, edit position: Position, who: Who, row: Row, toward: Side) 
   }
 
   claim position.stripes[Int(row)].wraps.get(who) == unwound(before.wraps.get(who), 1)
+
+  claim spreads(position.stripes[Int(row)], before, who, toward)
 
   // The stripe catches up with a sleeper who has just come out from under its edge.
   claim if -1 <= before.left
@@ -220,5 +225,20 @@ spec fn has_tumbled(
     and blanket_fits(bed, after)
     and every row in 0..3 {
       after.stripes[row].wraps.get(who) == unwound(before.stripes[row].wraps.get(who), squares)
+        and spreads(after.stripes[row], before.stripes[row], who, toward)
     }
+}
+
+spec fn has_spooled(after: Position, before: Position, who: Who, row: Int, toward: Side) -> Bool {
+  require 0 <= row < 3
+
+  from = before.columns.get(who)
+  after.stripes[row].wraps.get(who) == spooled(before.stripes[row], who, from, toward)
+}
+
+// A stripe that a sleeper unwinds only spreads ahead of them, and only if they had any wraps.
+spec fn spreads(after: Stripe, before: Stripe, who: Who, toward: Side) -> Bool {
+  if before.wraps.get(who) == 0 { return after == before }
+  after.edge(toward.opposite()) == before.edge(toward.opposite())
+    and along(toward, after.edge(toward) - before.edge(toward)) >= 0
 }

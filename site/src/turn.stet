@@ -1,5 +1,6 @@
 // One turn: a roll, and the pileup that it sets off.
 import ./bed { Bed, Row, Side, Who }
+import ./laws { outcome_of }
 import ./motion { CatDisturbed }
 import ./position { Position, has_same_cloth, toddler_length }
 import ./sense { is_playable, is_sensible, keeps_sides_of_cat }
@@ -26,6 +27,8 @@ pub type Turn {
   // The blanket never gains or loses cloth, even in the middle of a pileup.
   claim has_same_cloth(@end, @start)
   claim every beat in @beats { has_same_cloth(beat.position, @start) }
+  // It ends where its last stage does.
+  claim @end == (@beats.last()?.position else @start)
 
 // At every stage, nobody has passed through anyone or crossed the cat, and whoever's wrapped in a
 // stripe lies under it.
@@ -41,6 +44,11 @@ pub spec fn makes_sense(bed: Bed, turn: Turn) -> Bool {
 pub fn play(bed: Bed, position: Position, roll: Roll) -> Turn? {
   claim if result is some(turn) { turn.start == position }
   claim if is_playable(bed, position) and result is some(turn) { makes_sense(bed, turn) }
+
+  // The stages are just those that the laws give, down to each sleeper's square and wraps.
+  claim if is_playable(bed, position) and result is some(turn) {
+    turn.beats.map(outcome_of) == laws.outcomes(bed, position, roll)
+  }
 
   var turn = Turn { start: position, end: position, beats: [] }
   {
@@ -63,7 +71,7 @@ fn Turn.add(edit self, who: Who, stunt: Stunt, take position: Position) {
 
 fn Turn.roll(edit self, bed: Bed, roll: Roll) {
   claim if succeeds and makes_sense(bed, old self) and is_playable(bed, old @end) {
-    makes_sense(bed, self)
+    makes_sense(bed, self) and goes_on(self, old self, laws.after_roll(bed, old @end, roll))
   }
 
   var next = @end
@@ -94,6 +102,9 @@ fn plain_stunt(before: Position, after: Position, who: Who) -> Stunt {
 // the toddler could be pushed off after a parent.
 fn Turn.bounce(edit self, bed: Bed, roll: Roll) {
   claim if succeeds and makes_sense(bed, old self) { makes_sense(bed, self) }
+  claim if succeeds and makes_sense(bed, old self) and (old @beats).last() is some(beat) {
+    goes_on(self, old self, laws.after_bounce(bed, outcome_of(beat), roll))
+  }
 
   if bed.spring != @end.column(roll.who) or @end.status(bed) == :on_the_floor { return }
   var next = @end
@@ -105,6 +116,9 @@ fn Turn.bounce(edit self, bed: Bed, roll: Roll) {
 // A sleeper who ends up beside cold feet leaps two squares away, unless a fall has ended the turn.
 fn Turn.recoil(edit self, bed: Bed) {
   claim if succeeds and makes_sense(bed, old self) { makes_sense(bed, self) }
+  claim if succeeds and makes_sense(bed, old self) and (old @beats).last() is some(beat) {
+    goes_on(self, old self, laws.after_recoil(bed, outcome_of(beat)))
+  }
 
   culprit = bed.cold_feet else return
   are_touching = @end.column(:otto) - @end.column(:ada) == 1
@@ -130,6 +144,14 @@ fn make_room(bed: Bed, edit position: Position, roll: Roll) -> Bool {
 
 // Nobody comes to rest on the spring.
 fn knock(bed: Bed, edit position: Position, who: Who, toward: Side, squares: Int) {
+  claim if succeeds
+      and squares >= 0
+      and sense.blanket_fits(bed, old position)
+      and -1 <= (old position).columns.get(who) <= bed.width {
+    laws.sleeper(position, who)
+      == laws.knocked(bed, laws.sleeper(old position, who), toward, squares)
+  }
+
   lands_on_spring = bed.spring == position.column(who) + squares * toward.step
   motion.tumble(
     bed,
@@ -138,4 +160,11 @@ fn knock(bed: Bed, edit position: Position, who: Who, toward: Side, squares: Int
     toward,
     if lands_on_spring { squares + 1 } else { squares },
   )
+}
+
+// A turn has gained a stage with this outcome, or is as it was if there's no outcome.
+spec fn goes_on(after: Turn, before: Turn, outcome: laws.Outcome?) -> Bool {
+  expected = outcome else return identical(after, before)
+  beat = after.beats.last() else return false
+  after.beats == before.beats + [beat] and outcome_of(beat) == expected
 }
