@@ -11,7 +11,7 @@ pub spec data Sleeper { column: Int, chest: Int, knees: Int, toes: Int }
 // What one stage of a turn does to someone, and how it leaves them, their partner and the toddler.
 pub spec data Outcome { who: Who, stunt: Stunt, mover: Sleeper, partner: Sleeper, toddler: Int? }
 
-spec fn Outcome.sleeper(self, who: Who) -> Sleeper {
+pub spec fn Outcome.sleeper(self, who: Who) -> Sleeper {
   if who == @who { @mover } else { @partner }
 }
 
@@ -128,12 +128,12 @@ pub spec fn knocked(bed: Bed, before: Sleeper, toward: Side, squares: Int) -> Sl
 }
 
 // The partner is ahead, with no empty square in between.
-spec fn shoves(from: Int, toward: Side, toddler: Int?, partner_at: Int) -> Bool {
+pub spec fn shoves(from: Int, toward: Side, toddler: Int?, partner_at: Int) -> Bool {
   partner_at == from + along(toward, if toddler is none { 1 } else { 3 })
 }
 
 // The toddler moves along if a sleeper steps into either of their two squares.
-spec fn nudged(toddler: Int?, from: Int, toward: Side) -> Int? {
+pub spec fn nudged(toddler: Int?, from: Int, toward: Side) -> Int? {
   column = try toddler
   to = from + along(toward, 1)
   if to == column or to == column + 1 { column + along(toward, 1) } else { column }
@@ -168,22 +168,17 @@ pub spec fn yanks(stripe: Stripe, who: Who, from: Int, toward: Side, held_at: In
     and slack(stripe, from + along(toward, 1), held_at) < squares_pulled(stripe, from, toward)
 }
 
+pub spec fn grips(stripe: Stripe, who: Who, column: Int) -> Bool {
+  stripe.wraps.get(who) != 0 or column == stripe.left or column == stripe.right
+}
+
 pub spec fn yanks_partner(position: Position, who: Who, toward: Side) -> Bool {
   partner_at = position.columns.get(who.partner())
   any row in 0..3 {
     stripe = position.stripes[row]
-    grips = stripe.wraps.get(who.partner()) != 0
-      or partner_at == stripe.left
-      or partner_at == stripe.right
-    grips and yanks(stripe, who, position.columns.get(who), toward, partner_at)
+    grips(stripe, who.partner(), partner_at)
+      and yanks(stripe, who, position.columns.get(who), toward, partner_at)
   }
-}
-
-pub spec fn yanks_cat(bed: Bed, position: Position, who: Who, toward: Side) -> Bool {
-  cat = bed.cat else return false
-  stripe = position.stripes[Int(cat.row)]
-  stripe.left <= cat.column <= stripe.right
-    and yanks(stripe, who, position.columns.get(who), toward, cat.column)
 }
 
 // Where a sleeper stops, since nobody goes further than the floor.
@@ -194,4 +189,42 @@ pub spec fn landing(bed: Bed, from: Int, toward: Side, squares: Int) -> Int {
 // Whether a move from one column to another would end on the cat's, or cross it.
 pub spec fn meets_cat(bed: Bed, from: Int, to: Int) -> Bool {
   bed.cat is some(cat) and (from < cat.column <= to or to <= cat.column < from)
+}
+
+// The cat objects if the roll tugs at her stripe, or if any stage takes a sleeper to her column.
+pub spec fn disturbs_cat(bed: Bed, start: Position, roll: Roll) -> Bool {
+  tugs_cat(bed, start, roll)
+    or any outcome in outcomes(bed, start, roll) { reaches_cat(bed, start, outcome) }
+}
+
+pub spec fn reaches_cat(bed: Bed, start: Position, outcome: Outcome) -> Bool {
+  meets_cat(bed, start.columns.ada, outcome.sleeper(:ada).column)
+    or meets_cat(bed, start.columns.otto, outcome.sleeper(:otto).column)
+}
+
+// A partner who's spun toward the cat sheds their wraps first. Those spread as far as her square,
+// if the stripe was short of it, and the rest become slack.
+pub spec fn tugs_cat(bed: Bed, start: Position, roll: Roll) -> Bool {
+  Roll { who, toward } = roll
+  cat = bed.cat else return false
+  if cat.column < -1 or cat.column > bed.width { return false }
+  stripe = start.stripes[Int(cat.row)]
+  from = start.columns.get(who)
+  is_partner_nearer = along(toward, start.columns.get(who.partner()) - cat.column) > 0
+  shed = if is_partner_nearer and yanks_partner(start, who, toward) {
+    stripe.wraps.get(who.partner()).abs()
+  } else {
+    0
+  }
+
+  spare = shed - shortfall(stripe, toward.opposite(), cat.column)
+  spare >= 0
+    and yanks(stripe, who, from, toward, cat.column)
+    and slack(stripe, from + along(toward, 1), cat.column) + spare
+      < squares_pulled(stripe, from, toward)
+}
+
+// How far an edge would have to spread to reach a column.
+pub spec fn shortfall(stripe: Stripe, side: Side, column: Int) -> Int {
+  max(if side == :left { stripe.left - column } else { column - stripe.right }, 0)
 }

@@ -1,10 +1,13 @@
 // The two ways that a sleeper moves, and what each does to the blanket. They either turn over by
 // choice, or are sent tumbling.
 import ./bed { Bed, Row, Side, Who, along }
-import ./laws { landing, meets_cat, spooled, yanks, yanks_cat, yanks_partner }
+import ./laws { landing, meets_cat, shortfall, spooled, yanks, yanks_partner }
 import ./position { Position, has_same_cloth }
 import ./sense { blanket_fits, stripe_fits }
-import ./stripe { Stripe, unwound }
+import ./stripe { Stripe, gains_fold, pulls, slack, squares_pulled, unwound }
+import ./turn { Roll }
+
+part proofs/motion
 
 // Nobody may cross the cat, or pull the cloth from under it.
 pub data CatDisturbed {}
@@ -114,8 +117,22 @@ pub fn tumble(bed: Bed, edit position: Position, who: Who, toward: Side, squares
   spec starts_well = squares >= 0 and -1 <= from <= bed.width and blanket_fits(bed, old position)
   claim has_same_cloth(position, old position)
   claim others_stay(position, old position, who)
+  claim if starts_well {
+    fails == meets_cat(bed, from, landing(bed, from, toward, squares))
+  }
+
   claim if succeeds and starts_well {
-    has_tumbled(bed, position, old position, who, toward, squares)
+    position.columns.get(who) == landing(bed, from, toward, squares)
+      and blanket_fits(bed, position)
+      and every row in 0..3 {
+        position.stripes[row].wraps.get(who)
+          == unwound((old position).stripes[row].wraps.get(who), squares)
+      }
+  }
+
+  claim if succeeds and starts_well and leaves_partner(bed, old position, who, toward) {
+    rolls_alike(bed, position, old position, who.partner(), toward, toward)
+      and rolls_alike(bed, position, old position, who.partner(), toward.opposite(), toward)
   }
 
   for gone in 0..squares {
@@ -123,23 +140,36 @@ pub fn tumble(bed: Bed, edit position: Position, who: Who, toward: Side, squares
     invariant others_stay(position, old position, who)
     invariant if starts_well { has_tumbled(bed, position, old position, who, toward, gone) }
 
-    spec before = position
     if position.column(who) != bed.floor(toward) { step(bed, edit position, who, toward) }
+    spec moved = position
     for done, row in Row.all {
       invariant has_same_cloth(position, old position)
-      invariant others_stay(position, old position, who)
-      invariant every later in done..3 { position.stripes[later] == before.stripes[later] }
+      invariant others_stay(position, old position, who) and position.columns == moved.columns
+      invariant every later in done..3 { position.stripes[later] == moved.stripes[later] }
       invariant if starts_well {
         every earlier in 0..done {
-          stripe_fits(bed, position.columns, position.stripes[earlier])
-            and position.stripes[earlier].wraps.get(who)
-              == unwound(before.stripes[earlier].wraps.get(who), 1)
-            and spreads(position.stripes[earlier], before.stripes[earlier], who, toward)
+          has_unwound(bed, position.stripes[earlier], old position, who, earlier, toward, gone + 1)
         }
       }
 
       pay_out(bed, edit position, who, row, toward)
+      proof if starts_well {
+        unwinds_further(bed, position.stripes[done], moved, old position, who, done, toward, gone)
+      }
     }
+  }
+
+  proof if starts_well and leaves_partner(bed, old position, who, toward) {
+    rolls_after_knock(bed, position, old position, who.partner(), toward, toward, squares)
+    rolls_after_knock(
+      bed,
+      position,
+      old position,
+      who.partner(),
+      toward.opposite(),
+      toward,
+      squares,
+    )
   }
 }
 
@@ -151,29 +181,14 @@ fn step(bed: Bed, edit position: Position, who: Who, toward: Side) {
 // A wrap rucks up where the sleeper lies if the cloth ahead is held, and heaps up on the floor if
 // the stripe already reaches that far.
 fn pay_out(bed: Bed, edit position: Position, who: Who, row: Row, toward: Side) {
-  spec before = (old position).stripes[Int(row)]
-  spec here = (old position).columns.get(who)
-  spec there = (old position).columns.get(who.partner())
-  claim has_same_cloth(position, old position)
-  claim position.columns == (old position).columns and others_stay(position, old position, who)
+  spec before = old position
+  claim has_same_cloth(position, before)
+  claim position.columns == before.columns and others_stay(position, before, who)
   claim every other in 0..3 {
-    other == Int(row) or position.stripes[other] == (old position).stripes[other]
+    other == Int(row) or position.stripes[other] == before.stripes[other]
   }
 
-  claim position.stripes[Int(row)].wraps.get(who) == unwound(before.wraps.get(who), 1)
-
-  claim spreads(position.stripes[Int(row)], before, who, toward)
-
-  // The stripe catches up with a sleeper who has just come out from under its edge.
-  claim if -1 <= before.left
-      and before.right <= bed.width
-      and -1 <= here <= bed.width
-      and (before.wraps.get(who.partner()) == 0 or before.covers(there))
-      and (before.wraps.get(who) == 0
-        or before.covers(here)
-        or here == before.edge(toward) + along(toward, 1)) {
-    stripe_fits(bed, position.columns, position.stripes[Int(row)])
-  }
+  claim has_paid_out(bed, position.stripes[Int(row)], before, who, Int(row), toward)
 
   fold_at: Int? = if nearest_hold(bed, position, who, row, toward) is not none {
     position.column(who)
@@ -184,61 +199,4 @@ fn pay_out(bed: Bed, edit position: Position, who: Who, row: Row, toward: Side) 
   }
 
   position.stripes[Int(row)].pay_out(who, toward, fold_at)
-}
-
-// The partner keeps their place and their wraps, and the toddler stays put.
-spec fn others_stay(after: Position, before: Position, who: Who) -> Bool {
-  partner = who.partner()
-  after.columns.get(partner) == before.columns.get(partner)
-    and after.toddler == before.toddler
-    and every row in 0..3 {
-      after.stripes[row].wraps.get(partner) == before.stripes[row].wraps.get(partner)
-    }
-}
-
-// The roller is on the bed, and won't drag a stripe off a partner who's wrapped in it.
-pub spec fn is_free_to_roll(bed: Bed, position: Position, who: Who, toward: Side) -> Bool {
-  from = position.columns.get(who)
-  partner_at = position.columns.get(who.partner())
-  blanket_fits(bed, position)
-    and 0 <= from < bed.width
-    and partner_at != from
-    and every row in 0..3 {
-      stripe = position.stripes[row]
-      stripe.wraps.get(who.partner()) == 0 or not yanks(stripe, who, from, toward, partner_at)
-    }
-}
-
-// A sleeper has gone so many squares, and lost as many wraps, without meeting the cat.
-spec fn has_tumbled(
-  bed: Bed,
-  after: Position,
-  before: Position,
-  who: Who,
-  toward: Side,
-  squares: Int,
-) -> Bool {
-  from = before.columns.get(who)
-  to = after.columns.get(who)
-  to == landing(bed, from, toward, squares)
-    and not meets_cat(bed, from, to)
-    and blanket_fits(bed, after)
-    and every row in 0..3 {
-      after.stripes[row].wraps.get(who) == unwound(before.stripes[row].wraps.get(who), squares)
-        and spreads(after.stripes[row], before.stripes[row], who, toward)
-    }
-}
-
-spec fn has_spooled(after: Position, before: Position, who: Who, row: Int, toward: Side) -> Bool {
-  require 0 <= row < 3
-
-  from = before.columns.get(who)
-  after.stripes[row].wraps.get(who) == spooled(before.stripes[row], who, from, toward)
-}
-
-// A stripe that a sleeper unwinds only spreads ahead of them, and only if they had any wraps.
-spec fn spreads(after: Stripe, before: Stripe, who: Who, toward: Side) -> Bool {
-  if before.wraps.get(who) == 0 { return after == before }
-  after.edge(toward.opposite()) == before.edge(toward.opposite())
-    and along(toward, after.edge(toward) - before.edge(toward)) >= 0
 }

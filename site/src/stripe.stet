@@ -57,6 +57,13 @@ pub spec fn unwound(wraps: Int, count: Int) -> Int {
   if wraps > 0 { max(wraps - count, 0) } else { min(wraps + count, 0) }
 }
 
+// A stripe has one more fold in this column, and lies as it did everywhere else.
+pub spec fn gains_fold(after: Stripe, before: Stripe, column: Int) -> Bool {
+  after.left == before.left
+    and after.right == before.right
+    and is_permutation(after.folds, before.folds + [column])
+}
+
 pub fn Stripe.covers(self, column: Int) -> Bool { @left <= column <= @right }
 
 pub fn Stripe.edge(self, side: Side) -> Int {
@@ -176,9 +183,7 @@ pub fn Stripe.pay_out(edit self, who: Who, toward: Side, fold_at: Int?) {
   claim if (old @wraps).get(who) == 0 {
     identical(self, old self)
   } else if fold_at is some(column) {
-    @left == old @left
-      and @right == old @right
-      and is_permutation(@folds, old @folds + [column.clamp(@left, @right)])
+    gains_fold(self, old self, column.clamp(@left, @right))
   } else {
     @folds == old @folds and @edge(toward) == (old self).edge(toward) + along(toward, 1)
   }

@@ -5,6 +5,8 @@ import ./motion { CatDisturbed }
 import ./position { Position, has_same_cloth, toddler_length }
 import ./sense { is_playable, is_sensible, keeps_sides_of_cat }
 
+part proofs/turn
+
 pub data Roll { who: Who, toward: Side }
 
 pub const every_roll = [
@@ -44,6 +46,7 @@ pub spec fn makes_sense(bed: Bed, turn: Turn) -> Bool {
 pub fn play(bed: Bed, position: Position, roll: Roll) -> Turn? {
   claim if result is some(turn) { turn.start == position }
   claim if is_playable(bed, position) and result is some(turn) { makes_sense(bed, turn) }
+  claim if is_playable(bed, position) { (result is none) == laws.disturbs_cat(bed, position, roll) }
 
   // The stages are just those that the laws give, down to each sleeper's square and wraps.
   claim if is_playable(bed, position) and result is some(turn) {
@@ -70,6 +73,12 @@ fn Turn.add(edit self, who: Who, stunt: Stunt, take position: Position) {
 }
 
 fn Turn.roll(edit self, bed: Bed, roll: Roll) {
+  claim if is_playable(bed, old @end) {
+    fails
+      == (laws.tugs_cat(bed, old @end, roll)
+        or laws.reaches_cat(bed, old @end, laws.after_roll(bed, old @end, roll)))
+  }
+
   claim if succeeds and makes_sense(bed, old self) and is_playable(bed, old @end) {
     makes_sense(bed, self) and goes_on(self, old self, laws.after_roll(bed, old @end, roll))
   }
@@ -77,12 +86,28 @@ fn Turn.roll(edit self, bed: Bed, roll: Roll) {
   var next = @end
   partner = roll.who.partner()
   is_shoved = make_room(bed, edit next, roll)
-  is_spun = motion.would_yank_partner(bed, next, roll.who, roll.toward)
-  if is_spun {
-    knock(bed, edit next, partner, roll.toward.opposite(), max(next.most_wraps(partner), 1))
+  proof if is_playable(bed, @end) {
+    prove laws.yanks_partner(next, roll.who, roll.toward)
+      == laws.yanks_partner(@end, roll.who, roll.toward)
+    prove if laws.yanks_partner(@end, roll.who, roll.toward) { next == @end }
+  }
+
+  is_spun = spin_if_taut(bed, edit next, roll)
+  proof if is_playable(bed, @end) {
+    prove not (is_shoved and is_spun)
+    prove is_ready(bed, next, @end, roll, is_spun) by { cases is_shoved }
   }
 
   motion.turn_over(bed, edit next, roll.who, roll.toward)
+  proof if is_playable(bed, @end) {
+    spec expected = laws.after_roll(bed, @end, roll)
+    prove not laws.tugs_cat(bed, @end, roll)
+    prove laws.sleeper(next, partner) == expected.sleeper(partner)
+    prove laws.sleeper(next, roll.who) == expected.sleeper(roll.who)
+    prove not laws.reaches_cat(bed, @end, expected) by { cases roll.who }
+    prove is_sensible(bed, next) and keeps_sides_of_cat(bed, next, @end)
+  }
+
   if is_spun {
     @add(partner, :is_spun, next)
   } else if is_shoved {
@@ -90,6 +115,26 @@ fn Turn.roll(edit self, bed: Bed, roll: Roll) {
   } else {
     @add(roll.who, plain_stunt(@end, next, roll.who), next)
   }
+}
+
+// Spins the partner away if a roll would yank them, and returns true if so.
+fn spin_if_taut(bed: Bed, edit position: Position, roll: Roll) -> Bool {
+  spec before = old position
+  spec is_taut = laws.yanks_partner(before, roll.who, roll.toward)
+  claim has_same_cloth(position, before)
+  claim if not is_taut { succeeds and not result and position == before }
+  claim if fails and is_playable(bed, before) {
+    laws.reaches_cat(bed, before, laws.after_roll(bed, before, roll))
+  }
+
+  claim if succeeds and is_taut and is_playable(bed, before) {
+    is_ready(bed, position, before, roll, result)
+  }
+
+  if not motion.would_yank_partner(bed, position, roll.who, roll.toward) { return false }
+  partner = roll.who.partner()
+  knock(bed, edit position, partner, roll.toward.opposite(), max(position.most_wraps(partner), 1))
+  true
 }
 
 fn plain_stunt(before: Position, after: Position, who: Who) -> Stunt {
@@ -101,6 +146,12 @@ fn plain_stunt(before: Position, after: Position, who: Who) -> Stunt {
 // A sleeper who rolls on to the spring is thrown one square further. A fall ends the turn first, or
 // the toddler could be pushed off after a parent.
 fn Turn.bounce(edit self, bed: Bed, roll: Roll) {
+  claim if makes_sense(bed, old self) and (old @beats).last() is some(beat) {
+    fails
+      == (laws.after_bounce(bed, outcome_of(beat), roll) is some(outcome)
+        and laws.reaches_cat(bed, old @end, outcome))
+  }
+
   claim if succeeds and makes_sense(bed, old self) { makes_sense(bed, self) }
   claim if succeeds and makes_sense(bed, old self) and (old @beats).last() is some(beat) {
     goes_on(self, old self, laws.after_bounce(bed, outcome_of(beat), roll))
@@ -115,6 +166,12 @@ fn Turn.bounce(edit self, bed: Bed, roll: Roll) {
 
 // A sleeper who ends up beside cold feet leaps two squares away, unless a fall has ended the turn.
 fn Turn.recoil(edit self, bed: Bed) {
+  claim if makes_sense(bed, old self) and (old @beats).last() is some(beat) {
+    fails
+      == (laws.after_recoil(bed, outcome_of(beat)) is some(outcome)
+        and laws.reaches_cat(bed, old @end, outcome))
+  }
+
   claim if succeeds and makes_sense(bed, old self) { makes_sense(bed, self) }
   claim if succeeds and makes_sense(bed, old self) and (old @beats).last() is some(beat) {
     goes_on(self, old self, laws.after_recoil(bed, outcome_of(beat)))
@@ -130,6 +187,23 @@ fn Turn.recoil(edit self, bed: Bed) {
 
 // Pushes along whoever's in the way of a roll, and returns true if that includes the partner.
 fn make_room(bed: Bed, edit position: Position, roll: Roll) -> Bool {
+  spec before = old position
+  spec from = before.columns.get(roll.who)
+  spec partner = laws.sleeper(before, roll.who.partner())
+  spec is_in_the_way = laws.shoves(from, roll.toward, before.toddler, partner.column)
+  spec pushed = if is_in_the_way { laws.knocked(bed, partner, roll.toward, 1) } else { partner }
+  claim has_same_cloth(position, before)
+  claim if is_playable(bed, before) { fails == laws.meets_cat(bed, partner.column, pushed.column) }
+  claim if succeeds and is_playable(bed, before) {
+    result == is_in_the_way
+      and laws.sleeper(position, roll.who) == laws.sleeper(before, roll.who)
+      and laws.sleeper(position, roll.who.partner()) == pushed
+      and position.toddler == laws.nudged(before.toddler, from, roll.toward)
+      and sense.blanket_fits(bed, position)
+      and motion.rolls_alike(bed, position, before, roll.who, roll.toward, roll.toward)
+      and (result or position.stripes == before.stripes)
+  }
+
   step = roll.toward.step
   var needed = position.column(roll.who) + step
   if position.toddler is some(toddler) and toddler <= needed < toddler + toddler_length {
@@ -144,13 +218,12 @@ fn make_room(bed: Bed, edit position: Position, roll: Roll) -> Bool {
 
 // Nobody comes to rest on the spring.
 fn knock(bed: Bed, edit position: Position, who: Who, toward: Side, squares: Int) {
-  claim if succeeds
-      and squares >= 0
-      and sense.blanket_fits(bed, old position)
-      and -1 <= (old position).columns.get(who) <= bed.width {
-    laws.sleeper(position, who)
-      == laws.knocked(bed, laws.sleeper(old position, who), toward, squares)
-  }
+  spec before = laws.sleeper(old position, who)
+  spec after = laws.knocked(bed, before, toward, squares)
+  spec starts_well =
+    squares >= 0 and -1 <= before.column <= bed.width and sense.blanket_fits(bed, old position)
+  claim if starts_well { fails == laws.meets_cat(bed, before.column, after.column) }
+  claim if starts_well and succeeds { laws.sleeper(position, who) == after }
 
   lands_on_spring = bed.spring == position.column(who) + squares * toward.step
   motion.tumble(
@@ -160,11 +233,4 @@ fn knock(bed: Bed, edit position: Position, who: Who, toward: Side, squares: Int
     toward,
     if lands_on_spring { squares + 1 } else { squares },
   )
-}
-
-// A turn has gained a stage with this outcome, or is as it was if there's no outcome.
-spec fn goes_on(after: Turn, before: Turn, outcome: laws.Outcome?) -> Bool {
-  expected = outcome else return identical(after, before)
-  beat = after.beats.last() else return false
-  after.beats == before.beats + [beat] and outcome_of(beat) == expected
 }
