@@ -21,6 +21,14 @@ test "every night starts awake, with three stripes of the same length" {
   }
 }
 
+// A pull would take such a fold for slack, though no turn can put one there.
+test "no night starts with a fold under the cat" {
+  for night in nights {
+    square = night.bed.cat else continue
+    expect night.start.stripe(square.row).folds_at(square.column) == 0
+  }
+}
+
 test "each night's solution is as short as can be" {
   night = nights[each(0..nights.size)]
   expect shortest_solution(night.bed, night.start)?.size == night.fewest_rolls()

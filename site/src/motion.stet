@@ -1,10 +1,12 @@
 // The two ways that a sleeper moves, and what each does to the blanket. They either turn over by
 // choice, or are sent tumbling.
-import ./bed { Bed, Row, Side, Who, along }
+import ./bed { Bed, Pair, Row, Side, Who, along }
 import ./laws { landing, meets_cat, shortfall, spooled, yanks, yanks_partner }
 import ./position { Position, has_same_cloth }
-import ./sense { blanket_fits, stripe_fits }
-import ./stripe { Stripe, gains_fold, pulls, slack, squares_pulled, unwound }
+import ./sense { blanket_fits, is_held_at, stays_pinned, stripe_fits }
+import ./stripe {
+  Stripe, cloth, cloth_splits_at, gains_fold, stays_past, pulls, slack, squares_pulled, unwound,
+}
 import ./turn { Roll }
 
 part proofs/motion
@@ -85,6 +87,7 @@ pub fn turn_over(bed: Bed, edit position: Position, who: Who, toward: Side) {
       or bed.has_cat_at((old position).columns.get(who) + along(toward, 1)))
   claim if succeeds and is_free_to_roll(bed, old position, who, toward) {
     blanket_fits(bed, position)
+      and stays_pinned(bed, position, old position)
       and every row in 0..3 { has_spooled(position, old position, who, row, toward) }
   }
 
@@ -96,16 +99,28 @@ pub fn turn_over(bed: Bed, edit position: Position, who: Who, toward: Side) {
     invariant others_stay(position, old position, who)
     invariant every later in done..3 { position.stripes[later] == (old position).stripes[later] }
     invariant if is_free_to_roll(bed, old position, who, toward) {
-      every earlier in 0..done {
+      stays_pinned(bed, position, old position) and every earlier in 0..done {
         stripe_fits(bed, position.columns, position.stripes[earlier])
           and has_spooled(position, old position, who, earlier, toward)
       }
     }
 
+    spec moved = position
     match position.stripe(row).spooling(who, from, toward) {
       :winds => position.stripes[Int(row)].wind(who, from, toward)
       :pays_out => pay_out(bed, edit position, who, row, toward)
       :slips => {}
+    }
+
+    proof if is_free_to_roll(bed, old position, who, toward) {
+      (after, before) = (position.stripes[done], moved.stripes[done])
+      prove stripe_fits(bed, position.columns, after)
+      prove has_spooled(position, old position, who, done, toward)
+      if bed.cat is some(cat) and cat.row == row and pulls(before, who, from, toward) {
+        holds_near_side(cat.column, after, before, position.columns, who)
+      }
+
+      prove stays_pinned(bed, position, moved)
     }
   }
 }
@@ -117,6 +132,10 @@ pub fn tumble(bed: Bed, edit position: Position, who: Who, toward: Side, squares
   spec starts_well = squares >= 0 and -1 <= from <= bed.width and blanket_fits(bed, old position)
   claim has_same_cloth(position, old position)
   claim others_stay(position, old position, who)
+  claim if succeeds and starts_well and not bed.has_cat_at(from) {
+    stays_pinned(bed, position, old position)
+  }
+
   claim if starts_well {
     fails == meets_cat(bed, from, landing(bed, from, toward, squares))
   }
@@ -139,12 +158,19 @@ pub fn tumble(bed: Bed, edit position: Position, who: Who, toward: Side, squares
     invariant has_same_cloth(position, old position)
     invariant others_stay(position, old position, who)
     invariant if starts_well { has_tumbled(bed, position, old position, who, toward, gone) }
+    invariant if starts_well and not bed.has_cat_at(from) {
+      stays_pinned(bed, position, old position)
+    }
 
     if position.column(who) != bed.floor(toward) { step(bed, edit position, who, toward) }
     spec moved = position
     for done, row in Row.all {
       invariant has_same_cloth(position, old position)
       invariant others_stay(position, old position, who) and position.columns == moved.columns
+      invariant if starts_well and not bed.has_cat_at(from) {
+        stays_pinned(bed, position, old position)
+      }
+
       invariant every later in done..3 { position.stripes[later] == moved.stripes[later] }
       invariant if starts_well {
         every earlier in 0..done {
@@ -188,6 +214,7 @@ fn pay_out(bed: Bed, edit position: Position, who: Who, row: Row, toward: Side) 
     other == Int(row) or position.stripes[other] == before.stripes[other]
   }
 
+  claim if is_trailing(bed, before, who, row, toward) { stays_pinned(bed, position, before) }
   claim has_paid_out(bed, position.stripes[Int(row)], before, who, Int(row), toward)
 
   fold_at: Int? = if nearest_hold(bed, position, who, row, toward) is not none {
@@ -199,4 +226,13 @@ fn pay_out(bed: Bed, edit position: Position, who: Who, row: Row, toward: Side) 
   }
 
   position.stripes[Int(row)].pay_out(who, toward, fold_at)
+  proof if bed.cat is some(cat) and cat.row == row and is_trailing(bed, before, who, row, toward) {
+    holds_near_side(
+      cat.column,
+      position.stripes[Int(row)],
+      before.stripes[Int(row)],
+      before.columns,
+      who,
+    )
+  }
 }

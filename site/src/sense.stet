@@ -1,7 +1,7 @@
 // What a position has to be like to make sense. turn.stet proves that no turn spoils any of this.
-import ./bed { Bed, Pair, Row, Who }
+import ./bed { Bed, Pair, Side, along }
 import ./position { Position, toddler_length }
-import ./stripe { Stripe }
+import ./stripe { Stripe, cloth_past }
 
 pub fn is_sensible(bed: Bed, position: Position) -> Bool {
   is_in_order(bed, position) and blanket_fits(bed, position)
@@ -36,9 +36,42 @@ pub spec fn is_playable(bed: Bed, position: Position) -> Bool {
     and bed.has_mattress_at(position.columns.otto)
 }
 
+pub spec fn could_follow(bed: Bed, after: Position, before: Position) -> Bool {
+  is_sensible(bed, after)
+    and keeps_sides_of_cat(bed, after, before)
+    and stays_pinned(bed, after, before)
+}
+
 // Each sleeper is on the same side of the cat in both positions.
 pub spec fn keeps_sides_of_cat(bed: Bed, a: Position, b: Position) -> Bool {
   cat = bed.cat else return true
   (a.columns.ada < cat.column) == (b.columns.ada < cat.column)
     and (a.columns.otto < cat.column) == (b.columns.otto < cat.column)
+}
+
+// If the cat was lying on her stripe she still is, and neither side of her has lost any of it.
+pub spec fn stays_pinned(bed: Bed, after: Position, before: Position) -> Bool {
+  cat = bed.cat else return true
+  row = Int(cat.row)
+  is_held_at(cat.column, after.stripes[row], after.columns, before.stripes[row], before.columns)
+}
+
+pub spec fn is_held_at(
+  column: Int,
+  after: Stripe,
+  columns: Pair,
+  before: Stripe,
+  were: Pair,
+) -> Bool {
+  if column < before.left or column > before.right { return true }
+  after.left <= column <= after.right
+    and share(after, columns, column, :left) >= share(before, were, column, :left)
+    and share(after, columns, column, :right) >= share(before, were, column, :right)
+}
+
+// All of a stripe that's on one side of a column, counting the wraps of whoever lies there.
+spec fn share(stripe: Stripe, sleepers: Pair, column: Int, side: Side) -> Int {
+  ada = if along(side, sleepers.ada - column) > 0 { stripe.wraps.ada.abs() } else { 0 }
+  otto = if along(side, sleepers.otto - column) > 0 { stripe.wraps.otto.abs() } else { 0 }
+  cloth_past(stripe, column, side) + ada + otto
 }

@@ -35,6 +35,32 @@ pub spec fn slack(stripe: Stripe, one_end: Int, other_end: Int) -> Int {
   stripe.folds.count(fold => min(one_end, other_end) <= fold <= max(one_end, other_end))
 }
 
+// The flat squares and folds that lie past a column, on one side of it.
+pub spec fn cloth_past(stripe: Stripe, column: Int, side: Side) -> Int {
+  if side == :left {
+    column - stripe.left + stripe.folds.count(fold => fold < column)
+  } else {
+    stripe.right - column + stripe.folds.count(fold => fold > column)
+  }
+}
+
+// A stripe still covers a column, with no more folds there, and as much cloth past it.
+pub spec fn stays_past(after: Stripe, before: Stripe, column: Int, side: Side) -> Bool {
+  after.left <= column <= after.right
+    and slack(after, column, column) <= slack(before, column, column)
+    and cloth_past(after, column, side) == cloth_past(before, column, side)
+}
+
+pub proof fn cloth_splits_at(stripe: Stripe, column: Int) {
+  claim cloth(stripe)
+    == cloth_past(stripe, column, :left)
+      + 1
+      + slack(stripe, column, column)
+      + cloth_past(stripe, column, :right)
+      + stripe.wraps.ada.abs()
+      + stripe.wraps.otto.abs()
+}
+
 // A roll pulls on a stripe if it goes the way that the wraps were wound, or if there are none and
 // it goes out past the edge.
 pub spec fn pulls(stripe: Stripe, who: Who, from: Int, toward: Side) -> Bool {
@@ -133,6 +159,18 @@ pub fn Stripe.wind(edit self, who: Who, from: Int, toward: Side) {
       } else {
         slack(self, landing + along(toward, 1), column)
           == slack(before, landing + along(toward, 1), column)
+      }
+    }
+  }
+
+  // No cloth moves ahead of the sleeper, or behind them past the slack that they need.
+  claim if is_pulled {
+    every column: Int {
+      side = if along(toward, column - landing) > 0 { toward } else { toward.opposite() }
+      is_slack =
+        side == toward or slack(before, landing, column) >= squares_pulled(before, from, toward)
+      if is_slack and before.left <= column <= before.right {
+        stays_past(self, before, column, side)
       }
     }
   }

@@ -3,7 +3,7 @@ import ./bed { Bed, Row, Side, Who }
 import ./laws { outcome_of }
 import ./motion { CatDisturbed }
 import ./position { Position, has_same_cloth, toddler_length }
-import ./sense { is_playable, is_sensible, keeps_sides_of_cat }
+import ./sense { could_follow, is_playable }
 
 part proofs/turn
 
@@ -32,14 +32,11 @@ pub type Turn {
   // It ends where its last stage does.
   claim @end == (@beats.last()?.position else @start)
 
-// At every stage, nobody has passed through anyone or crossed the cat, and whoever's wrapped in a
-// stripe lies under it.
+// At every stage, nobody has passed through anyone or crossed the cat, no cloth has slid from one
+// side of her to the other, and whoever's wrapped in a stripe lies under it.
 pub spec fn makes_sense(bed: Bed, turn: Turn) -> Bool {
-  is_sensible(bed, turn.end)
-    and keeps_sides_of_cat(bed, turn.end, turn.start)
-    and every beat in turn.beats {
-      is_sensible(bed, beat.position) and keeps_sides_of_cat(bed, beat.position, turn.start)
-    }
+  could_follow(bed, turn.end, turn.start)
+    and every beat in turn.beats { could_follow(bed, beat.position, turn.start) }
 }
 
 // Returns none if any part of the turn would disturb the cat. Then none of it happens.
@@ -105,7 +102,7 @@ fn Turn.roll(edit self, bed: Bed, roll: Roll) {
     prove laws.sleeper(next, partner) == expected.sleeper(partner)
     prove laws.sleeper(next, roll.who) == expected.sleeper(roll.who)
     prove not laws.reaches_cat(bed, @end, expected) by { cases roll.who }
-    prove is_sensible(bed, next) and keeps_sides_of_cat(bed, next, @end)
+    prove could_follow(bed, next, @end)
   }
 
   if is_spun {
@@ -122,6 +119,7 @@ fn spin_if_taut(bed: Bed, edit position: Position, roll: Roll) -> Bool {
   spec before = old position
   spec is_taut = laws.yanks_partner(before, roll.who, roll.toward)
   claim has_same_cloth(position, before)
+  claim if succeeds and is_playable(bed, before) { sense.stays_pinned(bed, position, before) }
   claim if not is_taut { succeeds and not result and position == before }
   claim if fails and is_playable(bed, before) {
     laws.reaches_cat(bed, before, laws.after_roll(bed, before, roll))
@@ -193,6 +191,7 @@ fn make_room(bed: Bed, edit position: Position, roll: Roll) -> Bool {
   spec is_in_the_way = laws.shoves(from, roll.toward, before.toddler, partner.column)
   spec pushed = if is_in_the_way { laws.knocked(bed, partner, roll.toward, 1) } else { partner }
   claim has_same_cloth(position, before)
+  claim if succeeds and is_playable(bed, before) { sense.stays_pinned(bed, position, before) }
   claim if is_playable(bed, before) { fails == laws.meets_cat(bed, partner.column, pushed.column) }
   claim if succeeds and is_playable(bed, before) {
     result == is_in_the_way

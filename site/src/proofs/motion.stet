@@ -18,6 +18,7 @@ pub spec fn is_free_to_roll(bed: Bed, position: Position, who: Who, toward: Side
   blanket_fits(bed, position)
     and 0 <= from < bed.width
     and partner_at != from
+    and not bed.has_cat_at(from)
     and every row in 0..3 {
       stripe = position.stripes[row]
       stripe.wraps.get(who.partner()) == 0 or not yanks(stripe, who, from, toward, partner_at)
@@ -255,4 +256,29 @@ proof fn fold_is_slack(after: Stripe, before: Stripe, column: Int, a: Int, b: In
   require gains_fold(after, before, column)
   claim slack(after, a, b)
     == slack(before, a, b) + (if min(a, b) <= column <= max(a, b) { 1 } else { 0 })
+}
+
+// A sleeper has stepped clear of the cat, and any stripe that they're wrapped in trails behind
+// them.
+spec fn is_trailing(bed: Bed, position: Position, who: Who, row: Row, toward: Side) -> Bool {
+  stripe = position.stripes[Int(row)]
+  here = position.columns.get(who)
+  not bed.has_cat_at(here)
+    and (stripe.wraps.get(who) == 0 or along(toward, here - stripe.edge(toward.opposite())) >= 0)
+    and (stripe.wraps.get(who.partner()) == 0 or stripe.covers(position.columns.get(who.partner())))
+    and -1 <= here <= bed.width
+}
+
+// No cloth is lost, so if the far side of a column keeps its share then so does the sleeper's.
+proof fn holds_near_side(column: Int, after: Stripe, before: Stripe, sleepers: Pair, who: Who) {
+  spec far_side = if sleepers.get(who) < column { Side.right } else { Side.left }
+
+  require sleepers.get(who) != column, cloth(after) == cloth(before)
+  require after.wraps.get(who.partner()) == before.wraps.get(who.partner())
+  require if before.left <= column <= before.right { stays_past(after, before, column, far_side) }
+
+  claim is_held_at(column, after, sleepers, before, sleepers)
+
+  cloth_splits_at(after, column)
+  cloth_splits_at(before, column)
 }
