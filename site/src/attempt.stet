@@ -1,7 +1,9 @@
 // One try at a night: the turns played so far, which can be taken back one at a time.
 import ./bed { Bed }
+import ./laws
 import ./position { Position, Status, has_same_cloth }
-import ./turn { Roll, Turn, play }
+import ./sense { is_sensible }
+import ./turn { Roll, Turn, makes_sense, play }
 
 pub type Attempt {
   pub readonly bed: Bed,
@@ -10,11 +12,21 @@ pub type Attempt {
 }
   // However the night goes, each stripe has the cloth that it had at bedtime.
   claim every turn in @turns { has_same_cloth(turn.end, @start) }
+  // Each turn starts where the one before it ended.
+  claim every index, turn in @turns {
+    turn.start == if index == 0 { @start } else { @turns[index - 1].end }
+  }
+  // A night that starts out sensible stays so.
+  claim if is_sensible(@bed, @start) {
+    every turn in @turns { makes_sense(@bed, turn) }
+  }
+  claim every method { @bed == old @bed and @start == old @start }
 
 pub fn Attempt.new(bed: Bed, start: Position) -> Attempt { Attempt { bed, start, turns: [] } }
 
 pub fn Attempt.position(self) -> Position {
   claim has_same_cloth(result, @start)
+  claim result == (@turns.last()?.end else @start)
 
   if @turns.last() is some(turn) { turn.end } else { @start }
 }
@@ -26,13 +38,35 @@ pub fn Attempt.roll(edit self, roll: Roll) -> Bool {
   claim result or identical(self, old self)
   claim if (old self).status() != :restless { not result }
 
+  // Only a fall, a win or the cat stops a roll.
+  claim if is_sensible(@bed, @start) and (old self).status() == :restless {
+    result == not laws.disturbs_cat(@bed, (old self).position(), roll)
+  }
+
+  claim if result {
+    play(@bed, (old self).position(), roll) is some(played) and @turns == old @turns + [played]
+  }
+
   if @status() != :restless { return false }
   turn = play(@bed, @position(), roll) else return false
   @turns.push(turn)
   true
 }
 
-pub fn Attempt.undo(edit self) { _ = @turns.pop() }
+pub fn Attempt.undo(edit self) {
+  claim is_undone(self, old self)
+
+  _ = @turns.pop()
+}
+
+// The last turn has gone, if there was one, and everything is back where that turn started.
+pub spec fn is_undone(after: Attempt, before: Attempt) -> Bool {
+  last = before.turns.last() else return after == before
+  after.bed == before.bed
+    and after.start == before.start
+    and after.turns + [last] == before.turns
+    and after.position() == last.start
+}
 
 // Nothing calls this. It states that undo reverses any roll exactly, whatever the roll set off.
 pub fn undo_reverses(before: Attempt, roll: Roll) -> Bool {

@@ -58,6 +58,11 @@ pub fn Position.status(self, bed: Bed) -> Status {
       }
   }
 
+  claim (result == :on_the_floor) == any who: Who {
+    column = @columns.get(who)
+    column < 0 or column >= bed.width or bed.gap == column
+  }
+
   if @has_fallen(bed, :ada) or @has_fallen(bed, :otto) { return :on_the_floor }
   if @is_snug(:ada) and @is_snug(:otto) { :asleep } else { :restless }
 }
