@@ -1,3 +1,4 @@
+import ./attempt
 import ./controls { Controls, Report }
 import ./dialogs { Dialogs }
 import ./game
@@ -7,6 +8,10 @@ import ./masthead { Masthead }
 import ./morning { Morning, Ringside }
 import ./playback
 import ./stage { Stage }
+
+// No button, key or task can play or undo a turn of the night in any other way.
+claim never uses attempt.Attempt.undo except [game.undo]
+claim never uses attempt.Attempt.roll except [game.roll]
 
 view Page() {
   <main class="game light {playback.phase.name}" on.keydown={keys.press(event)}>

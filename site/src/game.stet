@@ -1,5 +1,5 @@
 // The night that's being played, and everything that a player can do to it.
-import ./attempt { Attempt }
+import ./attempt { Attempt, is_undone }
 import ./calendar { nights }
 import ./diary
 import ./playback
@@ -44,9 +44,25 @@ fn announce(turn: Turn) {
 }
 
 pub fn undo() {
-  playback.rewind(@attempt.turns.last() else return)
-  @attempt.undo()
+  claim take_back.calls.size == 1
+  claim before playback.rewind(shown) {
+    any take_back() returned taken { taken == shown }
+  }
+
+
+  playback.rewind(take_back() else return)
   @news = :nothing
+}
+
+// Returns the turn that it took back, if there was one. It's apart from `undo` because a proof has
+// to suppose that starting an animation may change any var.
+fn take_back() -> Turn? {
+  claim is_undone(@attempt, old @attempt)
+  claim result == (old @attempt).turns.last()
+
+  turn = try @attempt.turns.last()
+  @attempt.undo()
+  turn
 }
 
 pub fn ask_for_hint() { @news = :hint(solver.advise(@attempt) else return) }
