@@ -140,3 +140,12 @@ test "in the middle of a roll, a wrap turns into a fold all at once" {
 
   expect counts == [(9, 0), (6, 3)]
 }
+
+test "no tag covers another, where a sleeper has both wraps and folds" {
+  tab = open_night(4)
+  tab.click("Roll Otto left")
+  wait(1s)
+  tags = tab.bounding_boxes(css(".picture .tag rect"))
+  expect tags.size == 6
+  for index, tag in tags { expect not tags[..index].any(other => other.overlaps(tag)) }
+}

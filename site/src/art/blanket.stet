@@ -44,8 +44,9 @@ pub view Pleats(count: Int) {
   }
 }
 
-pub view FoldTag(count: Int) {
-  <g class="tag fold-tag" transform="translate(0 15)">
+// The toes' roll is too short to have this above its own tag, so there it goes below.
+pub view FoldTag(row: Row, count: Int) {
+  <g class="tag fold-tag" transform="translate(0 {if row == :toes { 69 } else { 15 }})">
     <rect x="-22" y="-14" width="44" height="28" rx="12"/>
     <text y="8">"+{count}"</text>
   </g>

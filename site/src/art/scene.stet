@@ -76,7 +76,7 @@ view FoldTags(position: Position, row: Row) {
   for column in stripe.left..=stripe.right {
     if stripe.folds_at(column) == 0 { continue }
     <g transform="translate({center_x(column)} {top_y(row)})">
-      <FoldTag count={stripe.folds_at(column)}/>
+      <FoldTag row={row} count={stripe.folds_at(column)}/>
     </g>
   }
 }
