@@ -1,0 +1,96 @@
+// No claim covers a turn that panics, or says where all of the cloth lies after a whole turn. So
+// this plays on in beds that no night has, beside their reflections.
+import random
+import ./attempt { Attempt }
+import ./bed { Pair, Row, Square, Who }
+import ./position { toddler_length }
+import ./sense { is_sensible }
+import ./stripe { Stripe }
+import ./turn { Stunt, every_roll }
+
+type Dice { source: random.Rng }
+
+fn Dice.between(edit self, low: Int, high: Int) -> Int { low + @source.below(high - low + 1) }
+
+fn Dice.perhaps_below(edit self, limit: Int) -> Int? {
+  if @between(0, 2) == 0 { @between(0, limit - 1) } else { none }
+}
+
+fn Dice.bed(edit self) -> Bed {
+  width = @between(3, 9)
+  row = Row.all[@between(0, 2)]
+  Bed {
+    width,
+    cat: @perhaps_below(width).map(column => Square { column, row }),
+    cold_feet: @perhaps_below(2).map(index => Who.all[index]),
+    gap: @perhaps_below(width),
+    spring: @perhaps_below(width),
+  }
+}
+
+fn Dice.position(edit self, width: Int) -> Position {
+  ada = @between(0, width - 2)
+  columns = Pair { ada, otto: @between(ada + 1, width - 1) }
+  stripes = [@stripe(width, columns), @stripe(width, columns), @stripe(width, columns)]
+  Position { columns, stripes, toddler: @perhaps_below(width) }
+}
+
+fn Dice.stripe(edit self, width: Int, sleepers: Pair) -> Stripe {
+  left = @between(-1, width)
+  right = @between(left, width)
+  folds = List.filled_by(@between(0, 3), _ => @between(left, right))
+  var wraps = Pair {}
+  for who in Who.all {
+    if left <= sleepers.get(who) <= right { wraps.add(who, @between(-3, 3)) }
+  }
+
+  Stripe.laid(left, right, folds, wraps) else panic("the stripe is in pieces")
+}
+
+// Left and right change places, and so do Ada and Otto.
+fn reflection(bed: Bed, position: Position) -> (Bed, Position) {
+  last = bed.width - 1
+  mirrored_bed = Bed {
+    width: bed.width,
+    cat: bed.cat.map(cat => Square { ..cat, column: last - cat.column }),
+    cold_feet: bed.cold_feet.map(who => who.partner()),
+    gap: bed.gap.map(column => last - column),
+    spring: bed.spring.map(column => last - column),
+  }
+
+  [chest, knees, toes] = position.stripes
+  mirrored_position = Position {
+    columns: Pair { ada: last - position.columns.otto, otto: last - position.columns.ada },
+    stripes: [reflected(chest, last), reflected(knees, last), reflected(toes, last)],
+    toddler: position.toddler.map(column => bed.width - column - toddler_length),
+  }
+
+  (mirrored_bed, mirrored_position)
+}
+
+fn reflected(stripe: Stripe, last: Int) -> Stripe {
+  folds = stripe.folds.map(fold => last - fold)
+  wraps = Pair { ada: -stripe.wraps.otto, otto: -stripe.wraps.ada }
+  Stripe.laid(last - stripe.right, last - stripe.left, folds, wraps) else panic("it's in pieces")
+}
+
+test "any bed plays just as its reflection does, down to each fold" (seed: u32) {
+  var dice = Dice { source: random.new(seed) }, stunts = Set<Stunt>()
+  for _ in 0..1000 {
+    bed = dice.bed()
+    start = dice.position(bed.width)
+    if not is_sensible(bed, start) { continue }
+    (mirrored_bed, mirrored_start) = reflection(bed, start)
+    var attempt = Attempt(bed, start), mirror = Attempt(mirrored_bed, mirrored_start)
+    for _ in 0..6 {
+      roll = every_roll[dice.between(0, 3)]
+      mirrored_roll = Roll { who: roll.who.partner(), toward: roll.toward.opposite() }
+      expect attempt.roll(roll) == mirror.roll(mirrored_roll)
+      expect reflection(bed, attempt.position()).1 == mirror.position()
+    }
+
+    for beat in attempt.turns.flat_map(turn => turn.beats) { stunts.add(beat.stunt) }
+  }
+
+  expect stunts.size == Stunt.all.size
+}
