@@ -49,7 +49,6 @@ pub fn undo() {
     any take_back() returned taken { taken == shown }
   }
 
-
   playback.rewind(take_back() else return)
   @news = :nothing
 }

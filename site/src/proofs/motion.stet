@@ -120,10 +120,10 @@ proof fn unwinds_further(
     fold_at = if gains_fold(after, before, here) { here } else { bed.floor(toward) }
     partner_at = start.columns.get(who.partner())
     fold_is_slack(after, before, fold_at, partner_at - along(toward, 1), cat.column)
+
+    // The partner may be following this sleeper, and not leaving them.
     fold_is_slack(after, before, fold_at, partner_at + along(toward, 1), cat.column)
   }
-
-  prove sheds(bed, after, start, who, row, toward) by { cases toward }
 }
 
 spec fn has_spooled(after: Position, before: Position, who: Who, row: Int, toward: Side) -> Bool {
@@ -279,6 +279,7 @@ proof fn holds_near_side(column: Int, after: Stripe, before: Stripe, sleepers: P
 
   claim is_held_at(column, after, sleepers, before, sleepers)
 
-  cloth_splits_at(after, column)
+  // Split both totals at the column, and compare the parts.
   cloth_splits_at(before, column)
+  cloth_splits_at(after, column)
 }
