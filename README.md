@@ -30,12 +30,15 @@ SPEC.md leaves the details open, so these are choices, as are shoves and the spr
 - Cloth that's paid out toward a grip, the cat or the floor becomes a **fold**. Winding uses up the
   folds behind a sleeper before it moves the far edge.
 - Winding a stripe that the partner grips, without enough folds between them, **spins** the partner
-  away. They go a square for each wrap in their thickest stripe, and at least one.
+  away. Enough is one fold, or two to drag the edge as well. They go a square for each wrap in their
+  thickest stripe, and at least one.
 - Rolling into someone **shoves** them a square. Anyone who's knocked along unwinds a wrap of each
-  stripe for each square. After a fall, nobody rolls until it's undone.
-- **The cat** pins the cloth on her square, and can't be crossed. A turn that would disturb her
-  doesn't happen. A sleeper who ends up beside **cold feet** recoils two squares. **The toddler**
-  takes up two squares, and passes on shoves. **The gap** is a fall for whoever stops there.
+  stripe for each square, even if the floor stops them short. After a fall, nobody rolls until it's
+  undone.
+- **The cat** pins the cloth on her square, including a stripe that has just spread as far as her,
+  and neither sleeper can cross her. A turn that would disturb her doesn't happen. A sleeper who
+  ends up beside **cold feet** recoils two squares. **The toddler** takes up two squares along the
+  pillows, clear of the cat, and passes on shoves. **The gap** is a fall for whoever stops there.
   **The spring** throws whoever lands on it one square further.
 - A turn has up to three stages: the roll with its shove or spin, then the roller's bounce off the
   spring, then a recoil. **A fall by either sleeper cancels the stages after it.** So a roller whose
@@ -45,30 +48,73 @@ SPEC.md leaves the details open, so these are choices, as are shoves and the spr
 
 ## What's proved
 
-- **The blanket never gains or loses cloth.** In any bed, each stripe's flat squares, folds and
-  wraps add up to the same number after every turn, and after each stage of a pileup.
-- **Wraps are counted one at a time.** Winding a stripe adds at most one, paying it out removes
-  exactly one if there is one, and neither changes the partner's.
-- **All 31 nights can be solved.** The build plays each one's solution by the page's own rules, and
-  the claim is that they all end asleep.
+In any bed and any position:
+
+- **The blanket never gains or loses cloth.** Each stripe's flat squares, folds and wraps add up to
+  the same number after every turn, and after each stage of a pileup.
+- **Wraps are counted one at a time.** A sleeper who winds a stripe from under it gains exactly one
+  wrap, unless it's all wound up already. The cloth comes from the nearest folds behind them, and
+  then from the far edge. Paying out turns exactly one wrap, if there is one, into a fold or a flat
+  square. Neither changes the partner's wraps.
 - **Asleep means covered:** both on the mattress and under every stripe, with no toes in a wrap.
-- **Undo reverses any roll exactly,** whatever it set off. A roll that's refused changes nothing,
-  and every roll is refused once the night is won or someone has fallen.
+  A fall means that someone's on the floor or in the gap.
+- **Each turn starts where the one before it ended.** A roll that's refused changes nothing, and
+  every roll is refused once the night is won or someone has fallen.
+- **Undo reverses any roll exactly,** whatever it set off. The page's undo command does that just
+  once to the night that's being played, and no other code on the page undoes a turn.
+
+In any bed, from any *sensible* position. That's one in which Ada, any toddler and Otto lie in that
+order without overlapping, neither sleeper is in the cat's column, nothing is further out than the
+floor, and whoever's wrapped in a stripe lies under it.
+
+- **Every stage of every turn leaves the position sensible.** So nobody passes through anyone, and a
+  wrapped sleeper stays under their stripe.
+- **The cat isn't disturbed.** Neither sleeper crosses her. A stripe that she's lying on stays under
+  her, and none of it slides from one side of her to the other.
+- **Spins, shoves, bounces and recoils happen exactly when the rules above say.** The proof gives
+  the stages of a turn in order, and after each one, everyone's square and both sleepers' wraps of
+  each stripe. It compares the code with laws.stet, which states those rules separately.
+- **Over a whole turn,** the roller gains at most one wrap of each stripe, the partner gains none,
+  and whoever's spun has none left. Unless someone has fallen, nobody's left beside cold feet, or on
+  a spring that was clear.
+- **A roll is refused only for a win, a fall or the cat,** and she objects exactly when it would tug
+  at her stripe or take a sleeper to her column.
+
+And of the 31 nights:
+
+- **All of them start in a sensible position, and can be solved.** The build plays each one's
+  solution by the page's own rules, and the claim is that they all end asleep.
+
+The proofs stop short of anything that's drawn, and say nothing about a turn that panics. The one
+about the page's undo command relies on Stet's experimental model of a page, and ends where the
+animation starts.
 
 ## What's only tested
 
-- Who moves where in a spin or a shove, and what each hazard does, by before-and-after diagrams.
-- In every position that can be reached in the 31 nights: nobody passes through anyone, a wrapped
-  sleeper is under their stripe, the toddler stays between the two, and no cloth slides under the cat.
-- That each night's "fewest rolls" is the fewest, by search, and that hints lead to sleep.
-- The page itself: what it draws and says, its buttons, keys and drags, the replay, saved scores and
-  the fit on a phone. The tests run with sound on once, but nothing checks how it sounds.
+- **That every wrap is countable in the picture.** The tests count its bands, pleats and flat
+  squares, read its tags, and get the whole position back. They do that after each roll of every
+  night's solution, of six aimless rolls in every night, and on the way to the most wraps, the
+  deepest heap and the longest stripe that today's nights allow. That no tag covers another is
+  checked in one position.
+- That the Undo button and Z run the undo command, and put back every stroke of the bed after
+  pileups of two and three stages.
+- Just where the folds and edges lie after a whole turn, by before-and-after diagrams. The proofs
+  give that for each single wind and pay-out. Generated beds also play the same as their
+  reflections.
+- That no turn panics, in those beds or in any position that can be reached in the 31 nights.
+- That no night starts with a fold under the cat, which a pull would take for slack.
+- That the nights are read correctly from their diagrams, that each one's "fewest rolls" is the
+  fewest, by search, and that hints lead to sleep.
+- The rest of the page: what it draws and says, its buttons, keys and drags, the replay, saved scores
+  and the fit on a phone. The tests run with sound on once, but nothing checks how it sounds.
 
 ## The code
 
 | In site/src | What it has |
 |-|-|
 | bed, stripe, position, motion, turn, attempt | The rules and their claims |
+| laws, sense, promises | What's claimed of a turn: its stages, what it never spoils, and how it ends |
+| proofs/ | Lemmas, which a reader of the claims can skip |
 | diagram, night, nights/, calendar, solver | The nights, drawn in text, and the search for hints |
 | game, playback, aim, diary, sound, keys | The page's state |
 | narration, commentary | Its words |
