@@ -73,3 +73,15 @@ test "a button that was pointed at when the night was won leaves no sketch behin
   tab.press("r")
   expect tab.count(css(".forecast")) == 0
 }
+
+// The browser takes the mouse away like this for a context menu, and never says that it was let go.
+test "a press on Ada that the browser takes over doesn't roll her at the next click" {
+  tab = open_tab("/")
+  picture = css(".picture")
+  tab.point_at(picture, x_over(0.0), 150.0)
+  tab.pointer_down()
+  tab.fire_event(picture, "lostpointercapture")
+  tab.point_at(picture, x_over(4.0), 150.0)
+  tab.pointer_up()
+  expect text_of(tab, ".tally") == "0 rolls · it can be done in 3"
+}
