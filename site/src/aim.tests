@@ -85,3 +85,30 @@ test "a press on Ada that the browser takes over doesn't roll her at the next cl
   tab.pointer_up()
   expect text_of(tab, ".tally") == "0 rolls · it can be done in 3"
 }
+
+type Interruption = nothing | capture_lost | canceled | fall_undone
+
+test "a drag is sketched and played only if nothing interrupts it, and the next drag is its own" {
+  set_time_limit(120s)
+  interruption = each(Interruption.all)
+  (from, to) = each((0.0, 1.0), (4.0, 3.0))
+  tab = open_tab("/")
+  picture = css(".picture")
+  tab.point_at(picture, x_over(from), 150.0)
+  tab.pointer_down()
+  tab.point_at(picture, x_over(to), 150.0)
+  match interruption {
+    :nothing => {}
+    :capture_lost => tab.fire_event(picture, "lostpointercapture")
+    :canceled => tab.fire_event(picture, "pointercancel")
+    :fall_undone => for key in ["right", "z"] { tab.press(key) }
+  }
+
+  wait(1s)
+  expect tab.is_visible(css(".forecast")) == (interruption == :nothing)
+  tab.pointer_up()
+  expect tab.is_enabled("Undo") == (interruption == :nothing)
+  tab.press("z")
+  drag_through(tab, [4.0, 3.0])
+  expect x_of(tab, ".sleeper.ada") == 50.0 and x_of(tab, ".sleeper.otto") == 350.0
+}
