@@ -48,6 +48,12 @@ pub fn release(event: PointerEvent) {
 
 pub fn cancel() { @drag = none }
 
+// A context menu takes the mouse away without a release or a cancel. A finger always ends with one
+// of those, and a second finger that lifts mustn't end the first one's drag.
+pub fn lose(event: PointerEvent) {
+  if not event.touch { cancel() }
+}
+
 fn roll_of(held: Drag) -> Roll? { Roll { who: held.who, toward: try held.toward } }
 
 fn picture_x(event: PointerEvent) -> F64 {

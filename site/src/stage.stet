@@ -26,6 +26,7 @@ pub view Stage() {
       on.pointermove={aim.pull(event)}
       on.pointerup={aim.release(event)}
       on.pointercancel={aim.cancel()}
+      on.lostpointercapture={aim.lose(event)}
     >
       if playback.phase == :morning { <Sunrise bed={@bed}/> }
       <Scene
