@@ -93,6 +93,15 @@ test "Otto stays on the spring when his roll has spun Ada off the bed" {
   expect x_of(tab, ".sleeper.otto") == 450.0 and x_of(tab, "g:has(> .spring)") == 450.0
 }
 
+test "a bounce that shoves Otto says so, and startles him" {
+  tab = open_night(28)
+  play(tab, "A>")
+  expect text_of(tab, ".news")
+    == "Ada rolls over. Ada bounces off the spring. Otto is shoved along."
+  wait(500ms)
+  expect tab.count(css(".sleeper.otto .startled")) == 1
+}
+
 test "a roll that the cat objects to isn't counted" {
   tab = open_night(8)
   expect text_of(tab, ".fold-tag") == "+2 | +2 | +2" and tab.count(css(".fold")) == 6
