@@ -1,7 +1,7 @@
 import ./bed { Bed, Row, Who }
+import ./helpers { every_turn }
 import ./position { Position, toddler_length }
 import ./solver { shortest_solution }
-import ./turn { every_roll, play }
 
 expect nights.size == 31
 expect Set.of(nights.map(night => night.title)).size == nights.size
@@ -64,21 +64,16 @@ fn cloth_left_of_cat(bed: Bed, position: Position) -> Int? {
 test "every position that a player can reach makes sense, and no cloth slides under the cat" {
   set_time_limit(120s)
   night = nights[each(0..nights.size)]
-  var seen = Set.of([night.start]), pending: List<Position> = [night.start]
-  while pending.pop() is some(position) {
-    expect_sensible(night.bed, position)
-    if position.status(night.bed) != :restless { continue }
-    pinned = cloth_left_of_cat(night.bed, position)
-    for roll in every_roll {
-      turn = play(night.bed, position, roll) else continue
-      expect pinned is none or pinned == cloth_left_of_cat(night.bed, turn.end)
-      if seen.has(turn.end) { continue }
-      seen.add(turn.end)
-      pending.push(turn.end)
-    }
+  expect_sensible(night.bed, night.start)
+  turns = every_turn(night)
+  for (_, turn) in turns {
+    expect_sensible(night.bed, turn.end)
+    pinned = cloth_left_of_cat(night.bed, turn.start)
+    expect pinned is none or pinned == cloth_left_of_cat(night.bed, turn.end)
   }
 
   // A hint may have to try each roll from all of these while the player waits.
+  seen = Set.of([night.start] + turns.map(((_, turn)) => turn.end))
   expect seen.count(position => position.status(night.bed) == :restless) < 3000
 }
 

@@ -1,7 +1,27 @@
 import test_tabs { BrowserTab, css, open_tab }
 import ./calendar { nights }
 import ./narration
-import ./night { parse_rolls }
+import ./night { Night, parse_rolls }
+import ./position { Position }
+import ./turn { Roll, Turn, every_roll }
+
+// Every turn that a player can make in a night, from every position that they can reach.
+pub fn every_turn(night: Night) -> List<(Roll, Turn)> {
+  var seen = Set.of([night.start]), pending: List<Position> = [night.start]
+  var turns = List<(Roll, Turn)>()
+  while pending.pop() is some(position) {
+    if position.status(night.bed) != :restless { continue }
+    for roll in every_roll {
+      played = turn.play(night.bed, position, roll) else continue
+      turns.push((roll, played))
+      if seen.has(played.end) { continue }
+      seen.add(played.end)
+      pending.push(played.end)
+    }
+  }
+
+  turns
+}
 
 pub fn open_night(number: Int) -> BrowserTab {
   tab = open_tab("/")
