@@ -1,4 +1,4 @@
-import test_tabs { css, open_tab, wait }
+import test_tabs { becomes_true, css, open_tab, wait }
 import ./helpers { open_night, play, text_of, x_of }
 
 with test_tabs
@@ -98,8 +98,7 @@ test "a bounce that shoves Otto says so, and startles him" {
   play(tab, "A>")
   expect text_of(tab, ".news")
     == "Ada rolls over. Ada bounces off the spring. Otto is shoved along."
-  wait(500ms)
-  expect tab.count(css(".sleeper.otto .startled")) == 1
+  expect becomes_true(1s, () => tab.count(css(".sleeper.otto .startled")) == 1)
 }
 
 test "a roll that the cat objects to isn't counted" {

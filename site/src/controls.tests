@@ -23,7 +23,7 @@ const pileups = [
     night: 30,
     lead_up: "O<",
     roll: "A>",
-    news: "Otto is shoved along. Ada bounces off the spring.",
+    news: "Otto is shoved along. Ada bounces off the spring. Otto is shoved along.",
   },
   Pileup {
     night: 12,

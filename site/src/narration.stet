@@ -1,4 +1,5 @@
 // Says in words what the picture shows.
+import ./art/frame { Frame, frames_of }
 import ./bed { Bed, Row, Who }
 import ./position { Position }
 import ./solver { Advice }
@@ -7,7 +8,7 @@ import ./turn { Roll, Stunt, Turn }
 pub fn of_roll(roll: Roll) -> Text { "Roll {roll.who.title} {roll.toward.name}" }
 
 pub fn of_turn(bed: Bed, turn: Turn) -> Text {
-  stunts = turn.beats.map(beat => "{beat.who.title} {verb(beat.stunt)}.")
+  stunts = frames_of(turn).map(of_beat)
   fallen = Who.all.filter(who => turn.end.has_fallen(bed, who))
   falls = fallen.map(who => {
     place = if bed.gap == turn.end.column(who) { "down the gap" } else { "on the floor" }
@@ -15,6 +16,12 @@ pub fn of_turn(bed: Bed, turn: Turn) -> Text {
   })
 
   (stunts + falls).join(" ")
+}
+
+fn of_beat(beat: Frame) -> Text {
+  var text = "{beat.who.title} {verb(beat.stunt)}."
+  if beat.bounces_into_partner() { text += " {beat.who.partner().title} {verb(:is_shoved)}." }
+  text
 }
 
 table verb(stunt: Stunt) -> Str {

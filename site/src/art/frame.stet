@@ -48,7 +48,13 @@ pub fn Frame.squares_moved(self, who: Who) -> Int { @to.column(who) - @from.colu
 pub fn Frame.angle(self, who: Who) -> F64 { tau * F64(@squares_moved(who)) * @eased() }
 
 pub fn Frame.is_thrown(self, who: Who) -> Bool {
-  who == @who and @stunt is :is_shoved | :is_spun | :bounces | :recoils
+  if who != @who { return @bounces_into_partner() }
+  @stunt is :is_shoved | :is_spun | :bounces | :recoils
+}
+
+// That shove is part of the bounce, and has no beat of its own.
+pub fn Frame.bounces_into_partner(self) -> Bool {
+  @stunt == :bounces and @squares_moved(@who.partner()) != 0
 }
 
 // How far off the mattress a sleeper is, from 0 to 1.
