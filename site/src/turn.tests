@@ -303,6 +303,16 @@ test "nobody pulls cloth from under the cat" {
   expect play_from(before, :ada, :left) is none
 }
 
+test "folds that the cat is lying on aren't slack" {
+  before = """
+    .  _  A  _    _  O  .
+    .  .  #  ###c #  .  .
+    .  .  #  #    #  .  .
+    .  .  #  #    #  .  .
+    """
+  expect play_from(before, :ada, :left) is none
+}
+
 test "nobody is spun across the cat" {
   before = """
     .  _  A  O  _  _  .
