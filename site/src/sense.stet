@@ -1,7 +1,7 @@
 // What a position has to be like to make sense. turn.stet proves that no turn spoils any of this.
 import ./bed { Bed, Pair, Side, along }
 import ./position { Position, toddler_length }
-import ./stripe { Stripe, cloth_past }
+import ./stripe { Stripe, cloth_past, slack }
 
 pub fn is_sensible(bed: Bed, position: Position) -> Bool {
   is_in_order(bed, position) and blanket_fits(bed, position)
@@ -49,7 +49,7 @@ pub spec fn keeps_sides_of_cat(bed: Bed, a: Position, b: Position) -> Bool {
     and (a.columns.otto < cat.column) == (b.columns.otto < cat.column)
 }
 
-// If the cat was lying on her stripe she still is, and neither side of her has lost any of it.
+// If the cat was lying on her stripe she still is, with as much of it under her and on each side.
 pub spec fn stays_pinned(bed: Bed, after: Position, before: Position) -> Bool {
   cat = bed.cat else return true
   row = Int(cat.row)
@@ -65,8 +65,9 @@ pub spec fn is_held_at(
 ) -> Bool {
   if column < before.left or column > before.right { return true }
   after.left <= column <= after.right
-    and share(after, columns, column, :left) >= share(before, were, column, :left)
-    and share(after, columns, column, :right) >= share(before, were, column, :right)
+    and slack(after, column, column) == slack(before, column, column)
+    and share(after, columns, column, :left) == share(before, were, column, :left)
+    and share(after, columns, column, :right) == share(before, were, column, :right)
 }
 
 // All of a stripe that's on one side of a column, counting the wraps of whoever lies there.
