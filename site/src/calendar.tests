@@ -21,7 +21,7 @@ test "every night starts awake, with three stripes of the same length" {
   }
 }
 
-// A pull would take such a fold for slack, though no turn can put one there.
+// She'd hide it from a player who's counting.
 test "no night starts with a fold under the cat" {
   for night in nights {
     square = night.bed.cat else continue

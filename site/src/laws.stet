@@ -218,10 +218,27 @@ pub spec fn tugs_cat(bed: Bed, start: Position, roll: Roll) -> Bool {
   }
 
   spare = shed - shortfall(stripe, toward.opposite(), cat.column)
-  spare >= 0
-    and yanks(stripe, who, from, toward, cat.column)
-    and slack(stripe, from + along(toward, 1), cat.column) + spare
+  spare >= 0 and tugs(stripe, who, from, toward, cat.column, spare)
+}
+
+// A roll away from the cat pulls more than is slack. The folds that she's lying on don't count.
+pub spec fn tugs(
+  stripe: Stripe,
+  who: Who,
+  from: Int,
+  toward: Side,
+  cat_at: Int,
+  spare: Int,
+) -> Bool {
+  along(toward, cat_at - from) < 0
+    and pulls(stripe, who, from, toward)
+    and slack(stripe, from + along(toward, 1), beside(cat_at, from)) + spare
       < squares_pulled(stripe, from, toward)
+}
+
+// The column next to the cat's, on a sleeper's side of her.
+pub spec fn beside(cat_at: Int, sleeper_at: Int) -> Int {
+  if sleeper_at < cat_at { cat_at - 1 } else { cat_at + 1 }
 }
 
 // How far an edge would have to spread to reach a column.

@@ -1,7 +1,7 @@
 // The two ways that a sleeper moves, and what each does to the blanket. They either turn over by
 // choice, or are sent tumbling.
 import ./bed { Bed, Pair, Row, Side, Who, along }
-import ./laws { landing, meets_cat, shortfall, spooled, yanks, yanks_partner }
+import ./laws { beside, landing, meets_cat, shortfall, spooled, yanks, yanks_partner }
 import ./position { Position, has_same_cloth }
 import ./sense { blanket_fits, is_held_at, stays_pinned, stripe_fits }
 import ./stripe {
@@ -71,7 +71,10 @@ fn would_yank_cat(bed: Bed, position: Position, who: Who, toward: Side) -> Bool 
   stripe = position.stripe(cat.row)
   from = position.column(who)
   is_behind = (cat.column - from) * toward.step < 0
-  is_behind and stripe.covers(cat.column) and stripe.is_taut(who, from, toward, cat.column)
+
+  // A fold that she's lying on isn't slack.
+  beside_her = cat.column + toward.step
+  is_behind and stripe.covers(cat.column) and stripe.is_taut(who, from, toward, beside_her)
 }
 
 // Rolls a sleeper one square, winding or paying out each stripe that they grip.

@@ -44,10 +44,10 @@ pub spec fn cloth_past(stripe: Stripe, column: Int, side: Side) -> Int {
   }
 }
 
-// A stripe still covers a column, with no more folds there, and as much cloth past it.
+// A stripe still covers a column, with the same folds there, and as much cloth past it.
 pub spec fn stays_past(after: Stripe, before: Stripe, column: Int, side: Side) -> Bool {
   after.left <= column <= after.right
-    and slack(after, column, column) <= slack(before, column, column)
+    and slack(after, column, column) == slack(before, column, column)
     and cloth_past(after, column, side) == cloth_past(before, column, side)
 }
 
@@ -167,9 +167,9 @@ pub fn Stripe.wind(edit self, who: Who, from: Int, toward: Side) {
   claim if is_pulled {
     every column: Int {
       side = if along(toward, column - landing) > 0 { toward } else { toward.opposite() }
-      is_slack =
-        side == toward or slack(before, landing, column) >= squares_pulled(before, from, toward)
-      if is_slack and before.left <= column <= before.right {
+      nearer = slack(before, landing, column + along(toward, 1))
+      is_slack = side == toward or nearer >= squares_pulled(before, from, toward)
+      if is_slack and column != landing and before.left <= column <= before.right {
         stays_past(self, before, column, side)
       }
     }

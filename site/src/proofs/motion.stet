@@ -119,10 +119,11 @@ proof fn unwinds_further(
       and after.folds != before.folds {
     fold_at = if gains_fold(after, before, here) { here } else { bed.floor(toward) }
     partner_at = start.columns.get(who.partner())
-    fold_is_slack(after, before, fold_at, partner_at - along(toward, 1), cat.column)
+    by_cat = beside(cat.column, partner_at)
+    fold_is_slack(after, before, fold_at, partner_at - along(toward, 1), by_cat)
 
     // The partner may be following this sleeper, and not leaving them.
-    fold_is_slack(after, before, fold_at, partner_at + along(toward, 1), cat.column)
+    fold_is_slack(after, before, fold_at, partner_at + along(toward, 1), by_cat)
   }
 }
 
@@ -144,7 +145,7 @@ pub spec fn yanks_cat(bed: Bed, position: Position, who: Who, toward: Side) -> B
   cat = bed.cat else return false
   stripe = position.stripes[Int(cat.row)]
   stripe.left <= cat.column <= stripe.right
-    and yanks(stripe, who, position.columns.get(who), toward, cat.column)
+    and laws.tugs(stripe, who, position.columns.get(who), toward, cat.column, 0)
 }
 
 // A sleeper who's knocked away from their partner and toward the cat sheds wraps of her stripe.
@@ -158,16 +159,17 @@ spec fn sheds(bed: Bed, after: Stripe, start: Position, who: Who, row: Int, towa
   if not leaves_partner(bed, start, who, toward) { return true }
   before = start.stripes[row]
   partner_at = start.columns.get(who.partner())
+  by_cat = beside(cat.column, partner_at)
   (following, leaving) = (partner_at + along(toward, 1), partner_at - along(toward, 1))
   if along(toward, cat.column - start.columns.get(who)) <= 0 {
-    return slack(after, following, cat.column) == slack(before, following, cat.column)
-      and slack(after, leaving, cat.column) == slack(before, leaving, cat.column)
+    return slack(after, following, by_cat) == slack(before, following, by_cat)
+      and slack(after, leaving, by_cat) == slack(before, leaving, by_cat)
   }
 
   shed = before.wraps.get(who).abs() - after.wraps.get(who).abs()
   spare = shed - shortfall(before, toward, cat.column)
   shortfall(after, toward, cat.column) == max(-spare, 0)
-    and slack(after, leaving, cat.column) == slack(before, leaving, cat.column) + max(spare, 0)
+    and slack(after, leaving, by_cat) == slack(before, leaving, by_cat) + max(spare, 0)
 }
 
 // A sleeper is on the bed, and heading away from their partner.
@@ -234,7 +236,7 @@ proof fn rolls_after_knock(
       and -1 <= cat.column <= bed.width
       and along(toward, cat.column - from) < 0 {
     (now, was) = (after.stripes[Int(cat.row)], before.stripes[Int(cat.row)])
-    to = from + along(toward, 1)
+    (to, by_cat) = (from + along(toward, 1), beside(cat.column, from))
     prove has_unwound(bed, now, before, who.partner(), Int(cat.row), away, squares)
     prove stripe_fits(bed, before.columns, was)
     if along(away, cat.column - partner_at) > 0 {
@@ -242,9 +244,9 @@ proof fn rolls_after_knock(
         - now.wraps.get(who.partner()).abs()
         - shortfall(was, away, cat.column)
       prove shortfall(now, away, cat.column) == max(-spare, 0)
-      prove slack(now, to, cat.column) == slack(was, to, cat.column) + max(spare, 0)
+      prove slack(now, to, by_cat) == slack(was, to, by_cat) + max(spare, 0)
     } else {
-      prove slack(now, to, cat.column) == slack(was, to, cat.column)
+      prove slack(now, to, by_cat) == slack(was, to, by_cat)
       prove now.covers(cat.column) == was.covers(cat.column)
     }
   }
