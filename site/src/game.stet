@@ -45,6 +45,8 @@ fn announce(turn: Turn) {
 
 pub fn undo() {
   claim take_back.calls.size == 1
+  claim never uses Attempt.undo except [take_back]
+  claim never uses open_night
   claim before playback.rewind(shown) {
     any take_back() returned taken { taken == shown }
   }
