@@ -1,8 +1,11 @@
 // No claim covers a turn that panics, or says where all of the cloth lies after a whole turn. So
-// this plays on in beds that no night has, beside their reflections.
+// this compares turns with a slow model and with their reflections, even in beds that no night has.
 import random
 import ./attempt { Attempt }
 import ./bed { Pair, Row, Square, Who }
+import ./calendar { nights }
+import ./helpers { every_turn }
+import ./model { Model }
 import ./position { toddler_length }
 import ./sense { is_sensible }
 import ./stripe { Stripe }
@@ -93,4 +96,30 @@ test "any bed plays just as its reflection does, down to each fold" (seed: u32) 
   }
 
   expect stunts.size == Stunt.all.size
+}
+
+fn expect_modeled(bed: Bed, position: Position) {
+  if position.status(bed) != :restless { return }
+  for roll in every_roll {
+    played = play(bed, position, roll).map(turn => Model(bed, turn.end))
+    expect played == Model(bed, position).after(roll)
+  }
+}
+
+test "every roll that a player can make leaves each layer of cloth where the model does" {
+  set_time_limit(120s)
+  night = nights[each(0..nights.size)]
+  for position in Set.of([night.start] + every_turn(night).map(((_, turn)) => turn.end)) {
+    expect_modeled(night.bed, position)
+  }
+}
+
+test "so does any roll in any bed" (seed: u32) {
+  set_time_limit(120s)
+  var dice = Dice { source: random.new(seed) }
+  for _ in 0..300 {
+    bed = dice.bed()
+    position = dice.position(bed.width)
+    if is_sensible(bed, position) { expect_modeled(bed, position) }
+  }
 }
