@@ -83,3 +83,7 @@ test "a solution that stops short, or goes on too long, doesn't count" {
     expect not Night { ..night, solution: night.solution + night.solution }.is_solvable()
   }
 }
+
+test "nor does one that ends on the floor" {
+  expect not Night { ..nights[0], solution: night.parse_rolls("O>") }.is_solvable()
+}

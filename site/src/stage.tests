@@ -141,11 +141,13 @@ test "in the middle of a roll, a wrap turns into a fold all at once" {
   expect counts == [(9, 0), (6, 3)]
 }
 
-test "no tag covers another, where a sleeper has both wraps and folds" {
-  tab = open_night(4)
-  tab.click("Roll Otto left")
+test "no tag covers another, where a sleeper has both wraps and folds, in bed or on either floor" {
+  set_time_limit(120s)
+  (number, rolls, count) = each((4, "O<", 6), (4, "A> O> O> A> O< A> A>", 6), (18, "A< O< O<", 9))
+  tab = open_night(number)
+  helpers.play(tab, rolls)
   wait(1s)
   tags = tab.bounding_boxes(css(".picture .tag rect"))
-  expect tags.size == 6
+  expect tags.size == count
   for index, tag in tags { expect not tags[..index].any(other => other.overlaps(tag)) }
 }
