@@ -28,10 +28,10 @@ SPEC.md leaves the details open, so these are choices, as are shoves and the spr
   the edge drags it along and winds on a wrap, which takes a square of cloth. Rolling on winds more,
   while there is any. Rolling back pays a wrap out ahead of them.
 - Cloth that's paid out toward a grip, the cat or the floor becomes a **fold**. Winding uses up the
-  folds behind a sleeper before it moves the far edge.
-- Winding a stripe that the partner grips, without enough folds between them, **spins** the partner
-  away. Enough is one fold, or two to drag the edge as well. They go a square for each wrap in their
-  thickest stripe, and at least one.
+  folds where a sleeper lands, and then those behind them, before it moves the far edge.
+- Winding a stripe away from a partner who grips it **spins** them, unless there are enough folds
+  from the square where the roller lands to the partner's. Enough is one fold, or two to drag the
+  edge as well. They go a square for each wrap in their thickest stripe, and at least one.
 - Rolling into someone **shoves** them a square. Anyone who's knocked along unwinds a wrap of each
   stripe for each square, even if the floor stops them short. After a fall, nobody rolls until it's
   undone.
@@ -53,9 +53,9 @@ In any bed and any position:
 - **The blanket never gains or loses cloth.** Each stripe's flat squares, folds and wraps add up to
   the same number after every turn, and after each stage of a pileup.
 - **Wraps are counted one at a time.** A sleeper who winds a stripe from under it gains exactly one
-  wrap, unless it's all wound up already. The cloth comes from the nearest folds behind them, and
-  then from the far edge. Paying out turns exactly one wrap, if there is one, into a fold or a flat
-  square. Neither changes the partner's wraps.
+  wrap, unless it's all wound up already. The cloth comes from the nearest folds, where they land or
+  behind them, and then from the far edge. Paying out turns exactly one wrap, if there is one, into
+  a fold or a flat square. Neither changes the partner's wraps.
 - **Asleep means covered:** both on the mattress and under every stripe, with no toes in a wrap.
   A fall means that someone's on the floor or in the gap.
 - **Each turn starts where the one before it ended.** A roll that's refused changes nothing, and

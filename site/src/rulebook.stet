@@ -25,7 +25,7 @@ pub view Rulebook() {
     </Rule>
     <Rule
       name="Taut."
-      text="Wind a stripe that the other sleeper grips, and they spin away: a square for each wrap in their thickest stripe, and at least one."
+      text="Wind a stripe away from a sleeper who grips it, and they spin: a square for each wrap in their thickest stripe, and at least one."
     >
       <g transform="translate(0 -55)">
         <Cloth left={-50} right={50}/><Strain left={-48} right={48}/>
@@ -33,7 +33,7 @@ pub view Rulebook() {
     </Rule>
     <Rule
       name="Folds."
-      text="Cloth that's paid out toward a grip, the cat or the floor rucks up. Winding uses this slack first: one fold, or two to drag the edge as well."
+      text="Cloth that's paid out toward a grip, the cat or the floor rucks up. Winding first uses the folds where you land, or behind you: one, or two to drag the edge as well."
     >
       <g transform="translate(0 -55)"><Cloth left={-50} right={50}/><Pleats count={2}/></g>
     </Rule>
