@@ -6,8 +6,8 @@ morning. Solve a night, and it replays as a wrestling match. Then they say they 
 Drag a sleeper sideways, press their buttons, or use **A** and **D** for Ada and **←** and **→**
 for Otto. Pointing at a button, or holding a drag, sketches what that roll would do. **Z** undoes,
 **R** restarts, and **H** gives a hint from wherever you've got to. Every night is open from the
-start. The browser keeps your best scores and the night you're on, but not a half-played night's
-rolls. Sound is off until you turn it on.
+start. The browser keeps your best scores and the night you last opened, but not a half-played
+night's rolls. Sound is off until you turn it on.
 
     stet run --watch    # serves the page, and needs Node 22.15 or later
     stet test           # some of the tests need Chromium
@@ -16,6 +16,19 @@ rolls. Sound is off until you turn it on.
 
 It's HTML and SVG, written in Stet. Stet's pages are experimental, and this one has only been tried
 in Chromium.
+
+## Questions for the owner
+
+- **Should a half-played night be kept?** A reload, Restart or choosing another night drops its rolls
+  without asking, and Undo doesn't bring them back. Choosing the same night keeps them, unless it's
+  won. The alternative is to save each night's rolls, and let Undo take back a restart.
+- **Should the keyboard get a sketch of a roll?** Only a pointer does. With keys you roll and undo,
+  which costs nothing. The alternative is to sketch the button that has the focus.
+- **Should strain lines mean "a pull will spin someone"?** They mean that both grip a stripe with no
+  fold between them. So one fold hides them even where a pull needs two (night 4, after Otto rolls
+  left), and they show where a roller would land on slack (night 8, after Otto rolls left).
+- **May the toddler lie above the cat?** Pip shares her column on nights 21 and 31, which would need
+  new layouts if not.
 
 ## The rules
 
@@ -61,7 +74,7 @@ In any bed and any position:
 - **Each turn starts where the one before it ended.** A roll that's refused changes nothing, and
   every roll is refused once the night is won or someone has fallen.
 - **Undo reverses any roll exactly,** whatever it set off. The page's undo command does that just
-  once to the night that's being played, and no other code on the page undoes a turn.
+  once to the night that's being played, and no other code on the page calls that undo.
 
 In any bed, from any *sensible* position. That's one in which Ada, any toddler and Otto lie in that
 order without overlapping, neither sleeper is in the cat's column, nothing is further out than the
@@ -70,7 +83,7 @@ floor, and whoever's wrapped in a stripe lies under it.
 - **Every stage of every turn leaves the position sensible.** So nobody passes through anyone, and a
   wrapped sleeper stays under their stripe.
 - **The cat isn't disturbed.** Neither sleeper crosses her. A stripe that she's lying on stays under
-  her, and none of it slides from one side of her to the other.
+  her, with exactly as much cloth on her square and on each side of her.
 - **Spins, shoves, bounces and recoils happen exactly when the rules above say.** The proof gives
   the stages of a turn in order, and after each one, everyone's square and both sleepers' wraps of
   each stripe. It compares the code with laws.stet, which states those rules separately.
@@ -87,7 +100,8 @@ And of the 31 nights:
 
 The proofs stop short of anything that's drawn, and say nothing about a turn that panics. The one
 about the page's undo command relies on Stet's experimental model of a page, and ends where the
-animation starts.
+animation starts. It doesn't stop other code from replacing all of a night's turns, as Restart does.
+The claims share a few one-line helpers with the code, such as who's whose partner.
 
 ## What's only tested
 
@@ -95,14 +109,16 @@ animation starts.
   squares, read its tags, and get the whole position back. They do that after each roll of every
   night's solution, of six aimless rolls in every night, and on the way to the most wraps, the
   deepest heap and the longest stripe that today's nights allow. That no tag covers another is
-  checked in one position.
+  checked in three positions: in bed, and on each floor.
+- That a roll's button, key or drag plays that roll once, and that an interrupted drag plays none.
+- That dialogs, hints and other tabs leave a night's rolls alone.
 - That the Undo button and Z run the undo command, and put back every stroke of the bed after
   pileups of two and three stages.
-- Just where the folds and edges lie after a whole turn, by before-and-after diagrams. The proofs
-  give that for each single wind and pay-out. Generated beds also play the same as their
-  reflections.
+- Just where the folds and edges lie after a whole turn. The proofs give that for each single wind
+  and pay-out. Whole turns are compared with diagrams, and with a slow model for every roll that a
+  player can make and in generated beds. Those beds also play the same as their reflections.
 - That no turn panics, in those beds or in any position that can be reached in the 31 nights.
-- That no night starts with a fold under the cat, which a pull would take for slack.
+- That no night starts with a fold under the cat, where she'd hide it.
 - That the nights are read correctly from their diagrams, that each one's "fewest rolls" is the
   fewest, by search, and that hints lead to sleep.
 - The rest of the page: what it draws and says, its buttons, keys and drags, the replay, saved scores
