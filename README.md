@@ -6,8 +6,11 @@ morning. Solve a night, and it replays as a wrestling match. Then they say they 
 Drag a sleeper sideways, press their buttons, or use **A** and **D** for Ada and **←** and **→**
 for Otto. Pointing at a button, or holding a drag, sketches what that roll would do. **Z** undoes,
 **R** restarts, and **H** gives a hint from wherever you've got to. Every night is open from the
-start. The browser keeps your best scores and the night you last opened, but not a half-played
-night's rolls. Sound is off until you turn it on.
+start. The browser keeps your best scores, the night you last opened, and each half-played night's
+rolls. Sound is off until you turn it on.
+
+The keyboard gets no sketch, since a roll and an undo cost nothing. A key that types a letter of
+another alphabet acts as the key in that place on a US keyboard. Latin letters go by what's typed.
 
     stet run --watch    # serves the page, and needs Node 22.15 or later
     stet test           # some of the tests need Chromium
@@ -16,19 +19,6 @@ night's rolls. Sound is off until you turn it on.
 
 It's HTML and SVG, written in Stet. Stet's pages are experimental, and this one has only been tried
 in Chromium.
-
-## Questions for the owner
-
-- **Should a half-played night be kept?** A reload, Restart or choosing another night drops its rolls
-  without asking, and Undo doesn't bring them back. Choosing the same night keeps them, unless it's
-  won. The alternative is to save each night's rolls, and let Undo take back a restart.
-- **Should the keyboard get a sketch of a roll?** Only a pointer does. With keys you roll and undo,
-  which costs nothing. The alternative is to sketch the button that has the focus.
-- **Should strain lines mean "a pull will spin someone"?** They mean that both grip a stripe with no
-  fold between them. So one fold hides them even where a pull needs two (night 4, after Otto rolls
-  left), and they show where a roller would land on slack (night 8, after Otto rolls left).
-- **May the toddler lie above the cat?** Pip shares her column on nights 21 and 31, which would need
-  new layouts if not.
 
 ## The rules
 
@@ -45,19 +35,43 @@ SPEC.md leaves the details open, so these are choices, as are shoves and the spr
 - Winding a stripe away from a partner who grips it **spins** them, unless there are enough folds
   from the square where the roller lands to the partner's. Enough is one fold, or two to drag the
   edge as well. They go a square for each wrap in their thickest stripe, and at least one.
+- With the bed at rest, a stripe has **strain lines** exactly when either sleeper's next roll would
+  pull it taut against the other's grip, by that rule. They show even if the cat would stop the
+  roll. There are none after a win or a fall.
 - Rolling into someone **shoves** them a square. Anyone who's knocked along unwinds a wrap of each
   stripe for each square, even if the floor stops them short. After a fall, nobody rolls until it's
   undone.
 - **The cat** pins the cloth on her square, including a stripe that has just spread as far as her,
   and neither sleeper can cross her. A turn that would disturb her doesn't happen. A sleeper who
   ends up beside **cold feet** recoils two squares. **The toddler** takes up two squares along the
-  pillows, clear of the cat, and passes on shoves. **The gap** is a fall for whoever stops there.
-  **The spring** throws whoever lands on it one square further.
+  pillows, may lie in the cat's column, and passes on shoves. **The gap** is a fall for whoever
+  stops there. **The spring** throws whoever lands on it one square further.
 - A turn has up to three stages: the roll with its shove or spin, then the roller's bounce off the
   spring, then a recoil. **A fall by either sleeper cancels the stages after it.** So a roller whose
   partner has just fallen stays on the spring, as Otto does if he starts night 27 by rolling right.
   And after a fall nobody recoils, even from cold feet in the next square. A sleeper who's shoved,
   spun or recoils on to the spring goes past it within that stage, so nothing cancels that.
+
+## What's kept
+
+- **Each night keeps its own unfinished rolls,** including a fall, through reloads and visits to
+  other nights. It comes back at rest, and Undo takes them back one at a time. The list of nights
+  shows each title, and how many rolls each half-played night has.
+- A night that was won starts afresh when next opened, and keeps its best score.
+- **Undo takes back a Restart** of an unfinished night, and the line under the bed offers this. The
+  offer ends at the next roll that's played, reload or change of night. A hint, a refused roll or a
+  second Restart leaves it standing.
+- If a night's saved rolls can't all be played, or end asleep, that night starts afresh and no score
+  changes.
+- **Another tab never changes the bed that you're looking at.** Opening a night, or reloading, gives
+  the rolls from its latest roll, Undo or Restart in any tab. A reload opens the night that was last
+  opened in any tab.
+
+## What's plain to see
+
+- On a 360 by 640 phone, the counts of wraps and folds are in type of at least 11 pixels, no tag
+  covers another, and the page doesn't scroll.
+- No tag covers shivering feet, and the spring is clear of any folds on its square.
 
 ## What's proved
 
