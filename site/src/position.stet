@@ -1,5 +1,6 @@
 // Where everyone and everything lies at one moment of the night.
-import ./bed { Bed, Pair, Row, Who }
+import ./bed { Bed, Pair, Row, Side, Who }
+import ./laws
 import ./stripe { Stripe, cloth }
 
 pub const toddler_length = 2
@@ -25,8 +26,17 @@ pub fn Position.most_wraps(self, who: Who) -> Int {
   max(@stripes[0].wraps_on(who), max(@stripes[1].wraps_on(who), @stripes[2].wraps_on(who)))
 }
 
-// Whether both sleepers grip a stripe, with no slack between them.
-pub fn Position.is_stretched(self, row: Row) -> Bool {
+// Whether a stripe has strain lines. It does if either sleeper's next roll would pull it taut
+// against the other's grip, whatever the cat would say to that roll.
+pub fn Position.is_strained(self, bed: Bed, row: Row) -> Bool {
+  spec held = @stripes[Int(row)]
+  claim result
+    == (@status(bed) == :restless and any who: Who {
+      partner_at = @columns.get(who.partner())
+      laws.grips(held, who.partner(), partner_at)
+        and any toward: Side { laws.yanks(held, who, @columns.get(who), toward, partner_at) }
+    })
+
   stripe = @stripe(row)
   Who.all.all(who => stripe.is_gripped(who, @column(who)))
     and not stripe.folds.any(fold => @column(:ada) <= fold <= @column(:otto))

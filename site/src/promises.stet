@@ -1,6 +1,6 @@
 // What a player counts on from a whole turn, whatever its stages. These are worded without
 // laws.stet, so they'd catch a mistake that was made both there and in the code.
-import ./bed { Bed }
+import ./bed { Bed, Row }
 import ./position { Position }
 import ./sense { is_playable }
 import ./turn { Roll, play }
@@ -15,6 +15,16 @@ pub proof fn wraps_add_up(bed: Bed, start: Position, roll: Roll) {
       after.get(roll.who).abs() <= before.get(roll.who).abs() + 1
         and after.get(partner).abs() <= before.get(partner).abs()
         and every beat in turn.beats { beat.stunt != :is_spun or after.get(beat.who) == 0 }
+    }
+  }
+}
+
+// Nobody is spun without the warning of strain lines.
+pub proof fn spins_are_foreseen(bed: Bed, start: Position, roll: Roll) {
+  require is_playable(bed, start), start.status(bed) == :restless
+  claim if play(bed, start, roll) returns some(turn) {
+    every beat in turn.beats {
+      beat.stunt != :is_spun or any row: Row { start.is_strained(bed, row) }
     }
   }
 }

@@ -21,7 +21,7 @@ pub view Scene(bed: Bed, frame: Frame, mood: Mood?, is_cat_glaring: Bool) {
   for who in Who.all { <UnderBlanket bed={bed} frame={frame} who={who}/> }
   <Seam frame={frame} upper={:chest} lower={:knees}/>
   <Seam frame={frame} upper={:knees} lower={:toes}/>
-  for row in Row.all { <FlatStripe frame={frame} row={row}/> }
+  for row in Row.all { <FlatStripe bed={bed} frame={frame} row={row}/> }
   if bed.spring is some(column) {
     <g transform="translate({center_x(column)} {center_y(:knees)})"><Spring/></g>
   }
@@ -54,12 +54,12 @@ view Seam(frame: Frame, upper: Row, lower: Row) {
   }
 }
 
-view FlatStripe(frame: Frame, row: Row) {
+view FlatStripe(bed: Bed, frame: Frame, row: Row) {
   stripe = frame.nearest().stripe(row)
 
   <g class="stripe {row.name}" transform="translate(0 {top_y(row)})">
     <Cloth left={frame.edge_x(row, :left)} right={frame.edge_x(row, :right)}/>
-    if frame.nearest().is_stretched(row) {
+    if frame.nearest().is_strained(bed, row) {
       <Strain left={frame.sleeper_x(:ada)} right={frame.sleeper_x(:otto)}/>
     }
     for column in stripe.left..=stripe.right {
