@@ -85,6 +85,7 @@ In any bed and any position:
   a fold or a flat square. Neither changes the partner's wraps.
 - **Asleep means covered:** both on the mattress and under every stripe, with no toes in a wrap.
   A fall means that someone's on the floor or in the gap.
+- **A stripe counts as strained exactly when the rules above say.** Drawing its lines is only tested.
 - **Each turn starts where the one before it ended.** A roll that's refused changes nothing, and
   every roll is refused once the night is won or someone has fallen.
 - **Undo reverses any roll exactly,** whatever it set off. The page's undo command does that just
@@ -101,6 +102,7 @@ floor, and whoever's wrapped in a stripe lies under it.
 - **Spins, shoves, bounces and recoils happen exactly when the rules above say.** The proof gives
   the stages of a turn in order, and after each one, everyone's square and both sleepers' wraps of
   each stripe. It compares the code with laws.stet, which states those rules separately.
+- **Nobody is spun unless a stripe was strained** before the roll.
 - **Over a whole turn,** the roller gains at most one wrap of each stripe, the partner gains none,
   and whoever's spun has none left. Unless someone has fallen, nobody's left beside cold feet, or on
   a spring that was clear.

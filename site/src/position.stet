@@ -37,9 +37,15 @@ pub fn Position.is_strained(self, bed: Bed, row: Row) -> Bool {
         and any toward: Side { laws.yanks(held, who, @columns.get(who), toward, partner_at) }
     })
 
+  if @status(bed) != :restless { return false }
   stripe = @stripe(row)
-  Who.all.all(who => stripe.is_gripped(who, @column(who)))
-    and not stripe.folds.any(fold => @column(:ada) <= fold <= @column(:otto))
+  Who.all.any(who => {
+    (from, partner_at) = (@column(who), @column(who.partner()))
+    away: Side = if from < partner_at { :left } else { :right }
+    from != partner_at
+      and stripe.is_gripped(who.partner(), partner_at)
+      and stripe.is_taut(who, from, away, partner_at)
+  })
 }
 
 // A wrap keeps a chest or knees warm, but toes poke out of the end of it.

@@ -1,6 +1,7 @@
 // What a player counts on from a whole turn, whatever its stages. These are worded without
 // laws.stet, so they'd catch a mistake that was made both there and in the code.
 import ./bed { Bed, Row }
+import ./laws
 import ./position { Position }
 import ./sense { is_playable }
 import ./turn { Roll, play }
@@ -22,11 +23,15 @@ pub proof fn wraps_add_up(bed: Bed, start: Position, roll: Roll) {
 // Nobody is spun without the warning of strain lines.
 pub proof fn spins_are_foreseen(bed: Bed, start: Position, roll: Roll) {
   require is_playable(bed, start), start.status(bed) == :restless
-  claim if play(bed, start, roll) returns some(turn) {
-    every beat in turn.beats {
-      beat.stunt != :is_spun or any row: Row { start.is_strained(bed, row) }
-    }
+  require every row: Row {
+    start.is_strained(bed, row) returns _ and not start.is_strained(bed, row)
   }
+
+  claim if play(bed, start, roll) returns some(turn) {
+    every beat in turn.beats { beat.stunt != :is_spun }
+  }
+
+  prove not laws.yanks_partner(start, roll.who, roll.toward)
 }
 
 // Unless someone has fallen, nobody's left beside cold feet, or on a spring that was clear.
