@@ -31,11 +31,15 @@ fn roll_command(roll: Roll) -> Command<Action> {
 var listener = shortcuts.Listener()
 
 pub fn press(event: KeyEvent) {
-  chosen = @listener.press(event, commands) else return
+  chosen = action_for(edit @listener, event) else return
   match chosen {
     :roll(roll) => game.roll(roll)
     :undo => game.undo()
     :restart => game.restart()
     :hint => game.ask_for_hint()
   }
+}
+
+fn action_for(edit keyboard: shortcuts.Listener, event: KeyEvent) -> Action? {
+  keyboard.press(event, commands)
 }
