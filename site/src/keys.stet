@@ -1,4 +1,5 @@
 // The keyboard's commands.
+import unicode
 import widgets/shortcuts { Command, Keys }
 import ./bed { Side, Who }
 import ./game
@@ -41,5 +42,17 @@ pub fn press(event: KeyEvent) {
 }
 
 fn action_for(edit keyboard: shortcuts.Listener, event: KeyEvent) -> Action? {
-  keyboard.press(event, commands)
+  keyboard.press(KeyEvent { ..event, key: us_letter(event) else event.key }, commands)
+}
+
+// The letter in a key's place on a US keyboard, if that key types in another alphabet.
+fn us_letter(event: KeyEvent) -> Text? {
+  place = try event.code.strip_prefix("Key")
+  if event.key.chars.any(is_of_another_alphabet) { place.lower_ascii() } else { none }
+}
+
+// Unicode counts the vowel signs that Hindi and Thai keys type as marks, and not as letters.
+fn is_of_another_alphabet(typed: Char) -> Bool {
+  (unicode.is_letter(typed) or unicode.mark_category(typed) is not none)
+    and unicode.script(typed) is not :latin | :common | :inherited
 }
