@@ -9,6 +9,8 @@ pub type Attempt {
   pub readonly bed: Bed,
   pub readonly start: Position,
   pub readonly turns: List<Turn>,
+  // The roll that set off each turn. These are all that's saved.
+  pub readonly rolls: List<Roll>,
 }
   // However the night goes, each stripe has the cloth that it had at bedtime.
   claim every turn in @turns { has_same_cloth(turn.end, @start) }
@@ -16,13 +18,48 @@ pub type Attempt {
   claim every index, turn in @turns {
     turn.start == if index == 0 { @start } else { @turns[index - 1].end }
   }
+  // Each turn is just what its roll does, and none comes after a win or a fall.
+  claim @rolls.size == @turns.size
+  claim every index, turn in @turns {
+    turn.start.status(@bed) == :restless and play(@bed, turn.start, @rolls[index]) == turn
+  }
   // A night that starts out sensible stays so.
   claim if is_sensible(@bed, @start) {
     every turn in @turns { makes_sense(@bed, turn) }
   }
   claim every method { @bed == old @bed and @start == old @start }
 
-pub fn Attempt.new(bed: Bed, start: Position) -> Attempt { Attempt { bed, start, turns: [] } }
+pub fn Attempt.new(bed: Bed, start: Position) -> Attempt {
+  Attempt { bed, start, turns: [], rolls: [] }
+}
+
+// Picks up where some saved rolls left off. It starts afresh if they can't all be played, or if
+// they end asleep.
+pub fn Attempt.resumed(bed: Bed, start: Position, rolls: [Roll]) -> Attempt {
+  claim result.bed == bed and result.start == start
+  claim result.turns.is_empty() or (result.rolls == rolls and result.status() != :asleep)
+
+  // Any unfinished attempt comes back from its rolls exactly, down to each stage of each turn.
+  claim every left: Attempt {
+    if is_saved_as(left, bed, start, rolls) and left.status() != :asleep { result == left }
+  }
+
+  var attempt = Attempt(bed, start)
+  for done, roll in rolls {
+    invariant is_saved_as(attempt, bed, start, rolls[..done])
+    invariant every left: Attempt {
+      if is_saved_as(left, bed, start, rolls) { attempt.turns == left.turns[..done] }
+    }
+
+    if not attempt.roll(roll) { return Attempt(bed, start) }
+  }
+
+  if attempt.status() == :asleep { Attempt(bed, start) } else { attempt }
+}
+
+spec fn is_saved_as(attempt: Attempt, bed: Bed, start: Position, rolls: [Roll]) -> Bool {
+  attempt.bed == bed and attempt.start == start and attempt.rolls == rolls
+}
 
 pub fn Attempt.position(self) -> Position {
   claim has_same_cloth(result, @start)
@@ -47,9 +84,12 @@ pub fn Attempt.roll(edit self, roll: Roll) -> Bool {
     play(@bed, (old self).position(), roll) is some(played) and @turns == old @turns + [played]
   }
 
+  claim if result { @rolls == old @rolls + [roll] }
+
   if @status() != :restless { return false }
   turn = play(@bed, @position(), roll) else return false
   @turns.push(turn)
+  @rolls.push(roll)
   true
 }
 
@@ -57,6 +97,7 @@ pub fn Attempt.undo(edit self) {
   claim is_undone(self, old self)
 
   _ = @turns.pop()
+  _ = @rolls.pop()
 }
 
 // The last turn has gone, if there was one, and everything is back where that turn started.

@@ -1,4 +1,6 @@
+import ./calendar { nights }
 import ./diagram
+import ./night { parse_rolls }
 
 const taut = """
   .  _  A  _  O  _  .
@@ -32,4 +34,22 @@ test "undo retraces every position, and then does nothing" (rolls: List<Roll>) {
 
   attempt.undo()
   expect attempt == Attempt(bed, start)
+}
+
+// A none among the steps is an undo.
+test "an unfinished attempt comes back from its rolls" (steps: List<Roll?>, choice: u8) {
+  night = nights[Int(choice) % nights.size]
+  var attempt = Attempt(night.bed, night.start)
+  for step in steps {
+    if step is some(roll) { _ = attempt.roll(roll) } else { attempt.undo() }
+    if attempt.status() == :asleep { continue }
+    expect Attempt.resumed(night.bed, night.start, attempt.rolls) == attempt
+  }
+}
+
+test "rolls that go on after a fall, win, go on after a win or disturb the cat start afresh" {
+  (number, rolls) = each((1, "O> O>"), (1, "A> A> O<"), (1, "A> A> O< O>"), (8, "O< O> O<"))
+  night = nights[number - 1]
+  expect Attempt.resumed(night.bed, night.start, parse_rolls(rolls))
+    == Attempt(night.bed, night.start)
 }
