@@ -39,7 +39,7 @@
 
 .cat.glaring { animation: bristle 0.5s; }
 .cat.glaring .tail { animation-duration: 0.2s; }
-.splat path { animation: splat 0.22s 0.08s ease-out backwards; }
+.jolted .splat path { animation: splat 0.22s 0.08s ease-out backwards; }
 .jolted { animation: jolt 0.12s 0.1s 3; }
 
 @keyframes bristle { 30% { scale: 1.5; } }

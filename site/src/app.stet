@@ -9,9 +9,10 @@ import ./morning { Morning, Ringside }
 import ./playback
 import ./stage { Stage }
 
-// No button, key or task can play or undo a turn of the night in any other way.
+// No button, key or task can play or undo a turn of the night in any other way. Resuming plays
+// saved rolls into a new attempt, and can't touch the one that's being played.
 claim never uses attempt.Attempt.undo except [game.undo]
-claim never uses attempt.Attempt.roll except [game.roll]
+claim never uses attempt.Attempt.roll except [game.roll, attempt.Attempt.resumed]
 
 view Page() {
   <main class="game light {playback.phase.name}" on.keydown={keys.press(event)}>

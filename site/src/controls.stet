@@ -13,7 +13,9 @@ import ./turn { Roll }
 pub view Report() {
   <p class="news" role="status">
     match game.news {
-      :nothing => if game.night_index == 0 {
+      :nothing => if game.status == :on_the_floor {
+        "{narration.of_falls(game.night.bed, game.position).join(" ")}"
+      } else if game.night_index == 0 {
         "Drag a sleeper sideways, or use the buttons or their keys."
       }
       :rolled(turn) => "{narration.of_turn(game.night.bed, turn)}"

@@ -13,9 +13,8 @@ var topic: Topic? = none
 
 pub fn open(chosen: Topic) { @topic = chosen }
 
-// Choosing the night that's being played just goes back to it.
 fn pick_night(index: Int) {
-  if index != game.night_index or game.status == :asleep { game.open_night(index) }
+  game.open_night(index)
   @topic = none
 }
 

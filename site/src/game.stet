@@ -8,7 +8,7 @@ import ./sound
 import ./turn { Roll, Turn }
 
 pub var night_index = diary.last_opened_index()
-pub var attempt = Attempt(nights[@night_index].bed, nights[@night_index].start)
+pub var attempt = diary.latest_attempt(nights[@night_index])
 
 // What there is to tell the player about the last thing that they did.
 pub type News = nothing | rolled(Turn) | cat_objects | hint(Advice)
@@ -21,6 +21,7 @@ pub live status = @attempt.status()
 pub fn roll(chosen: Roll) {
   if @status != :restless { return }
   if @attempt.roll(chosen) and @attempt.turns.last() is some(turn) {
+    diary.note_attempt(@night, @attempt)
     announce(turn)
   } else {
     @news = :cat_objects
@@ -52,6 +53,7 @@ pub fn undo() {
   }
 
   playback.rewind(take_back() else return)
+  diary.note_attempt(@night, @attempt)
   @news = :nothing
 }
 
@@ -68,11 +70,28 @@ fn take_back() -> Turn? {
 
 pub fn ask_for_hint() { @news = :hint(solver.advise(@attempt) else return) }
 
-pub fn restart() { open_night(@night_index) }
+pub fn restart() {
+  // With no rolls here to drop, saving would only wipe out another tab's.
+  if not @attempt.turns.is_empty() {
+    @attempt = Attempt(@night.bed, @night.start)
+    diary.note_attempt(@night, @attempt)
+  }
+
+  show_at_rest()
+}
 
 pub fn open_night(index: Int) {
+  diary.catch_up()
+  latest = diary.latest_attempt(nights[index])
+
+  // Choosing the night that's being played just goes back to it, unless it has moved on.
+  if index == @night_index and latest == @attempt { return }
   @night_index = index
-  @attempt = Attempt(@night.bed, @night.start)
+  @attempt = latest
+  show_at_rest()
+}
+
+fn show_at_rest() {
   @news = :nothing
   diary.note_opened(@night)
   playback.skip_to(:night)

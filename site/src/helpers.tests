@@ -25,9 +25,13 @@ pub fn every_turn(night: Night) -> List<(Roll, Turn)> {
 
 pub fn open_night(number: Int) -> BrowserTab {
   tab = open_tab("/")
-  tab.click("Nights")
-  tab.click("Night {number}: {nights[number - 1].title}")
+  choose_night(tab, number)
   tab
+}
+
+pub fn choose_night(tab: BrowserTab, number: Int) {
+  tab.click("Nights")
+  tab.click(css(".tile[aria-label^=\"Night {number}: {nights[number - 1].title}\"]"))
 }
 
 // Presses the buttons for rolls such as "A> O<".

@@ -8,14 +8,15 @@ import ./turn { Roll, Stunt, Turn }
 pub fn of_roll(roll: Roll) -> Text { "Roll {roll.who.title} {roll.toward.name}" }
 
 pub fn of_turn(bed: Bed, turn: Turn) -> Text {
-  stunts = frames_of(turn).map(of_beat)
-  fallen = Who.all.filter(who => turn.end.has_fallen(bed, who))
-  falls = fallen.map(who => {
-    place = if bed.gap == turn.end.column(who) { "down the gap" } else { "on the floor" }
+  (frames_of(turn).map(of_beat) + of_falls(bed, turn.end)).join(" ")
+}
+
+pub fn of_falls(bed: Bed, position: Position) -> List<Text> {
+  fallen = Who.all.filter(who => position.has_fallen(bed, who))
+  fallen.map(who => {
+    place = if bed.gap == position.column(who) { "down the gap" } else { "on the floor" }
     "{who.title} is {place}!"
   })
-
-  (stunts + falls).join(" ")
 }
 
 fn of_beat(beat: Frame) -> Text {

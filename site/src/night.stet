@@ -1,9 +1,9 @@
 // A night is one puzzle, with the words that go with it.
 import ./attempt { Attempt }
-import ./bed { Bed }
+import ./bed { Bed, Side, Who }
 import ./diagram
 import ./position { Position }
-import ./turn { Roll }
+import ./turn { Roll, every_roll }
 
 pub data Night {
   title: Text,
@@ -23,14 +23,28 @@ pub fn Night.new(title: Str, note: Str, picture: Str, solution: Str, ada: Str, o
   Night { title, note, bed, start, solution: parse_rolls(solution), ada_says: ada, otto_says: otto }
 }
 
-pub fn parse_rolls(text: Str) -> List<Roll> {
-  text.words().list().map(word => match word {
-    "A<" => Roll { who: :ada, toward: :left }
-    "A>" => Roll { who: :ada, toward: :right }
-    "O<" => Roll { who: :otto, toward: :left }
-    "O>" => Roll { who: :otto, toward: :right }
-    else => panic("that isn't a roll")
-  })
+pub fn parse_rolls(text: Str) -> List<Roll> { read_rolls(text) else panic("that isn't a roll") }
+
+// Returns none if any word isn't a roll.
+fn read_rolls(text: Str) -> List<Roll>? {
+  var rolls = List<Roll>()
+  for word in text.words() { rolls.push(try every_roll.first_where(roll => word_for(roll.who, roll.toward) == word)) }
+  rolls
+}
+
+pub fn write_rolls(rolls: [Roll]) -> Text { rolls.map(roll => word_for(roll.who, roll.toward)).join(" ") }
+
+// Players' saved rolls are in these words too, so they can't change.
+table word_for(who: Who, toward: Side) -> Str {
+  :ada  | :left  => "A<"
+  :ada  | :right => "A>"
+  :otto | :left  => "O<"
+  :otto | :right => "O>"
+}
+
+// The night as some saved rolls leave it. Text that isn't rolls leaves it at its start.
+pub fn Night.resume(self, saved: Str) -> Attempt {
+  Attempt.resumed(@bed, @start, read_rolls(saved) else [])
 }
 
 pub fn Night.fewest_rolls(self) -> Int { @solution.size }
