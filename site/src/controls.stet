@@ -5,6 +5,7 @@ import ./aim
 import ./art/figure { resting_mood }
 import ./art/sleeper { Head }
 import ./bed { Side, Who }
+import ./diary
 import ./game
 import ./keys
 import ./narration
@@ -46,6 +47,7 @@ pub view Controls() {
       </div>
       <p class="tally">
         "{@rolls.with_noun("roll", "rolls")} · it can be done in {game.night.fewest_rolls()}"
+        if diary.has_failed_to_save(game.night) { " · not saved" }
       </p>
     </div>
     <Pad who={:otto}/>

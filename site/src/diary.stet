@@ -10,12 +10,8 @@ Diary is Json
 
 live saved = storage.slot("blanket-diary", Diary {})
 
-// Each half-played night's rolls, as in "A> O<". They have a slot of their own, so that damage to
-// them can't cost any scores.
-data Unfinished { rolls: Map<Text, Text> = Map() }
-Unfinished is Json
-
-live unfinished = storage.slot("blanket-rolls", Unfinished {})
+// Rolls that the browser wouldn't store, by their key. They last until a reload.
+var unsaved = Map<Text, Text>()
 
 pub live solved_count = nights.count(night => best_rolls(night) is not none)
 
@@ -34,15 +30,25 @@ pub fn note_solved(night: Night, rolls: Int) {
   })
 }
 
+// Each half-played night's rolls have a key of their own, so that neither damage to them nor two
+// tabs saving at once can cost a score, or another night's rolls.
+pub const rolls_prefix = "blanket-rolls/"
+
+fn rolls_key(night: Night) -> Text { rolls_prefix + night.title }
+
 // The night as its latest roll, undo or restart left it, in any tab.
 pub fn latest_attempt(night: Night) -> Attempt {
-  night.resume(@unfinished.value.rolls.get(night.title) else "")
+  if @unsaved.get(rolls_key(night)) is some(rolls) { return night.resume(rolls) }
+  night.resume(Storage.get(:local, rolls_key(night)) else "")
 }
-
-// A tab that was frozen hasn't heard what the others saved.
-pub fn catch_up() { @unfinished.read_again() }
 
 pub fn note_attempt(night: Night, attempt: Attempt) {
   rolls = if attempt.status() == :asleep { "" } else { write_rolls(attempt.rolls) }
-  @unfinished.change(it => it.rolls[night.title] = rolls)
+  if Storage.set(:local, rolls_key(night), if rolls.is_empty() { none } else { rolls }) {
+    _ = @unsaved.swap_remove(rolls_key(night))
+  } else {
+    @unsaved[rolls_key(night)] = rolls
+  }
 }
+
+pub fn has_failed_to_save(night: Night) -> Bool { @unsaved.has(rolls_key(night)) }

@@ -81,7 +81,6 @@ pub fn restart() {
 }
 
 pub fn open_night(index: Int) {
-  diary.catch_up()
   latest = diary.latest_attempt(nights[index])
 
   // Choosing the night that's being played just goes back to it, unless it has moved on.

@@ -67,11 +67,8 @@ test "saved rolls that can't be played, or that win, cost no score and no other 
     "blanket-diary",
     `{"best_rolls":{"The burrito":` + "{best}" + `},"last_opened":"The burrito"}`,
   )
-  tab.store(
-    :local,
-    "blanket-rolls",
-    `{"rolls":{"Spin cycle":"O< A<","The burrito":"` + rolls + `"}}`,
-  )
+  tab.store(:local, "blanket-rolls/The burrito", rolls)
+  tab.store(:local, "blanket-rolls/Spin cycle", "O< A<")
   tab.visit("/")
   expect glance(tab) == "0 rolls, Ada on 1, Otto on 5"
   choose_night(tab, 4)
@@ -80,10 +77,9 @@ test "saved rolls that can't be played, or that win, cost no score and no other 
   expect tab.is_visible("Night 1: The burrito, solved in {best}")
 }
 
-test "scores survive when no rolls were ever saved, or when they can't be read" {
+test "scores survive from before rolls were saved" {
   tab = open_blank_tab()
   tab.store(:local, "blanket-diary", `{"best_rolls":{"The burrito":3},"last_opened":"Overboard"}`)
-  if each(false, true) { tab.store(:local, "blanket-rolls", "scribble") }
   tab.visit("/")
   play(tab, "A<")
   tab.reload()
@@ -117,18 +113,24 @@ test "Z and R in a tab with no rolls leave another tab's saved" {
 
 test "a tab that was frozen while another saved still opens the latest rolls" {
   tab = open_tab("/")
-  tab.store(:local, "blanket-rolls", `{"rolls":{"Spin cycle":"O< A<"}}`, is_heard: false)
+  tab.store(:local, "blanket-rolls/Spin cycle", "O< A<", is_heard: false)
   play(tab, each("", "A>"))
   choose_night(tab, 4)
   expect glance(tab) == "2 rolls, Ada on 3, Otto on 7"
 }
 
-test "with the storage full, rolls still last until a reload" {
+test "with the storage full, the page says so, and holds the rolls until it can save them" {
   tab = open_tab("/")
   play(tab, "A>")
   tab.set_storage_full(true)
   play(tab, "A>")
   choose_night(tab, each(1, 2))
   choose_night(tab, 1)
+  expect text_of(tab, ".tally") == "2 rolls · it can be done in 3 · not saved"
   expect at_rest(tab) == "2 rolls, Ada on 3, Otto on 5"
+  tab.set_storage_full(false)
+  play(tab, "A<")
+  expect text_of(tab, ".tally") == "3 rolls · it can be done in 3"
+  tab.reload()
+  expect glance(tab) == "3 rolls, Ada on 2, Otto on 5"
 }

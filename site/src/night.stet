@@ -28,11 +28,16 @@ pub fn parse_rolls(text: Str) -> List<Roll> { read_rolls(text) else panic("that 
 // Returns none if any word isn't a roll.
 fn read_rolls(text: Str) -> List<Roll>? {
   var rolls = List<Roll>()
-  for word in text.words() { rolls.push(try every_roll.first_where(roll => word_for(roll.who, roll.toward) == word)) }
+  for word in text.words() {
+    rolls.push(try every_roll.first_where(roll => word_for(roll.who, roll.toward) == word))
+  }
+
   rolls
 }
 
-pub fn write_rolls(rolls: [Roll]) -> Text { rolls.map(roll => word_for(roll.who, roll.toward)).join(" ") }
+pub fn write_rolls(rolls: [Roll]) -> Text {
+  rolls.map(roll => word_for(roll.who, roll.toward)).join(" ")
+}
 
 // Players' saved rolls are in these words too, so they can't change.
 table word_for(who: Who, toward: Side) -> Str {

@@ -15,6 +15,7 @@ import ./turn { Turn, play }
 pub view Stage() {
   live bed = game.night.bed
   live frame = playback.current else Frame.still(game.position)
+
   // A fall that a night comes back with is at rest.
   live has_just_fallen = game.news is :rolled(_) and @frame.nearest().status(@bed) == :on_the_floor
 
