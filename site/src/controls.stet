@@ -16,12 +16,17 @@ pub view Report() {
     match game.news {
       :nothing => if game.status == :on_the_floor {
         "{narration.of_falls(game.night.bed, game.position).join(" ")}"
+      } else if game.visit.before_restart is not none {
+        "Restarted."
       } else if game.night_index == 0 {
         "Drag a sleeper sideways, or use the buttons or their keys."
       }
       :rolled(turn) => "{narration.of_turn(game.night.bed, turn)}"
       :cat_objects => "That would disturb the cat, so nobody moves."
       :hint(advice) => "{narration.of_advice(advice)}"
+    }
+    if game.visit.before_restart is some(earlier) {
+      " Undo brings back your {earlier.turns.size.with_noun("roll", "rolls")}."
     }
   </p>
 }
@@ -35,7 +40,7 @@ pub view Controls() {
       <div class="row">
         <button
           class.primary={game.status == :on_the_floor}
-          disabled={@rolls == 0}
+          disabled={not game.visit.can_undo()}
           on.click={game.undo()}
         >
           <Icon name={icons.undo_2}/>"Undo"

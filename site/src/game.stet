@@ -1,26 +1,28 @@
 // The night that's being played, and everything that a player can do to it.
-import ./attempt { Attempt, is_undone }
+import ./attempt { Attempt }
 import ./calendar { nights }
 import ./diary
 import ./playback
 import ./solver { Advice }
 import ./sound
 import ./turn { Roll, Turn }
+import ./visit { Visit, is_taken_back }
 
 pub var night_index = diary.last_opened_index()
-pub var attempt = diary.latest_attempt(nights[@night_index])
+pub var visit = Visit(diary.latest_attempt(nights[@night_index]))
 
 // What there is to tell the player about the last thing that they did.
 pub type News = nothing | rolled(Turn) | cat_objects | hint(Advice)
 pub var news = News.nothing
 
 pub live night = nights[@night_index]
+pub live attempt = @visit.attempt
 pub live position = @attempt.position()
 pub live status = @attempt.status()
 
 pub fn roll(chosen: Roll) {
   if @status != :restless { return }
-  if @attempt.roll(chosen) and @attempt.turns.last() is some(turn) {
+  if @visit.roll(chosen) and @attempt.turns.last() is some(turn) {
     diary.note_attempt(@night, @attempt)
     announce(turn)
   } else {
@@ -48,23 +50,26 @@ pub fn undo() {
   claim take_back.calls.size == 1
   claim never uses Attempt.undo except [take_back]
   claim never uses open_night
+  claim never uses Visit.restart
   claim before playback.rewind(shown) {
     any take_back() returned taken { taken == shown }
   }
 
-  playback.rewind(take_back() else return)
+  could_undo = @visit.can_undo()
+  if take_back() is some(turn) { playback.rewind(turn) }
+  if not could_undo { return }
   diary.note_attempt(@night, @attempt)
   @news = :nothing
 }
 
-// Returns the turn that it took back, if there was one. It's apart from `undo` because a proof has
-// to suppose that starting an animation may change any var.
+// Returns the turn that it took back, or none for a restart or nothing. It's apart from `undo`
+// because a proof has to suppose that starting an animation may change any var.
 fn take_back() -> Turn? {
-  claim is_undone(@attempt, old @attempt)
-  claim result == (old @attempt).turns.last()
+  claim is_taken_back(@visit, old @visit)
+  claim result == (old @visit).attempt.turns.last()
 
-  turn = try @attempt.turns.last()
-  @attempt.undo()
+  turn = copy @visit.attempt.turns.last()
+  @visit.undo()
   turn
 }
 
@@ -73,7 +78,7 @@ pub fn ask_for_hint() { @news = :hint(solver.advise(@attempt) else return) }
 pub fn restart() {
   // With no rolls here to drop, saving would only wipe out another tab's.
   if not @attempt.turns.is_empty() {
-    @attempt = Attempt(@night.bed, @night.start)
+    @visit.restart()
     diary.note_attempt(@night, @attempt)
   }
 
@@ -86,7 +91,7 @@ pub fn open_night(index: Int) {
   // Choosing the night that's being played just goes back to it, unless it has moved on.
   if index == @night_index and latest == @attempt { return }
   @night_index = index
-  @attempt = latest
+  @visit = Visit(latest)
   show_at_rest()
 }
 

@@ -134,3 +134,53 @@ test "with the storage full, the page says so, and holds the rolls until it can 
   tab.reload()
   expect glance(tab) == "3 rolls, Ada on 2, Otto on 5"
 }
+
+test "Undo takes back a restart, even after a second one and a hint" {
+  tab = helpers.open_night(4)
+  play(tab, "O< A<")
+  for key in ["r", "r"] { tab.press(key) }
+  expect text_of(tab, ".news") == "Restarted. Undo brings back your 2 rolls."
+  tab.press("h")
+  expect text_of(tab, ".news")
+    == "Roll Otto left. Sleep is 3 rolls away. Undo brings back your 2 rolls."
+  tab.press("z")
+  expect glance(tab) == "2 rolls, Ada on 3, Otto on 7" and text_of(tab, ".news") == ""
+  play(tab, "A>")
+  tab.reload()
+  expect glance(tab) == "0 rolls, Ada on 4, Otto on 6" and tab.is_disabled("Undo")
+  tab.click("Nights")
+  expect tab.is_visible("Night 4: Spin cycle, solved in 3") and tab.count(css(".fewest")) == 1
+}
+
+test "a refused roll, and choosing the same night, leave the offer standing" {
+  tab = helpers.open_night(8)
+  play(tab, "A<")
+  tab.click("Restart")
+  play(tab, "A>")
+  choose_night(tab, 8)
+  expect text_of(tab, ".news")
+    == "That would disturb the cat, so nobody moves. Undo brings back your 1 roll."
+  tab.click("Undo")
+  expect glance(tab) == "1 roll, Ada on 1, Otto on 5"
+}
+
+test "a roll, a reload or a change of night ends the offer" {
+  tab = helpers.open_night(4)
+  play(tab, "O< A<")
+  tab.click("Restart")
+  match each("roll", "reload", "go and return") {
+    "roll" => for button in ["Roll Otto left", "Undo"] { tab.click(button) }
+    "reload" => tab.reload()
+    else => for number in [2, 4] { choose_night(tab, number) }
+  }
+
+  expect at_rest(tab) == "0 rolls, Ada on 4, Otto on 6"
+  expect tab.is_disabled("Undo") and text_of(tab, ".news") == ""
+}
+
+test "restarting a won night makes no offer" {
+  tab = helpers.open_night(4)
+  play(tab, "O< A< A>")
+  tab.press("r")
+  expect tab.is_disabled("Undo") and text_of(tab, ".news") == ""
+}
