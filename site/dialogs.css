@@ -11,12 +11,14 @@ dialog {
 dialog h2 { font-size: 1.6rem; }
 dialog p { color: inherit; }
 
-.chapter { display: flex; flex-wrap: wrap; gap: 0.2rem; align-items: center; }
-.chapter h3 { width: 9rem; }
-.tiles { display: grid; flex: 1 1 20rem; grid-template-columns: repeat(6, minmax(0, 1fr)); gap: 0.3rem; }
-.tile { flex-direction: column; gap: 0; height: 3.3rem; padding: 0; line-height: 1.1; }
-.tile b { font-size: 1.25rem; }
-.tile small { display: flex; gap: 0.15em; align-items: center; color: inherit; font-size: 0.75rem; }
+.chapter { display: grid; gap: 0.2rem; }
+.tiles { display: grid; grid-template-columns: repeat(auto-fill, minmax(min(13rem, 100%), 1fr)); gap: 0.3rem; }
+.tile { justify-content: start; gap: 0.5rem; min-height: 2.9rem; padding: 0.2rem 0.5rem; line-height: 1.15; text-align: start; white-space: normal; }
+.tile b { flex: none; width: 1.2em; font-size: 1.25rem; text-align: center; }
+.tile .about { display: flex; flex: 1; flex-wrap: wrap; gap: 0 0.6rem; }
+.tile .title { width: 100%; font-size: 1rem; }
+.tile .so-far { font-style: italic; }
+.tile small { display: flex; gap: 0.15em; align-items: center; color: inherit; font-size: 0.8rem; }
 .tile.solved, .tile.solved:enabled:hover { background: var(--deep-red); color: var(--linen); }
 .tile[aria-current="true"] { box-shadow: 0 0 0 2px var(--ink); }
 .fewest svg { display: block; width: 1em; height: 1em; fill: #ffd34e; stroke: #ffd34e; }
