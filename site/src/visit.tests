@@ -1,0 +1,106 @@
+// Two tabs take turns at random, and are compared with a slow model of what's kept. It's written
+// from the rules in README.md, and knows only lists of rolls. Keep it apart from the code.
+import random
+import test_tabs { BrowserTab, css, open_tab }
+import ./calendar { nights }
+import ./helpers { choose_night, text_of }
+import ./keys
+import ./narration
+import ./position { Position, Status }
+import ./turn { Roll, every_roll }
+
+type Step = roll(Roll) | undo | restart | hint | reload | choose(Int)
+
+data Shelf { rolls: Map<Int, List<Roll>> = Map(), last_opened: Int = 0 }
+data Seat { index: Int = 0, rolls: List<Roll> = [], offer: List<Roll> = [] }
+
+fn Seat.position(self) -> Position {
+  var position = nights[@index].start
+  for roll in @rolls {
+    position = turn.play(nights[@index].bed, position, roll)?.end else panic("it was played before")
+  }
+
+  position
+}
+
+fn Seat.status(self) -> Status { @position().status(nights[@index].bed) }
+
+fn Seat.follow(edit self, edit shelf: Shelf, step: Step) {
+  match step {
+    :roll(roll) => {
+      if @status() != :restless or turn.play(nights[@index].bed, @position(), roll) is none {
+        return
+      }
+
+      @rolls.push(roll)
+      @offer = []
+      shelf.rolls[@index] = if @status() == :asleep { [] } else { @rolls }
+    }
+    :undo => {
+      if @rolls.is_empty() and @offer.is_empty() { return }
+      if @rolls.pop() is none { @rolls = replace(edit @offer, []) }
+      shelf.rolls[@index] = @rolls
+    }
+    :restart => {
+      shelf.last_opened = @index
+      if @rolls.is_empty() { return }
+      if @status() != :asleep { @offer = @rolls }
+      @rolls = []
+      shelf.rolls[@index] = []
+    }
+    :hint => {}
+    :reload => self = shelf.open(shelf.last_opened)
+    :choose(index) => if index != @index or shelf.open(index).rolls != @rolls {
+      self = shelf.open(index)
+      shelf.last_opened = index
+    }
+  }
+}
+
+fn Shelf.open(self, index: Int) -> Seat { Seat { index, rolls: @rolls.get(index) else [] } }
+
+fn perform(tab: BrowserTab, step: Step) {
+  match step {
+    :roll(roll) => tab.press(keys.for_roll(roll.who, roll.toward))
+    :undo => tab.press("z")
+    :restart => tab.press("r")
+    :hint => tab.press("h")
+    :reload => tab.reload()
+    :choose(index) => choose_night(tab, index + 1)
+  }
+}
+
+fn expect_shown(tab: BrowserTab, seat: Seat) {
+  expect tab.name_of(css(".picture"))
+    == narration.of_picture(nights[seat.index].bed, seat.position())
+  if seat.status() == :asleep { return }
+  expect text_of(tab, ".tally").starts_with("{seat.rolls.size} roll")
+  expect tab.is_disabled("Undo") == (seat.rolls.is_empty() and seat.offer.is_empty())
+  (_, offered) = text_of(tab, ".news").cut_text("Undo brings back your ")
+  expect (offered else "0").cut(' ').0 == "{seat.offer.size}"
+}
+
+test "two tabs keep and share rolls just as the model does" with test_tabs {
+  set_time_limit(120s)
+  var dice = random.new(each(1, 2))
+  tabs = [open_tab("/"), open_tab("/")]
+  var shelf = Shelf {}, seats = [Seat {}, Seat {}], statuses = Set<Status>()
+  for _ in 0..250 {
+    which = dice.below(2)
+
+    // Night 1 is soon won, and on night 8 the cat refuses rolls.
+    solution = nights[seats[which].index].solution
+    var steps: List<Step> = [
+      :undo, :undo, :restart, :restart, :hint, :reload, :choose(0), :choose(7),
+    ]
+    steps += every_roll.map(roll => Step.roll(roll))
+    steps.grow_by(8, :roll(solution[seats[which].rolls.size % solution.size]))
+    step = steps[dice.below(steps.size)]
+    perform(tabs[which], step)
+    seats[which].follow(edit shelf, step)
+    statuses.add(seats[which].status())
+    for index, tab in tabs { expect_shown(tab, seats[index]) }
+  }
+
+  expect statuses.size == Status.all.size
+}
