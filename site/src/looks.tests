@@ -1,6 +1,11 @@
 // What has to be plain to see, measured on the screen.
-import test_tabs { BoundingBox, BrowserTab, css, wait }
-import ./helpers { open_night, play }
+import test_tabs { BoundingBox, BrowserTab, css, open_tab, wait }
+import ./bed { Bed, Who }
+import ./calendar { nights }
+import ./helpers { every_turn, open_night, play }
+import ./night { Night, write_rolls }
+import ./position { Position }
+import ./turn { Roll }
 
 with test_tabs
 
@@ -19,4 +24,73 @@ test "the toes' fold tag is clear of Otto's shivering feet" {
   wait(1s)
   expect tab.count(css(".fold-tag")) == 3 and tab.count(css(".sleeper.otto .foot")) == 2
   expect are_apart(tab, ".fold-tag", ".foot")
+}
+
+// Every position that a player can reach, with some rolls that lead there.
+fn ways_through(night: Night) -> Map<Position, List<Roll>> {
+  var ways = Map<Position, List<Roll>>()
+  ways[night.start] = []
+  for (roll, turn) in every_turn(night) {
+    if ways.has(turn.end) or turn.end.status(night.bed) == :asleep { continue }
+    ways[turn.end] = (ways.get(turn.start) else panic("it was reached first")) + [roll]
+  }
+
+  ways
+}
+
+// What shares a column with some folds. The lists have an entry for each stripe.
+data Crowd {
+  folds: List<Bool>,
+  wraps: List<Bool>?,
+  is_icy: Bool,
+  is_off_the_bed: Bool,
+  has_spring: Bool,
+}
+
+fn crowd_at(bed: Bed, position: Position, column: Int) -> Crowd {
+  sleeper = Who.all.first_where(who => position.column(who) == column)
+  Crowd {
+    folds: position.stripes.map(stripe => stripe.folds_at(column) > 0),
+    wraps: sleeper.map(who => position.stripes.map(stripe => stripe.wraps_on(who) > 0)),
+    is_icy: sleeper is not none and bed.cold_feet == sleeper,
+    is_off_the_bed: sleeper is not none and not bed.has_mattress_at(column),
+    has_spring: bed.spring == column,
+  }
+}
+
+// A night and some rolls for each kind of crowd that a player can bring about.
+fn every_crowd() -> List<(Night, List<Roll>)> {
+  var found = Map<Crowd, (Night, List<Roll>)>()
+  for night in nights {
+    for position, rolls in ways_through(night) {
+      for column in position.stripes.flat_map(stripe => stripe.folds) {
+        crowd = crowd_at(night.bed, position, column)
+        if not found.has(crowd) { found[crowd] = (night, rolls) }
+      }
+    }
+  }
+
+  found.values()
+}
+
+fn show(tab: BrowserTab, night: Night, rolls: [Roll]) {
+  tab.store(:local, "blanket-diary", "\{\"last_opened\":\"{night.title}\"}")
+  tab.store(:local, "blanket-rolls/{night.title}", write_rolls(rolls))
+  tab.reload()
+  expect tab.has_text(css("h2"), night.title) and tab.has_text(css(".tally"), "{rolls.size} roll")
+}
+
+fn expect_nothing_covered(tab: BrowserTab) {
+  tags = boxes(tab, ".tag rect")
+  for index, tag in tags { expect not tags[..index].any(other => other.overlaps(tag)) }
+  expect are_apart(tab, ".fold-tag rect", ".foot, .shiver, .snowflake")
+}
+
+test "whatever shares a column with some folds, no tag covers another, or anyone's feet" {
+  set_time_limit(300s)
+  tab = open_tab("/")
+  for (night, rolls) in every_crowd() {
+    show(tab, night, rolls)
+    expect_nothing_covered(tab)
+  }
 }
