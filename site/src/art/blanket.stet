@@ -1,5 +1,6 @@
 // The blanket, drawn so that each square, fold and wrap can be counted.
-import ../bed { Row }
+import ../bed { Row, Who }
+import ../position { Position }
 import ./brush
 import ./ink { Ink, Shape }
 import ./layout { row_height, square_width }
@@ -44,9 +45,14 @@ pub view Pleats(count: Int) {
   }
 }
 
-// The toes' roll is too short to have this above its own tag, so there it goes below.
-pub view FoldTag(row: Row, count: Int) {
-  <g class="tag fold-tag" transform="translate(0 {if row == :toes { 69 } else { 15 }})">
+// The toes' roll is too short for two tags, so the one for any folds there goes below the feet.
+pub fn has_tag_below_feet(position: Position, who: Who) -> Bool {
+  toes = position.stripe(:toes)
+  toes.wraps_on(who) > 0 and toes.folds_at(position.column(who)) > 0
+}
+
+pub view FoldTag(count: Int, is_below_feet: Bool) {
+  <g class="tag fold-tag" transform="translate(0 {if is_below_feet { 131 } else { 15 }})">
     <rect x="-22" y="-14" width="44" height="28" rx="12"/>
     <text y="8">"+{count}"</text>
   </g>

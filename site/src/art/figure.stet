@@ -1,7 +1,7 @@
 // A sleeper in their place. They're drawn in two layers, with the flat blanket in between.
 import ../bed { Bed, Row, Side, Who }
 import ../position { Position }
-import ./blanket { Cocoon, Fist }
+import ./blanket { Cocoon, Fist, has_tag_below_feet }
 import ./frame { Frame }
 import ./ink { Ink }
 import ./layout { center_y, head_y, top_y }
@@ -27,7 +27,11 @@ pub view OverBlanket(bed: Bed, frame: Frame, who: Who, mood: Mood) {
     if @position.stripe(:toes).wraps_on(who) > 0 { <Feet/> }
     for row in Row.all { <Covering position={@position} who={who} row={row}/> }
     if bed.cold_feet == who {
-      <g class="snowflake" transform="translate(0 486)">
+      is_crowded = has_tag_below_feet(@position, who)
+      <g
+        class="snowflake"
+        transform={if is_crowded { "translate(0 526) scale(0.7)" } else { "translate(0 486)" }}
+      >
         <circle r="25"/>
         <Ink width={6} strokes="0,-17 0,18 / -15,-9 15,9 / 15,-9 -15,9"/>
       </g>

@@ -1,7 +1,7 @@
 // Puts the whole picture together, from the bottom layer up.
 import ../bed { Bed, Row, Who }
 import ../position { Position }
-import ./blanket { Cloth, FoldTag, Pleats, Strain, Thread }
+import ./blanket { Cloth, FoldTag, Pleats, Strain, Thread, has_tag_below_feet }
 import ./brush
 import ./figure { OverBlanket, UnderBlanket, natural_mood }
 import ./frame { Frame }
@@ -75,8 +75,10 @@ view FoldTags(position: Position, row: Row) {
 
   for column in stripe.left..=stripe.right {
     if stripe.folds_at(column) == 0 { continue }
+    is_below_feet = row == :toes
+      and Who.all.any(who => position.column(who) == column and has_tag_below_feet(position, who))
     <g transform="translate({center_x(column)} {top_y(row)})">
-      <FoldTag row={row} count={stripe.folds_at(column)}/>
+      <FoldTag count={stripe.folds_at(column)} is_below_feet={is_below_feet}/>
     </g>
   }
 }
