@@ -94,3 +94,9 @@ test "whatever shares a column with some folds, no tag covers another, or anyone
     expect_nothing_covered(tab)
   }
 }
+
+test "at night 28's start, the spring is clear of the fold on its square" {
+  tab = open_night(28)
+  expect tab.count(css(".spring")) == 1 and tab.count(css(".knees .fold")) == 1
+  expect are_apart(tab, ".spring", ".fold, .tag rect")
+}
