@@ -84,9 +84,10 @@ fn expect_nothing_covered(tab: BrowserTab) {
   tags = boxes(tab, ".tag rect")
   for index, tag in tags { expect not tags[..index].any(other => other.overlaps(tag)) }
   expect are_apart(tab, ".fold-tag rect", ".foot, .shiver, .snowflake")
+  expect are_apart(tab, ".spring", ".fold, .fold-tag rect")
 }
 
-test "whatever shares a column with some folds, no tag covers another, or anyone's feet" {
+test "whatever shares a column with some folds, the tags, the feet and the spring are clear" {
   set_time_limit(300s)
   tab = open_tab("/")
   for (night, rolls) in every_crowd() {
