@@ -34,12 +34,20 @@ fn wavy_line(from: F64, to: F64, y: F64) -> Text {
   points.join(" ")
 }
 
+// What else is on a square decides where its pleats and their tag go.
+pub table FoldPlace | x: F64 | width: F64 | tag_y: Int {
+  middle            | 0.0    | 76.0       | 15
+  beside_spring     | -27.0  | 30.0       | 15
+  under_feet        | 0.0    | 76.0       | 131
+}
+
 // A pleat for each fold in one square.
-pub view Pleats(count: Int) {
-  spacing = min(26.0, 76.0 / F64(count))
+pub view Pleats(count: Int, place: FoldPlace = :middle) {
+  spacing = min(26.0, place.width / F64(count))
 
   for index in 0..count {
-    <g class="fold" transform="translate({(F64(index) - F64(count - 1) / 2.0) * spacing} 0)">
+    x = place.x + (F64(index) - F64(count - 1) / 2.0) * spacing
+    <g class="fold" transform="translate({x} 0)">
       <Shape width={6} outline="-6,112 -12,78 -5,40 -10,2 2,-7 12,4 14,42 8,80 10,112"/>
     </g>
   }
@@ -51,8 +59,8 @@ pub fn has_tag_below_feet(position: Position, who: Who) -> Bool {
   toes.wraps_on(who) > 0 and toes.folds_at(position.column(who)) > 0
 }
 
-pub view FoldTag(count: Int, is_below_feet: Bool) {
-  <g class="tag fold-tag" transform="translate(0 {if is_below_feet { 131 } else { 15 }})">
+pub view FoldTag(count: Int, place: FoldPlace) {
+  <g class="tag fold-tag" transform="translate({place.x} {place.tag_y})">
     <rect x="-22" y="-14" width="44" height="28" rx="12"/>
     <text y="8">"+{count}"</text>
   </g>

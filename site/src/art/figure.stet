@@ -30,7 +30,7 @@ pub view OverBlanket(bed: Bed, frame: Frame, who: Who, mood: Mood) {
       is_crowded = has_tag_below_feet(@position, who)
       <g
         class="snowflake"
-        transform={if is_crowded { "translate(0 526) scale(0.7)" } else { "translate(0 486)" }}
+        transform={if is_crowded { "translate(0 523) scale(0.64)" } else { "translate(0 486)" }}
       >
         <circle r="25"/>
         <Ink width={6} strokes="0,-17 0,18 / -15,-9 15,9 / 15,-9 -15,9"/>

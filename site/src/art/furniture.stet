@@ -50,9 +50,11 @@ view Pillow(left: F64, right: F64) {
   <Shape class="pillow" width={5} outline="{top} {bottom} {left + 6.0},66 {left + 2.0},20"/>
 }
 
-// It's drawn over the blanket, so that it can't be hidden.
-pub view Spring() {
-  <g class="spring">
+// It's drawn over the blanket, so that it can't be hidden. It leaves half its square to any folds.
+pub view Spring(is_beside_folds: Bool = false) {
+  (x, girth) = if is_beside_folds { (28, 0.68) } else { (0, 1.0) }
+
+  <g class="spring" transform="translate({x} -3) scale({girth} 0.86)">
     <Shape width={4} outline="-30,34 -14,24 0,28 16,22 31,35 14,46 0,43 -16,47 -30,34"/>
     <Ink
       width={9}

@@ -1,7 +1,7 @@
 // Puts the whole picture together, from the bottom layer up.
 import ../bed { Bed, Row, Who }
 import ../position { Position }
-import ./blanket { Cloth, FoldTag, Pleats, Strain, Thread, has_tag_below_feet }
+import ./blanket { Cloth, FoldPlace, FoldTag, Pleats, Strain, Thread, has_tag_below_feet }
 import ./brush
 import ./figure { OverBlanket, UnderBlanket, natural_mood }
 import ./frame { Frame }
@@ -23,12 +23,14 @@ pub view Scene(bed: Bed, frame: Frame, mood: Mood?, is_cat_glaring: Bool) {
   <Seam frame={frame} upper={:knees} lower={:toes}/>
   for row in Row.all { <FlatStripe bed={bed} frame={frame} row={row}/> }
   if bed.spring is some(column) {
-    <g transform="translate({center_x(column)} {center_y(:knees)})"><Spring/></g>
+    <g transform="translate({center_x(column)} {center_y(:knees)})">
+      <Spring is_beside_folds={@position.stripe(:knees).folds_at(column) > 0}/>
+    </g>
   }
   for who in Who.all {
     <OverBlanket bed={bed} frame={frame} who={who} mood={mood else natural_mood(bed, frame, who)}/>
   }
-  for row in Row.all { <FoldTags position={@position} row={row}/> }
+  for row in Row.all { <FoldTags bed={bed} position={@position} row={row}/> }
   if bed.cat is some(cat) {
     <g transform="translate({center_x(cat.column)} {center_y(cat.row)})">
       <Cat is_glaring={is_cat_glaring}/>
@@ -64,21 +66,30 @@ view FlatStripe(bed: Bed, frame: Frame, row: Row) {
     }
     for column in stripe.left..=stripe.right {
       if stripe.folds_at(column) == 0 { continue }
-      <g transform="translate({center_x(column)} 0)"><Pleats count={stripe.folds_at(column)}/></g>
+      <g transform="translate({center_x(column)} 0)">
+        <Pleats
+          count={stripe.folds_at(column)}
+          place={fold_place(bed, frame.nearest(), row, column)}
+        />
+      </g>
     }
   </g>
 }
 
 // These go on top, since a wrapped sleeper can hide the folds in their square.
-view FoldTags(position: Position, row: Row) {
+view FoldTags(bed: Bed, position: Position, row: Row) {
   stripe = position.stripe(row)
 
   for column in stripe.left..=stripe.right {
     if stripe.folds_at(column) == 0 { continue }
-    is_below_feet = row == :toes
-      and Who.all.any(who => position.column(who) == column and has_tag_below_feet(position, who))
     <g transform="translate({center_x(column)} {top_y(row)})">
-      <FoldTag count={stripe.folds_at(column)} is_below_feet={is_below_feet}/>
+      <FoldTag count={stripe.folds_at(column)} place={fold_place(bed, position, row, column)}/>
     </g>
   }
+}
+
+fn fold_place(bed: Bed, position: Position, row: Row, column: Int) -> FoldPlace {
+  if row == :knees and bed.spring == column { return :beside_spring }
+  sleeper = Who.all.first_where(who => position.column(who) == column) else return :middle
+  if row == :toes and has_tag_below_feet(position, sleeper) { :under_feet } else { :middle }
 }
