@@ -101,3 +101,22 @@ test "at night 28's start, the spring is clear of the fold on its square" {
   expect tab.count(css(".spring")) == 1 and tab.count(css(".knees .fold")) == 1
   expect are_apart(tab, ".spring", ".fold, .tag rect")
 }
+
+fn open_on_phone() -> BrowserTab {
+  tab = open_tab("/")
+  tab.resize(360, 640)
+  tab
+}
+
+// A test can't ask for a type size, so it goes by the tag, which is 1.1 em tall.
+fn expect_legible(tab: BrowserTab) {
+  for tag in boxes(tab, ".tag rect") { expect tag.height / 1.1 >= 11.0 }
+  expect tab.count(css(`.tag rect[height="1.1em"]`)) == tab.count(css(".tag"))
+}
+
+test "the counts can be read on a phone" {
+  tab = open_on_phone()
+  show(tab, nights[each(2, 23, 31) - 1], [])
+  expect tab.count(css(".tag")) > 0
+  expect_legible(tab)
+}
