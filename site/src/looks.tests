@@ -3,6 +3,8 @@ import test_tabs { BoundingBox, BrowserTab, css, open_tab, wait }
 import ./bed { Bed, Who }
 import ./calendar { nights }
 import ./helpers { every_turn, open_night, play }
+import ./keys
+import ./narration
 import ./night { Night, write_rolls }
 import ./position { Position }
 import ./turn { Roll }
@@ -89,7 +91,7 @@ fn expect_nothing_covered(tab: BrowserTab) {
 
 test "whatever shares a column with some folds, the tags, the feet and the spring are clear" {
   set_time_limit(300s)
-  tab = open_tab("/")
+  tab = if each(false, true) { open_on_phone() } else { open_tab("/") }
   for (night, rolls) in every_crowd() {
     show(tab, night, rolls)
     expect_nothing_covered(tab)
@@ -119,4 +121,31 @@ test "the counts can be read on a phone" {
   show(tab, nights[each(2, 23, 31) - 1], [])
   expect tab.count(css(".tag")) > 0
   expect_legible(tab)
+}
+
+fn expect_fit_for_phone(tab: BrowserTab) {
+  expect_legible(tab)
+  expect_nothing_covered(tab)
+  expect tab.bounding_box(css(".game")).height <= 640.0
+    and not tab.overflows_horizontally(css("html"))
+}
+
+test "every night is legible on a phone without scrolling, even with its longest words showing" {
+  set_time_limit(120s)
+  night = nights[each(0..nights.size)]
+  (roll, turn) = every_turn(night).max_by(((_, turn)) => narration.of_turn(night.bed, turn).size)
+    else panic("every night has a turn")
+  tab = open_on_phone()
+  tab.set_reduced_motion(true)
+  show(tab, night, ways_through(night).get(turn.start) else panic("it can be reached"))
+  tab.click(narration.of_roll(roll))
+  expect_fit_for_phone(tab)
+
+  // This shows the start, with a hint and the offer to undo.
+  for key in ["r", "h"] { tab.press(key) }
+  expect_fit_for_phone(tab)
+
+  for next in night.solution { tab.press(keys.for_roll(next.who, next.toward)) }
+  tab.click("Skip to morning")
+  expect_fit_for_phone(tab)
 }
