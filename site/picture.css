@@ -18,10 +18,16 @@
 .thread { fill: none; stroke: var(--red); stroke-width: 4; }
 .fold .wash, .cocoon .wash { fill: var(--deep-red); }
 .band { fill: #f7c9a8; }
+.tag { font: 700 27px system-ui, sans-serif; }
 .tag rect { fill: var(--linen); stroke: var(--ink); stroke-width: 3; }
-.tag text { fill: var(--ink); font: 700 26px system-ui, sans-serif; text-anchor: middle; }
-.fold-tag text { font-size: 21px; }
+.tag text { fill: var(--ink); text-anchor: middle; }
 .unwind { fill: none; stroke: var(--ink); stroke-width: 3.5; }
+
+/* On a phone, the widest bed is drawn at 0.31 of its size. This keeps its counts above 11 pixels. */
+@container (width < 32rem) or (height < 17rem) {
+  .tag { font-size: 37px; }
+  .unwind { scale: 1.4; }
+}
 
 .shiver { fill: none; stroke: var(--cold); stroke-width: 4.5; animation: shiver 0.24s steps(2) infinite; }
 .icy .foot .wash { fill: #9fd3f2; }

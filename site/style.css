@@ -96,6 +96,13 @@ button.ghost { border-color: transparent; background: none; color: inherit; }
   .tools button, .masthead button { padding-inline: 0.5em; }
 }
 
+/* On a short phone, the bed gets all the room that can be spared. */
+@media (width < 32rem) and (height < 44rem) {
+  .game { padding-block: 0.3rem; }
+  .marquee { min-height: 6.2rem; }
+  .stage { margin-inline: -0.5rem; }
+}
+
 /* On a phone that's held sideways, the bed goes between the two pads. */
 @media (height < 32rem) and (orientation: landscape) {
   .game { grid-template: auto minmax(9rem, 1fr) auto auto / 11rem minmax(0, 1fr) 11rem; padding: 0.4rem 0.75rem; }

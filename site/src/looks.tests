@@ -85,7 +85,7 @@ fn show(tab: BrowserTab, night: Night, rolls: [Roll]) {
 fn expect_nothing_covered(tab: BrowserTab) {
   tags = boxes(tab, ".tag rect")
   for index, tag in tags { expect not tags[..index].any(other => other.overlaps(tag)) }
-  expect are_apart(tab, ".fold-tag rect", ".foot, .shiver, .snowflake")
+  expect are_apart(tab, ".fold-tag rect", ".foot, .toes .shiver, .snowflake")
   expect are_apart(tab, ".spring", ".fold, .fold-tag rect")
 }
 

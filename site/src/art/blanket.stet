@@ -36,8 +36,8 @@ fn wavy_line(from: F64, to: F64, y: F64) -> Text {
 
 // What else is on a square decides where its pleats and their tag go.
 pub table FoldPlace | x: F64 | width: F64 | tag_y: Int {
-  middle            | 0.0    | 76.0       | 15
-  beside_spring     | -27.0  | 30.0       | 15
+  middle            | 0.0    | 76.0       | 10
+  beside_spring     | -27.0  | 30.0       | 10
   under_feet        | 0.0    | 76.0       | 131
 }
 
@@ -61,9 +61,14 @@ pub fn has_tag_below_feet(position: Position, who: Who) -> Bool {
 
 pub view FoldTag(count: Int, place: FoldPlace) {
   <g class="tag fold-tag" transform="translate({place.x} {place.tag_y})">
-    <rect x="-22" y="-14" width="44" height="28" rx="12"/>
-    <text y="8">"+{count}"</text>
+    <TagCard/>
+    <text y="0.36em">"+{count}"</text>
   </g>
+}
+
+// It's measured in ems, so that it grows with the type on a small screen.
+view TagCard() {
+  <rect x="-0.9em" y="-0.55em" width="1.8em" height="1.1em" rx="0.45em"/>
 }
 
 // A band for each wrap, and a tag with their number and the way to roll to unwind them. The toes'
@@ -87,8 +92,8 @@ pub view Cocoon(row: Row, wraps: Int) {
       />
     }
     <g class="tag" transform="translate(0 {foot / 2 + 2})">
-      <rect x="-27" y="-17" width="54" height="34" rx="16"/>
-      <text x={-11 * unwinding} y="9">"{count}"</text>
+      <TagCard/>
+      <text x="{-0.38 * F64(unwinding)}em" y="0.36em">"{count}"</text>
       <path class="unwind" transform="scale({unwinding} 1)" d="M3 0 H18 m-6 -7 l7 7 l-7 7"/>
     </g>
   </g>

@@ -30,7 +30,6 @@ pub view Scene(bed: Bed, frame: Frame, mood: Mood?, is_cat_glaring: Bool) {
   for who in Who.all {
     <OverBlanket bed={bed} frame={frame} who={who} mood={mood else natural_mood(bed, frame, who)}/>
   }
-  for row in Row.all { <FoldTags bed={bed} position={@position} row={row}/> }
   if bed.cat is some(cat) {
     <g transform="translate({center_x(cat.column)} {center_y(cat.row)})">
       <Cat is_glaring={is_cat_glaring}/>
@@ -39,6 +38,7 @@ pub view Scene(bed: Bed, frame: Frame, mood: Mood?, is_cat_glaring: Bool) {
   if frame.toddler_x() is some(x) {
     <g class="pip" transform="translate({x} {head_y})"><Toddler/></g>
   }
+  for row in Row.all { <FoldTags bed={bed} position={@position} row={row}/> }
 }
 
 view Splat(column: Int) {
