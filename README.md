@@ -66,6 +66,11 @@ SPEC.md leaves the details open, so these are choices, as are shoves and the spr
 - **Another tab never changes the bed that you're looking at.** Opening a night, or reloading, gives
   the rolls from its latest roll, Undo or Restart in any tab. A reload opens the night that was last
   opened in any tab.
+- Choosing the night that you're on counts as opening it, so it brings in another tab's later rolls.
+  If there are none, it changes nothing. Z or R with nothing to undo or restart saves nothing, so
+  it can't wipe out another tab's rolls.
+- If the browser won't store a night's rolls, the tally says "not saved". They then last until a
+  reload.
 
 ## What's plain to see
 
@@ -85,11 +90,18 @@ In any bed and any position:
   a fold or a flat square. Neither changes the partner's wraps.
 - **Asleep means covered:** both on the mattress and under every stripe, with no toes in a wrap.
   A fall means that someone's on the floor or in the gap.
-- **A stripe counts as strained exactly when the rules above say.** Drawing its lines is only tested.
+- **A stripe counts as strained exactly when the rules above say.** Drawing its lines is only
+  tested.
 - **Each turn starts where the one before it ended.** A roll that's refused changes nothing, and
   every roll is refused once the night is won or someone has fallen.
 - **Undo reverses any roll exactly,** whatever it set off. The page's undo command does that just
-  once to the night that's being played, and no other code on the page calls that undo.
+  once to the night that's being played, unless it takes back a Restart, and no other code on the
+  page calls that undo.
+- **Undo after a Restart brings back an unfinished night exactly,** even after a second Restart or a
+  refused roll. A roll that's played ends the offer, and restarting a won night makes none.
+- **An unfinished night is rebuilt exactly from its rolls,** with every turn for Undo to reverse.
+  Any other list of rolls gives the night's start. Storing the rolls and reading them is only
+  tested.
 
 In any bed, from any *sensible* position. That's one in which Ada, any toddler and Otto lie in that
 order without overlapping, neither sleeper is in the cat's column, nothing is further out than the
@@ -116,16 +128,21 @@ And of the 31 nights:
 
 The proofs stop short of anything that's drawn, and say nothing about a turn that panics. The one
 about the page's undo command relies on Stet's experimental model of a page, and ends where the
-animation starts. It doesn't stop other code from replacing all of a night's turns, as Restart does.
-The claims share a few one-line helpers with the code, such as who's whose partner.
+animation starts. It doesn't stop other code from replacing all of a night's turns, as opening a
+night does. The claims share a few one-line helpers with the code, such as who's whose partner.
 
 ## What's only tested
 
 - **That every wrap is countable in the picture.** The tests count its bands, pleats and flat
   squares, read its tags, and get the whole position back. They do that after each roll of every
   night's solution, of six aimless rolls in every night, and on the way to the most wraps, the
-  deepest heap and the longest stripe that today's nights allow. That no tag covers another is
-  checked in three positions: in bed, and on each floor.
+  deepest heap and the longest stripe that today's nights allow.
+- That tags, feet and the spring are clear, in one position for each kind of crowded column that a
+  player can reach, on a wide screen and a phone. The type size and the fit are measured on a phone
+  in every night: at its start, under its longest report, and in the morning.
+- That rolls are saved and read back, and when. Two tabs take turns at random, and are compared with
+  a slow model. That also covers what hints, reloads and changes of night do to the offer to undo.
+- Other keyboard layouts, from the events that they'd send.
 - That a roll's button, key or drag plays that roll once, and that an interrupted drag plays none.
 - That dialogs, hints and other tabs leave a night's rolls alone.
 - That the Undo button and Z run the undo command, and put back every stroke of the bed after
@@ -134,17 +151,17 @@ The claims share a few one-line helpers with the code, such as who's whose partn
   and pay-out. Whole turns are compared with diagrams, and with a slow model for every roll that a
   player can make and in generated beds. Those beds also play the same as their reflections.
 - That no turn panics, in those beds or in any position that can be reached in the 31 nights.
-- That no night starts with a fold under the cat, where she'd hide it.
+- That no night starts with a fold under the cat, where she'd hide its pleat.
 - That the nights are read correctly from their diagrams, that each one's "fewest rolls" is the
   fewest, by search, and that hints lead to sleep.
-- The rest of the page: what it draws and says, its buttons, keys and drags, the replay, saved scores
-  and the fit on a phone. The tests run with sound on once, but nothing checks how it sounds.
+- The rest of the page: what it draws and says, its buttons, keys and drags, the replay, saved
+  scores and the fit on a phone. The tests run with sound on once, but nothing checks how it sounds.
 
 ## The code
 
 | In site/src | What it has |
 |-|-|
-| bed, stripe, position, motion, turn, attempt | The rules and their claims |
+| bed, stripe, position, motion, turn, attempt, visit | The rules and their claims |
 | laws, sense, promises | What's claimed of a turn: its stages, what it never spoils, and how it ends |
 | proofs/ | Lemmas, which a reader of the claims can skip |
 | diagram, night, nights/, calendar, solver | The nights, drawn in text, and the search for hints |

@@ -12,6 +12,9 @@ pub type Visit {
   claim if @before_restart is some(earlier) {
     @attempt == Attempt(earlier.bed, earlier.start) and not earlier.turns.is_empty()
   }
+  claim every method {
+    @attempt.bed == (old @attempt).bed and @attempt.start == (old @attempt).start
+  }
 
 pub fn Visit.new(attempt: Attempt) -> Visit { Visit { attempt, before_restart: none } }
 

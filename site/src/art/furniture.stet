@@ -56,7 +56,9 @@ pub view Spring(is_beside_folds: Bool = false) {
 
   <g class="spring" transform="translate({x} -3) scale({girth} 0.86)">
     // At that size, it would be lost among the stitches and strain lines.
-    if is_beside_folds { <rect class="sheet" x="-31" y="-54" width="65" height="104" rx="20"/> }
+    if is_beside_folds {
+      <rect class="sheet" x="-31" y="-54" width="65" height="104" rx="20"/>
+    }
     <Shape width={4} outline="-30,34 -14,24 0,28 16,22 31,35 14,46 0,43 -16,47 -30,34"/>
     <Ink
       width={9}
