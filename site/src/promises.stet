@@ -31,6 +31,7 @@ pub proof fn spins_are_foreseen(bed: Bed, start: Position, roll: Roll) {
     every beat in turn.beats { beat.stunt != :is_spun }
   }
 
+  // The laws spin someone only for a yank, and the stripe that was yanked would be strained.
   prove not laws.yanks_partner(start, roll.who, roll.toward)
 }
 
