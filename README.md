@@ -72,11 +72,54 @@ SPEC.md leaves the details open, so these are choices, as are shoves and the spr
 - If the browser won't store a night's rolls, the tally says "not saved". They then last until a
   reload.
 
+## Making a night
+
+**Make a night,** in the list of nights, opens your one draft. Choose a tool, and then a square of
+the bed. By keyboard, the arrows move among the tools or the squares, Enter or Space uses a square,
+and Z undoes. After each edit the editor gives the fewest rolls, or names one thing that's wrong.
+
+A night is **fit** when all of these hold, and no other night is ever played:
+
+- Its title, trimmed, has 1 to 40 characters. A letter with its marks, or an emoji, counts as one.
+- The bed is 5 to 9 squares wide.
+- The stripes have equal cloth, 3 to 7 squares each, and reach at most one square off the bed.
+- Ada, any Pip and Otto lie in that order without overlapping, and whoever's wrapped lies under that
+  stripe.
+- Ada, Otto and any cat, gap and spring are in different columns of the bed, and the gap isn't in
+  the first or last.
+- No fold is under the cat, and neither sleeper starts beside cold feet. Pip, who never recoils, may.
+- It isn't already won, and can be won within 15 rolls.
+
+**The draft** begins as a copy of the current night, and is saved at each edit.
+
+- An edit is refused, with the reason, if no fit night could have what it puts down. So a bed isn't
+  narrowed from under anything. Moving a stripe's edge inward drops any folds that it passes.
+- Until you close the editor, Undo takes back each edit or copy. A spell of typing is one edit.
+- Editing changes no night, rolls or score. Another tab's edits show when the editor is next opened.
+
+**Play** puts a fit draft last under "Your nights", unless it's there already, and opens it.
+
+- Two made nights are the same only if their trimmed titles, beds and starts all match. Each has its
+  own score and rolls, and none counts toward the month. Its morning leads to the list.
+- **Hint** looks 15 rolls ahead while you go on playing. If it finds no sleep it says just that, and
+  suggests Undo.
+- **Removing** a made night, from the list, asks first, and takes its score and rolls too. If you
+  were on it, night 1 opens. Another tab that's on it can play on, but saves nothing.
+- Two tabs never lose each other's made nights, and a damaged one costs no other. One that can't be
+  saved says so, and lasts until a reload.
+
+**Copy link** copies and shows a link that holds the title, the bed and the start, and nothing else.
+
+- Opening it does what Play does, and leaves your draft alone. The link then leaves the address, so
+  a reload opens the night last opened.
+- A link that's cut short, altered or unfit says so, adds nothing, and opens the night last opened.
+
 ## What's plain to see
 
 - On a 360 by 640 phone, the counts of wraps and folds are in type of at least 11 pixels, no tag
   covers another, and the page doesn't scroll.
 - No tag covers shivering feet, and the spring is clear of any folds on its square.
+- "Close" and "Make a night" stay in view as the list of nights scrolls.
 
 ## What's proved
 
