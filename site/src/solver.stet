@@ -1,31 +1,36 @@
-// Finds the shortest way to sleep, for hints.
+// Finds the shortest way to sleep, for hints and for checking a made night.
 import ./attempt { Attempt }
 import ./bed { Bed }
 import ./position { Position }
 import ./turn { Roll, every_roll, play }
 
-// Returns none if there's no way. This searches every position within reach, and the nights' tests
-// check that there are never more than a few thousand.
-pub fn shortest_solution(bed: Bed, start: Position) -> List<Roll>? {
-  var seen = Set.of([start])
-  var queue = Deque<(Position, List<Roll>)>()
-  queue.push_back((start, []))
-  while queue.pop_front() is some((position, rolls)) {
+// The first way that was found to each position, in the order that they were found.
+type Ways = Map<Position, List<Roll>>
+
+// Returns none if there's no way `within` that many rolls. This searches every position within
+// reach. The month's nights have a few thousand at most, but other beds can have far more.
+pub fn shortest_solution(bed: Bed, start: Position, within: Size? = none) -> List<Roll>? {
+  var ways = Ways(), done = 0
+  ways[start] = []
+  while done < ways.size {
+    (position, rolls) = (ways.key_at(done), ways.value_at(done))
     match position.status(bed) {
       :asleep => return rolls
-      :on_the_floor => continue
-      :restless => {}
+      :on_the_floor => {}
+      :restless => if rolls.size != within { try_each_roll(bed, position, rolls, edit ways) }
     }
 
-    for roll in every_roll {
-      turn = play(bed, position, roll) else continue
-      if seen.has(turn.end) { continue }
-      seen.add(turn.end)
-      queue.push_back((turn.end, rolls + [roll]))
-    }
+    done += 1
   }
 
   none
+}
+
+fn try_each_roll(bed: Bed, position: Position, rolls: [Roll], edit ways: Ways) {
+  for roll in every_roll {
+    turn = play(bed, position, roll) else continue
+    if not ways.has(turn.end) { ways[turn.end] = rolls + [roll] }
+  }
 }
 
 pub type Advice = roll(next: Roll, rolls_left: Int) | undo(rolls: Int)

@@ -21,6 +21,13 @@ test "it finds no way if the blanket can't span the toddler" {
   expect shortest_solution(bed, start) is none
 }
 
+test "it looks as far ahead as it's asked to, and no further" {
+  night = nights[each(0..nights.size)]
+  fewest = night.solution.size
+  expect shortest_solution(night.bed, night.start, within: fewest)?.size == fewest
+  expect shortest_solution(night.bed, night.start, within: fewest - 1) is none
+}
+
 test "advice to undo goes back to the last position that can be solved" (rolls: List<Roll>) {
   night = nights[14]
   var attempt = Attempt(night.bed, night.start)
