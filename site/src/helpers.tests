@@ -1,7 +1,9 @@
 import test_tabs { BrowserTab, css, open_tab }
 import ./calendar { nights }
+import ./diagram
 import ./narration
 import ./night { Night, parse_rolls }
+import ./plan { Plan }
 import ./position { Position }
 import ./turn { Roll, Turn, every_roll }
 
@@ -21,6 +23,30 @@ pub fn every_turn(night: Night) -> List<(Roll, Turn)> {
   }
 
   turns
+}
+
+// It takes 15 rolls with Ada on square 6, and 16 with her on 7.
+pub fn long_night(ada_on: Int) -> Plan {
+  (bed, start) = diagram.parse("""
+    .  A*  _  _  _  _  _  _  _  O  .
+    .  ### .  .  .  .  .  .  .  .  .
+    .  ### .  .  .  .  .  .  .  .  .
+    .  ### .  .  .  .  .  .  .  .  .
+    """)
+  var plan = Plan { title: "The long way", bed, start }
+  plan.start.columns.ada = ada_on - 1
+  plan
+}
+
+// Tens of thousands of positions are within 15 rolls of this one, and none is asleep.
+pub fn sleepless_night() -> Plan {
+  (bed, start) = diagram.parse("""
+    .  _  _  A  _  _      O  _  _  _  .
+    .  ## #  <1 #  #      .  .  .  .  .
+    .  .  .  .  .  .      .  .  .  .  #######
+    .  .  .  .  #  ###### .  .  .  .  .
+    """)
+  Plan { title: "Wide awake", bed, start }
 }
 
 pub fn open_night(number: Int) -> BrowserTab {

@@ -1,6 +1,8 @@
 // Says in words what the picture shows.
 import ./art/frame { Frame, frames_of }
 import ./bed { Bed, Row, Who }
+import ./fitness { Verdict, most_rolls }
+import ./plan { Flaw, Thing, least_cloth, least_width, longest_title, most_cloth, most_width }
 import ./position { Position }
 import ./solver { Advice }
 import ./turn { Roll, Stunt, Turn }
@@ -42,6 +44,41 @@ pub fn of_advice(advice: Advice) -> Text {
     :undo(rolls) => "There's no sleep from here. Undo {rolls.with_noun("roll", "rolls")}."
   }
 }
+
+pub fn of_verdict(verdict: Verdict) -> Text {
+  match verdict {
+    :fit(fit) => "It can be done in {fit.night.fewest_rolls()}."
+    :unfit(flaw) => of_flaw(flaw)
+  }
+}
+
+pub fn of_flaw(flaw: Flaw) -> Text {
+  match flaw {
+    :empty_title => "The title is empty."
+    :long_title => "The title has more than {longest_title} characters."
+    :bad_width => "A bed is {least_width} to {most_width} squares wide."
+    :off_the_bed(thing) => "{subject(thing)} has to be on the bed."
+    :gap_at_the_side => "The gap can't be in the first or last column."
+    :past_the_floor(row) => "The {row.name} stripe can reach only one square off the bed."
+    :piled_too_high(row) => "The {row.name} stripe can have at most {most_cloth} squares of cloth."
+    :unequal_cloth(chest, knees, toes) =>
+      "The stripes have {chest}, {knees} and {toes} squares of cloth, but must be equal."
+    :wrong_cloth(total) => {
+      squares = total.with_noun("square", "squares")
+      "Each stripe has {squares} of cloth, but needs {least_cloth} to {most_cloth}."
+    }
+    :out_of_order => "Ada, any Pip and Otto must lie in that order, without overlapping."
+    :wrapped_outside(who, row) =>
+      "{who.title} is wrapped in the {row.name} stripe, but isn't under it."
+    :shared_column(thing, other) => "{subject(thing)} is in {other.title}'s column."
+    :fold_under_cat => "There's a fold under the cat."
+    :beside_cold_feet(who) => "{who.title} starts beside {who.partner().title}'s cold feet."
+    :already_won => "It's already won."
+    :no_sleep => "There's no sleep within {most_rolls} rolls."
+  }
+}
+
+fn subject(thing: Thing) -> Text { thing.title[..1].upper_ascii() + thing.title[1..] }
 
 // What's left to cover.
 pub fn of_warmth(position: Position, who: Who) -> Text {

@@ -2,6 +2,7 @@
 import ./attempt { Attempt }
 import ./bed { Bed, Side, Who }
 import ./diagram
+import ./plan { Plan }
 import ./position { Position }
 import ./turn { Roll, every_roll }
 
@@ -51,6 +52,8 @@ table word_for(who: Who, toward: Side) -> Str {
 pub fn Night.resume(self, saved: Str) -> Attempt {
   Attempt.resumed(@bed, @start, read_rolls(saved) else [])
 }
+
+pub fn Night.plan(self) -> Plan { Plan { title: @title, bed: @bed, start: @start } }
 
 pub fn Night.fewest_rolls(self) -> Int { @solution.size }
 

@@ -90,6 +90,12 @@ pub spec fn gains_fold(after: Stripe, before: Stripe, column: Int) -> Bool {
     and is_permutation(after.folds, before.folds + [column])
 }
 
+pub fn Stripe.total(self) -> Int {
+  claim result == cloth(self)
+
+  @right - @left + 1 + @folds.size + @wraps_on(:ada) + @wraps_on(:otto)
+}
+
 pub fn Stripe.covers(self, column: Int) -> Bool { @left <= column <= @right }
 
 pub fn Stripe.edge(self, side: Side) -> Int {

@@ -1,0 +1,30 @@
+// Decides whether a made night is fit to play.
+import ./night { Night }
+import ./plan { Flaw, Plan }
+import ./solver { shortest_solution }
+
+pub const most_rolls = 15
+
+// Only `judge` can make one.
+pub type FitNight { pub readonly night: Night }
+
+pub type Verdict = fit(FitNight) | unfit(Flaw)
+
+// This can take a second or two.
+pub fn judge(plan: Plan) -> Verdict {
+  if plan.flaw() is some(flaw) { return :unfit(flaw) }
+  Plan { title, bed, start } = plan.trimmed()
+  solution = shortest_solution(bed, start, within: most_rolls) else return :unfit(:no_sleep)
+  night = Night {
+    title,
+    note: "",
+    bed,
+    start,
+    solution,
+    ada_says: "I slept beautifully. Who made the bed?",
+    otto_says: "Beautifully. They must do it again.",
+  }
+
+  if not night.is_solvable() { panic("the search's answer doesn't win") }
+  :fit(FitNight { night })
+}
