@@ -1,5 +1,6 @@
 // The bed, and whatever stays put on it all night. Columns count from 0 at the left of the
 // mattress, so the floor is at -1 and at `width`.
+import json { Json }
 
 // Ada always lies to the left of Otto.
 pub table Who | title: Str {
@@ -30,6 +31,7 @@ pub type Row = chest | knees | toes
 
 // A number for each sleeper.
 pub data Pair { ada: Int = 0, otto: Int = 0 }
+pub Pair is Json
 
 pub fn Pair.get(self, who: Who) -> Int {
   if who == :ada { @ada } else { @otto }
@@ -48,6 +50,7 @@ pub data Bed {
   gap: Int? = none,
   spring: Int? = none,
 }
+pub Bed is Json
 
 pub fn Bed.floor(self, side: Side) -> Int {
   if side == :left { -1 } else { @width }
