@@ -5,6 +5,7 @@ import ./fitness { Verdict, most_rolls }
 import ./plan { Flaw, Thing, least_cloth, least_width, longest_title, most_cloth, most_width }
 import ./position { Position }
 import ./solver { Advice }
+import ./tools { Refusal }
 import ./turn { Roll, Stunt, Turn }
 
 pub fn of_roll(roll: Roll) -> Text { "Roll {roll.who.title} {roll.toward.name}" }
@@ -52,7 +53,7 @@ pub fn of_verdict(verdict: Verdict) -> Text {
   }
 }
 
-pub fn of_flaw(flaw: Flaw) -> Text {
+fn of_flaw(flaw: Flaw) -> Text {
   match flaw {
     :empty_title => "The title is empty."
     :long_title => "The title has more than {longest_title} characters."
@@ -75,6 +76,17 @@ pub fn of_flaw(flaw: Flaw) -> Text {
     :beside_cold_feet(who) => "{who.title} starts beside {who.partner().title}'s cold feet."
     :already_won => "It's already won."
     :no_sleep => "There's no sleep within {most_rolls} rolls."
+  }
+}
+
+pub fn of_refusal(refusal: Refusal) -> Text {
+  match refusal {
+    :impossible(flaw) => of_flaw(flaw)
+    :no_stripe => "Choose a square below the pillows."
+    :no_cloth => "There's no cloth there to fold."
+    :no_fold => "There's no fold there."
+    :no_sleeper => "Neither sleeper lies there."
+    :no_wrap => "There's no wrap there."
   }
 }
 
