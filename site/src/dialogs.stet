@@ -22,7 +22,7 @@ pub view Dialogs() {
   shown = @topic else return
 
   <dialog.Dialog aria-label={shown.title} on.close={@topic = none}>
-    <div class="row">
+    <div class="row dialog-top">
       <h2>{shown.title}</h2>
       <button class="ghost end" aria-label="Close" on.click={@topic = none}>
         <Icon name={icons.x}/>

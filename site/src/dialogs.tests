@@ -74,3 +74,15 @@ test "the list follows other tabs, and counts only rolls that would come back" {
     expect text_of(tab, ".tile small") == shown
   }
 }
+
+test "the list's buttons stay in view as it scrolls, and don't hide the night that has the focus" {
+  (width, height) = each((360, 640), (1280, 600))
+  tab = open_night(28)
+  tab.resize(width, height)
+  tab.click("Nights")
+  for _ in 0..28 {
+    close = tab.bounding_box("Close")
+    expect 0.0 <= close.y and close.y + close.height <= tab.bounding_box(css(".tile:focus")).y
+    tab.press("shift+tab")
+  }
+}
