@@ -10,8 +10,9 @@ dialog {
 
 dialog:has(> .dialog-top) { --inset: min(1.3rem, 4vw); padding: 0 var(--inset) var(--inset); scroll-padding-top: 8rem; }
 .dialog-top { position: sticky; top: 0; z-index: 1; margin-inline: calc(-1 * var(--inset)); padding: 0.6rem var(--inset) 0.4rem; background: var(--linen); }
+.dialog-top button { flex: none; padding-inline: 0.5em; }
 
-dialog h2 { font-size: 1.6rem; }
+dialog h2 { flex: 1; font-size: clamp(1.15rem, 5vw, 1.6rem); }
 dialog p { color: inherit; }
 
 .chapter { display: grid; gap: 0.2rem; }

@@ -2,6 +2,7 @@
 @import "./picture.css";
 @import "./replay.css";
 @import "./dialogs.css";
+@import "./editor.css";
 
 @palette { color: #d8452b; gray: warm; buttons: ink }
 

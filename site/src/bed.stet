@@ -50,6 +50,7 @@ pub data Bed {
   gap: Int? = none,
   spring: Int? = none,
 }
+
 pub Bed is Json
 
 pub fn Bed.floor(self, side: Side) -> Int {

@@ -1,5 +1,7 @@
 import icons { Icon }
 import widgets/dialog
+import ./draft
+import ./editor { Editor }
 import ./game
 import ./night_picker { NightPicker }
 import ./rulebook { Rulebook }
@@ -7,6 +9,7 @@ import ./rulebook { Rulebook }
 pub table Topic | title: Str {
   nights        | "Choose a night"
   rules         | "The rules of the bed"
+  editor        | "Your draft"
 }
 
 var topic: Topic? = none
@@ -18,19 +21,26 @@ fn pick_night(index: Int) {
   @topic = none
 }
 
+fn make_a_night() {
+  draft.open()
+  @topic = :editor
+}
+
 pub view Dialogs() {
   shown = @topic else return
 
-  <dialog.Dialog aria-label={shown.title} on.close={@topic = none}>
+  <dialog.Dialog key={shown} aria-label={shown.title} on.close={@topic = none}>
     <div class="row dialog-top">
       <h2>{shown.title}</h2>
-      <button class="ghost end" aria-label="Close" on.click={@topic = none}>
+      if shown == :nights { <button on.click={make_a_night()}>"Make a night"</button> }
+      <button class="ghost" aria-label="Close" on.click={@topic = none}>
         <Icon name={icons.x}/>
       </button>
     </div>
     match shown {
       :nights => <NightPicker current={game.night_index} on.pick={pick_night(value)}/>
       :rules => <Rulebook/>
+      :editor => <Editor/>
     }
   </dialog.Dialog>
 }

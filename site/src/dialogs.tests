@@ -81,8 +81,11 @@ test "the list's buttons stay in view as it scrolls, and don't hide the night th
   tab.resize(width, height)
   tab.click("Nights")
   for _ in 0..28 {
-    close = tab.bounding_box("Close")
-    expect 0.0 <= close.y and close.y + close.height <= tab.bounding_box(css(".tile:focus")).y
+    for button in ["Close", "Make a night"] {
+      box = tab.bounding_box(button)
+      expect 0.0 <= box.y and box.y + box.height <= tab.bounding_box(css(".tile:focus")).y
+    }
+
     tab.press("shift+tab")
   }
 }

@@ -1,7 +1,10 @@
 // Decides whether a made night is fit to play.
+import ./bed { Bed }
 import ./night { Night }
 import ./plan { Flaw, Plan }
+import ./position { Position }
 import ./solver { shortest_solution }
+import ./turn { Roll, play }
 
 pub const most_rolls = 15
 
@@ -25,6 +28,18 @@ pub fn judge(plan: Plan) -> Verdict {
     otto_says: "Beautifully. They must do it again.",
   }
 
-  if not night.is_solvable() { panic("the search's answer doesn't win") }
+  if not wins(bed, start, solution) { panic("the search's answer doesn't win") }
   :fit(FitNight { night })
+}
+
+// Every roll can be played, and the last leaves them asleep.
+fn wins(bed: Bed, start: Position, rolls: [Roll]) -> Bool {
+  var position = start
+  for roll in rolls {
+    if position.status(bed) != :restless { return false }
+    turn = play(bed, position, roll) else return false
+    position = turn.end
+  }
+
+  position.status(bed) == :asleep
 }

@@ -2,8 +2,6 @@ import ./bed { Bed, Pair, Square }
 import ./calendar { nights }
 import ./helpers { long_night, sleepless_night }
 import ./narration
-import ./night { write_rolls }
-import ./position { Position }
 import ./stripe { Stripe }
 
 fn said_of(plan: Plan) -> Text { narration.of_verdict(judge(plan)) }

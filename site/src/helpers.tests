@@ -1,4 +1,4 @@
-import test_tabs { BrowserTab, css, open_tab }
+import test_tabs { BrowserTab, becomes_true, css, open_tab }
 import ./bed { Row, Who }
 import ./calendar { nights }
 import ./diagram
@@ -102,6 +102,31 @@ pub fn open_night(number: Int) -> BrowserTab {
 pub fn choose_night(tab: BrowserTab, number: Int) {
   tab.click("Nights")
   tab.click(css(".tile[aria-label^=\"Night {number}: {nights[number - 1].title}\"]"))
+}
+
+pub fn open_editor(tab: BrowserTab) {
+  for button in ["Nights", "Make a night"] { tab.click(button) }
+}
+
+// Squares count from 1.
+pub fn use_tool(tab: BrowserTab, tool: Str, square: Int, row: Row? = none) {
+  tab.click(tool)
+  tab.click("Square {square}, {row?.name else "pillows"}")
+}
+
+pub fn arrange(tab: BrowserTab, draft: Plan, goal: Plan) {
+  for change in edits_between(draft, goal) {
+    match change {
+      :retitle(title) => tab.type("Title", title)
+      :widen(squares) => tab.click(if squares > 0 { "Wider" } else { "Narrower" })
+      :use(tool, spot) => use_tool(tab, tool.label, spot.column + 1, spot.row)
+    }
+  }
+}
+
+pub fn verdict(tab: BrowserTab) -> Text {
+  expect becomes_true(5s, () => not tab.has_text(css(".finding"), "Checking…"))
+  text_of(tab, ".finding")
 }
 
 // Presses the buttons for rolls such as "A> O<".

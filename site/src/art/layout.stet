@@ -18,6 +18,9 @@ fn picture_width(bed: Bed) -> F64 { mattress_width(bed) + 2.0 * margin }
 
 pub fn view_box(bed: Bed) -> Text { "{-margin} -50 {picture_width(bed)} {picture_height}" }
 
+// The editor numbers the squares along the top, and totals the stripes on the right.
+pub fn editor_view_box(bed: Bed) -> Text { "-108 -84 {mattress_width(bed) + 260.0} 626" }
+
 // Converts a pixel of the picture's element, in which it's centered and as large as will fit.
 pub fn x_at_pixel(bed: Bed, pixel: F64, width: F64, height: F64) -> F64 {
   scale = min(width / picture_width(bed), height / picture_height)

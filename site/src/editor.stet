@@ -1,0 +1,71 @@
+// Where a night is made.
+import icons { Icon }
+import ./board { Board }
+import ./draft
+import ./narration
+import ./tools { Tool }
+
+pub view Editor() {
+  var tool = Tool.ada
+
+  task check_draft {
+    restart on draft.current
+
+    await draft.check()
+  }
+
+  <div class="editor">
+    <TitleAndWidth/>
+    <Board plan={draft.current} on.choose={draft.apply(:use(@tool, value))}/>
+    <p class="guidance" class.refused={draft.refusal is not none} role="status">
+      if draft.refusal is some(reason) {
+        "Not changed. {narration.of_refusal(reason)}"
+      } else {
+        {@tool.help}
+      }
+    </p>
+    <Toolbox tool={edit @tool}/>
+    <p class="finding" class.unfit={draft.verdict is some(:unfit(_))} role="status">
+      if draft.verdict is some(verdict) { {narration.of_verdict(verdict)} } else { "Checking…" }
+      if draft.has_failed_to_save { " The draft isn't saved." }
+    </p>
+  </div>
+}
+
+view TitleAndWidth() {
+  <div class="title-and-width">
+    <label>
+      "Title"
+      <input
+        dir="auto"
+        autocomplete="off"
+        value={draft.current.title}
+        on.input={draft.apply(:retitle(value))}
+      />
+    </label>
+    <button aria-label="Narrower" on.click={draft.apply(:widen(-1))}>
+      <Icon name={icons.minus}/>
+    </button>
+    <output>"{draft.current.bed.width} wide"</output>
+    <button aria-label="Wider" on.click={draft.apply(:widen(1))}><Icon name={icons.plus}/></button>
+  </div>
+}
+
+view Toolbox(edit tool: Tool) {
+  <div class="toolbox" role="radiogroup" aria-label="Tools">
+    for choice in Tool.all {
+      <label>
+        <input
+          type="radio"
+          name="tool"
+          checked={@tool == choice}
+          on.change={
+            @tool = choice
+            draft.dismiss_refusal()
+          }
+        />
+        {choice.label}
+      </label>
+    }
+  </div>
+}

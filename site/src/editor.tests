@@ -1,0 +1,128 @@
+import test_tabs { BrowserTab, css, open_tab, wait }
+import ./calendar { nights }
+import ./code
+import ./helpers {
+  arrange, choose_night, long_night, open_editor, open_night, play, text_of, use_tool, verdict,
+}
+import ./plan { Plan }
+import ./bed { Row }
+
+with test_tabs
+
+fn edit_night(number: Int) -> BrowserTab {
+  tab = open_night(number)
+  open_editor(tab)
+  tab
+}
+
+fn shows(tab: BrowserTab, plan: Plan) -> Bool {
+  tab.value("Title") == plan.title
+    and tab.name_of(css(".board .scene")) == narration.of_picture(plan.bed, plan.start)
+}
+
+test "the draft begins as the current night, and then outlasts reloads and other nights" {
+  tab = edit_night(22)
+  expect shows(tab, nights[21].plan()) and verdict(tab) == "It can be done in 5."
+  tab.click("Close")
+  choose_night(tab, 2)
+  tab.reload()
+  open_editor(tab)
+  expect shows(tab, nights[21].plan())
+}
+
+test "the verdict follows each edit" {
+  tab = edit_night(1)
+  expect verdict(tab) == "It can be done in 3."
+  use_tool(tab, "Spring", 2)
+  expect verdict(tab) == "It can be done in 2."
+  tab.reload()
+  open_editor(tab)
+  expect verdict(tab) == "It can be done in 2."
+  use_tool(tab, "Spring", 2)
+  use_tool(tab, "Gap", 3)
+  expect verdict(tab) == "There's no sleep within 15 rolls."
+}
+
+test "each stripe shows its total of cloth" {
+  tab = edit_night(1)
+  use_tool(tab, "Fold", 2, :chest)
+  expect text_of(tab, ".total") == "5 | 4 | 4"
+  expect verdict(tab) == "The stripes have 5, 4 and 4 squares of cloth, but must be equal."
+  use_tool(tab, "Unwrap", 1, :toes)
+  expect text_of(tab, ".total") == "5 | 4 | 3"
+}
+
+test "each unfit draft gets its own reason" {
+  (number, tool, square, reason) = each(
+    (3, "Cold feet", 3, "Ada starts beside Otto's cold feet."),
+    (22, "Cat", 3, "There's a fold under the cat."),
+    (22, "Spring", 4, "The spring is in the gap's column."),
+  )
+  tab = edit_night(number)
+  use_tool(tab, tool, square, :knees)
+  expect verdict(tab) == reason
+  tab.type("Title", "   ")
+  expect verdict(tab) == "The title is empty."
+}
+
+test "a blanket that's flat over both of them has already won" {
+  tab = edit_night(1)
+  for row in Row.all {
+    use_tool(tab, "Right edge", 5, row)
+    for _ in 0..2 { use_tool(tab, "Unwrap", 1, row) }
+  }
+
+  expect verdict(tab) == "It's already won."
+}
+
+test "a refused edit says why, and leaves the draft and its verdict" {
+  tab = edit_night(9)
+  tab.click("Narrower")
+  expect text_of(tab, ".guidance") == "Not changed. Otto has to be on the bed."
+  expect shows(tab, nights[8].plan()) and verdict(tab) == "It can be done in 6."
+  tab.click("Wider")
+  expect text_of(tab, "output, .guidance") == "8 wide | Choose a square for Ada."
+}
+
+test "the tools lay out whole nights" {
+  set_time_limit(120s)
+  tab = edit_night(1)
+  var last = nights[0].plan()
+  for (goal, said) in [
+    (long_night(ada_on: 6), "It can be done in 15."),
+    (long_night(ada_on: 7), "There's no sleep within 15 rolls."),
+    (nights[30].plan(), "It can be done in 9."),
+    (nights[17].plan(), "It can be done in 5."),
+  ] {
+    arrange(tab, last, goal)
+    expect shows(tab, goal) and verdict(tab) == said
+    last = goal
+  }
+}
+
+test "a damaged draft begins again" {
+  var huge = nights[0].plan()
+  huge.bed.width = 1000
+  tab = open_night(2)
+  tab.store(:local, "blanket-draft", if each(false, true) { code.encode(huge) } else { "scribble" })
+  open_editor(tab)
+  expect shows(tab, nights[1].plan())
+}
+
+test "a draft that can't be saved says so, and outlasts closing the editor" {
+  tab = edit_night(1)
+  tab.set_storage_full(true)
+  use_tool(tab, "Spring", 2)
+  tab.click("Close")
+  open_editor(tab)
+  expect verdict(tab) == "It can be done in 2. The draft isn't saved."
+}
+
+test "another tab's edits show when the editor is next opened" {
+  (first, second) = (edit_night(1), edit_night(1))
+  use_tool(second, "Otto", 4)
+  expect shows(first, nights[0].plan())
+  first.click("Close")
+  open_editor(first)
+  expect verdict(first) == "It can be done in 2."
+}
