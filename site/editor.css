@@ -35,11 +35,14 @@ dialog:has(> .editor) .dialog-top { background: var(--paper); }
 .toolbox label:has(:focus-visible) { outline: 3px solid var(--cold); }
 .toolbox input { position: absolute; inset: 0; width: 100%; height: 100%; margin: 0; border-radius: 0; opacity: 0; cursor: pointer; }
 
+.editor .row { justify-content: center; }
+
 /* The lines of words keep their height, so that the bed doesn't move under a finger. */
 @media (width < 40rem) {
   .editor { margin-inline: -0.5rem; font-size: 1rem; }
   .board { margin-inline: -0.4rem; }
   .guidance, .finding { display: grid; place-content: center; min-height: 2.4em; line-height: 1.2; }
+  .editor .row button { padding-inline: 0.5em; font-size: 1rem; }
   .toolbox { gap: 2px; }
   .toolbox label { font-size: 0.75rem; }
 }

@@ -29,6 +29,10 @@ pub view Editor() {
       if draft.verdict is some(verdict) { {narration.of_verdict(verdict)} } else { "Checking…" }
       if draft.has_failed_to_save { " The draft isn't saved." }
     </p>
+    <div class="row">
+      <button disabled={not draft.can_undo} on.click={draft.take_back()}>"Undo"</button>
+      <button on.click={draft.copy_current_night()}>"Copy the current night"</button>
+    </div>
   </div>
 }
 
@@ -41,6 +45,7 @@ view TitleAndWidth() {
         autocomplete="off"
         value={draft.current.title}
         on.input={draft.apply(:retitle(value))}
+        on.blur={draft.stop_typing()}
       />
     </label>
     <button aria-label="Narrower" on.click={draft.apply(:widen(-1))}>

@@ -2,7 +2,8 @@ import test_tabs { BrowserTab, css, open_tab, wait }
 import ./calendar { nights }
 import ./code
 import ./helpers {
-  arrange, choose_night, long_night, open_editor, open_night, play, text_of, use_tool, verdict,
+  arrange, choose_night, long_night, open_editor, open_night, play, sleepless_night, text_of,
+  use_tool, verdict,
 }
 import ./plan { Plan }
 import ./bed { Row }
@@ -125,4 +126,42 @@ test "another tab's edits show when the editor is next opened" {
   first.click("Close")
   open_editor(first)
   expect verdict(first) == "It can be done in 2."
+}
+
+const undo_button = css(".editor button", text: "Undo")
+
+test "Undo takes back each edit, copy and spell of typing, until the editor is closed" {
+  tab = edit_night(1)
+  use_tool(tab, "Otto", 4)
+  tab.type("Title", "Closer")
+  tab.click("Narrower")
+  tab.type("Title", "Closer still")
+  for _ in 0..2 { tab.click("Copy the current night") }
+  expect shows(tab, nights[0].plan()) and verdict(tab) == "It can be done in 3."
+  for (title, fewest) in [
+    ("Closer still", 2), ("Closer", 2), ("The burrito", 2), ("The burrito", 3),
+  ] {
+    tab.click(undo_button)
+    expect tab.value("Title") == title and verdict(tab) == "It can be done in {fewest}."
+  }
+
+  expect tab.is_disabled(undo_button)
+  tab.reload()
+  open_editor(tab)
+  expect shows(tab, nights[0].plan())
+  for button in ["Wider", "Close"] { tab.click(button) }
+  open_editor(tab)
+  expect tab.is_disabled(undo_button)
+}
+
+test "an earlier draft's verdict never shows" {
+  set_time_limit(120s)
+  tab = edit_night(1)
+  arrange(tab, nights[0].plan(), sleepless_night())
+  expect text_of(tab, ".finding") == "Checking…"
+  if each(false, true) { expect verdict(tab) == "There's no sleep within 15 rolls." }
+  tab.click("Copy the current night")
+  expect text_of(tab, ".finding") == "Checking…"
+  always(() => not tab.has_text(css(".finding"), "no sleep"), () => wait(6s))
+  expect text_of(tab, ".finding") == "It can be done in 3."
 }
