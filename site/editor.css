@@ -35,7 +35,7 @@ dialog:has(> .editor) .dialog-top { background: var(--paper); }
 .toolbox label:has(:focus-visible) { outline: 3px solid var(--cold); }
 .toolbox input { position: absolute; inset: 0; width: 100%; height: 100%; margin: 0; border-radius: 0; opacity: 0; cursor: pointer; }
 
-.editor .row { justify-content: center; }
+.editor .row { justify-content: center; outline: none; }
 
 /* The lines of words keep their height, so that the bed doesn't move under a finger. */
 @media (width < 40rem) {

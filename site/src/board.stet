@@ -38,23 +38,49 @@ pub view Board(plan: Plan, on.choose: Spot) {
           "{total}"
         </text>
       }
-      for level, row in levels key level {
-        for column in -1..=@width {
-          <rect
-            class="spot"
-            class.floor={row is not none and (column == -1 or column == @width)}
-            role="button"
-            aria-label="Square {column + 1}, {row?.name else "pillows"}"
-            x={F64(column) * square_width}
-            y={top_y(:chest) + F64(level - 1) * row_height}
-            width={square_width}
-            height={row_height}
-            rx="12"
-            tabindex="0"
-            on.click={on.choose(Spot { column, row })}
-          />
-        }
-      }
+      <Spots width={@width} on.choose={on.choose(value)}/>
     </svg>
   </div>
 }
+
+// Tab stops at one of these, and the arrows move among them.
+view Spots(width: Int, on.choose: Spot) {
+  var last_column = 0
+  var last_level = 0
+
+  fn press(event: KeyEvent, column: Int, level: Int) {
+    match event.key {
+      "ArrowLeft" => focus(max(column - 1, -1), level)
+      "ArrowRight" => focus(min(column + 1, width), level)
+      "ArrowUp" => focus(column, max(level - 1, 0))
+      "ArrowDown" => focus(column, min(level + 1, levels.size - 1))
+      "Enter" | " " => if not event.repeat { on.choose(Spot { column, row: levels[level] }) }
+      else => return
+    }
+
+    event.prevent_default()
+  }
+
+  for level, row in levels key level {
+    for column in -1..=width {
+      <rect
+        id="spot-{level}-{column + 1}"
+        class="spot"
+        class.floor={row is not none and (column == -1 or column == width)}
+        role="button"
+        aria-label="Square {column + 1}, {row?.name else "pillows"}"
+        tabindex={if (column, level) == (min(@last_column, width), @last_level) { 0 } else { -1 }}
+        x={F64(column) * square_width}
+        y={top_y(:chest) + F64(level - 1) * row_height}
+        width={square_width}
+        height={row_height}
+        rx="12"
+        on.click={on.choose(Spot { column, row })}
+        on.keydown={press(event, column, level)}
+        on.focus={(@last_column, @last_level) = (column, level)}
+      />
+    }
+  }
+}
+
+fn focus(column: Int, level: Int) { Window.focus("spot-{level}-{column + 1}") }

@@ -29,7 +29,7 @@ fn make_a_night() {
 pub view Dialogs() {
   shown = @topic else return
 
-  <dialog.Dialog key={shown} aria-label={shown.title} on.close={@topic = none}>
+  <dialog.Dialog key={shown} aria-label={shown.title} on.close={@topic = none} on.keydown={if shown == :editor { editor.press(event) }}>
     <div class="row dialog-top">
       <h2>{shown.title}</h2>
       if shown == :nights { <button on.click={make_a_night()}>"Make a night"</button> }

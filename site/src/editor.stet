@@ -2,6 +2,7 @@
 import icons { Icon }
 import ./board { Board }
 import ./draft
+import ./keys
 import ./narration
 import ./tools { Tool }
 
@@ -29,11 +30,23 @@ pub view Editor() {
       if draft.verdict is some(verdict) { {narration.of_verdict(verdict)} } else { "Checking…" }
       if draft.has_failed_to_save { " The draft isn't saved." }
     </p>
-    <div class="row">
-      <button disabled={not draft.can_undo} on.click={draft.take_back()}>"Undo"</button>
+    <div id="actions" class="row" tabindex="-1">
+      <button
+        disabled={not draft.can_undo}
+        on.click={
+          draft.take_back()
+          if not draft.can_undo { Window.focus("actions") }
+        }
+      >
+        "Undo"
+      </button>
       <button on.click={draft.copy_current_night()}>"Copy the current night"</button>
     </div>
   </div>
+}
+
+pub fn press(event: KeyEvent) {
+  if keys.is_undo(event) { draft.take_back() }
 }
 
 view TitleAndWidth() {

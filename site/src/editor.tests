@@ -1,4 +1,4 @@
-import test_tabs { BrowserTab, css, open_tab, wait }
+import test_tabs { BrowserTab, css, open_blank_tab, open_tab, wait }
 import ./calendar { nights }
 import ./code
 import ./helpers {
@@ -164,4 +164,68 @@ test "an earlier draft's verdict never shows" {
   expect text_of(tab, ".finding") == "Checking…"
   always(() => not tab.has_text(css(".finding"), "no sleep"), () => wait(6s))
   expect text_of(tab, ".finding") == "It can be done in 3."
+}
+
+fn press_keys(tab: BrowserTab, keys: Str) {
+  for key in keys.words() { tab.press(key) }
+}
+
+fn tab_to(tab: BrowserTab, target: Str) {
+  for _ in 0..12 {
+    if not tab.is_focused(target) { tab.press("tab") }
+  }
+
+  expect tab.is_focused(target)
+}
+
+test "a night can be arranged by keyboard alone" {
+  tab = open_tab("/")
+  tab_to(tab, "Nights")
+  press_keys(tab, "enter shift+tab shift+tab enter")
+  tab_to(tab, "Ada")
+  press_keys(tab, "right shift+tab up right right right enter")
+  expect tab.is_focused("Square 4, pillows") and verdict(tab) == "It can be done in 2."
+  press_keys(tab, "z")
+  expect shows(tab, nights[0].plan())
+
+  press_keys(tab, "tab" + " right".repeat(6))
+  expect tab.is_checked("Left edge")
+  press_keys(tab, "shift+tab" + " left down".repeat(5) + " space")
+  expect tab.is_focused("Square 0, toes") and text_of(tab, ".total") == "4 | 4 | 5"
+}
+
+test "no key in the editor changes the night, even once Undo has been used up" {
+  tab = open_night(4)
+  helpers.play(tab, "O<")
+  open_editor(tab)
+  tab.type("Title", "hard zzz")
+  use_tool(tab, "Ada", 3)
+  press_keys(tab, "a d left right r h")
+  expect tab.value("Title") == "hard zzz"
+  for _ in 0..2 { tab.click(undo_button) }
+  press_keys(tab, "z z r a escape")
+  expect text_of(tab, "h2, .tally") == "Night 4 Spin cycle | 1 roll · it can be done in 3"
+  expect tab.stored(:local, "blanket-rolls/Spin cycle") == "O<"
+}
+
+test "the widest bed can be arranged by touch on a phone, where nothing scrolls or moves" {
+  tab = open_blank_tab()
+  tab.add_touch_screen()
+  tab.resize(360, 640)
+  tab.visit("/")
+  choose_night(tab, 23)
+  open_editor(tab)
+  corner = tab.bounding_box("Square 10, toes")
+  expect corner.width >= 30.0 and corner.height >= 30.0
+  for target in ["Right edge", "Square 10, toes", "Wrap left", "Square 4, chest"] {
+    tab.tap(target)
+  }
+
+  expect verdict(tab) == "The stripes have 6, 5 and 9 squares of cloth, but must be equal."
+  expect tab.bounding_box("Square 10, toes") == corner
+  expect not tab.overflows_horizontally(css("dialog, .toolbox label"))
+  for tag in tab.bounding_boxes(css(".board .tag rect")) { expect tag.height / 1.1 >= 11.0 }
+  for box in tab.bounding_boxes(css("dialog :is(button, label, .spot, .total)")) {
+    expect box.x >= 0.0 and box.x + box.width <= 360.0 and box.y + box.height <= 640.0
+  }
 }

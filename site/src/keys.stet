@@ -41,8 +41,13 @@ pub fn press(event: KeyEvent) {
   }
 }
 
-fn action_for(edit keyboard: shortcuts.Listener, event: KeyEvent) -> Action? {
-  keyboard.press(KeyEvent { ..event, key: us_letter(event) else event.key }, commands)
+// This leaves the other commands' keys to the browser.
+pub fn is_undo(event: KeyEvent) -> Bool {
+  action_for(edit @listener, event, among: commands.filter(command => command.id == :undo)) == :undo
+}
+
+fn action_for(edit keyboard: shortcuts.Listener, event: KeyEvent, among: [Command<Action>] = commands) -> Action? {
+  keyboard.press(KeyEvent { ..event, key: us_letter(event) else event.key }, among)
 }
 
 // The letter in a key's place on a US keyboard, if that key types in another alphabet.
