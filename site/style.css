@@ -60,6 +60,7 @@ button.ghost { border-color: transparent; background: none; color: inherit; }
 .marquee { z-index: 1; display: grid; place-content: center; min-height: 6.6rem; text-align: center; }
 .marquee h2 { font-size: 1.8rem; }
 .marquee h2 span { margin-right: 0.3em; color: var(--deep-red); font-style: italic; font-weight: 400; }
+.marquee .made { line-height: 1.15; overflow-wrap: anywhere; white-space: pre-wrap; }
 .marquee > p { max-width: 40rem; line-height: 1.3; text-wrap: balance; }
 
 .stage { display: grid; place-items: center; container-type: size; }

@@ -16,7 +16,7 @@ pub live intended: Roll? = if @drag is some(drag) { roll_of(drag) } else { @hove
 
 // A button that's removed or disabled never hears the pointer leave.
 task let_go {
-  restart on game.night_index, game.status
+  restart on game.night.id, game.status
 
   @drag = none
   @hovered = none

@@ -16,8 +16,8 @@ var topic: Topic? = none
 
 pub fn open(chosen: Topic) { @topic = chosen }
 
-fn pick_night(index: Int) {
-  game.open_night(index)
+fn pick_night(chosen: game.Choice) {
+  game.open_night(chosen)
   @topic = none
 }
 
@@ -38,9 +38,9 @@ pub view Dialogs() {
       </button>
     </div>
     match shown {
-      :nights => <NightPicker current={game.night_index} on.pick={pick_night(value)}/>
+      :nights => <NightPicker current={game.night_index} on.pick={pick_night(:of_the_month(value))}/>
       :rules => <Rulebook/>
-      :editor => <Editor/>
+      :editor => <Editor on.play={pick_night(:made(value))}/>
     }
   </dialog.Dialog>
 }

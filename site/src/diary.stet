@@ -1,4 +1,4 @@
-// What's kept in the browser between visits. Nights go by title, so that they can be reordered.
+// What's kept in the browser between visits. Nights go by id, so that they can be reordered.
 import json { Json }
 import storage
 import ./attempt { Attempt }
@@ -16,17 +16,17 @@ var unsaved = Map<Text, Text>()
 pub live solved_count = nights.count(night => best_rolls(night) is not none)
 
 // Returns none if the night hasn't been solved.
-pub fn best_rolls(night: Night) -> Int? { @saved.value.best_rolls.get(night.title) }
+pub fn best_rolls(night: Night) -> Int? { @saved.value.best_rolls.get(night.id) }
 
 pub fn last_opened_index() -> Int {
-  nights.find_where(night => night.title == @saved.value.last_opened) else 0
+  nights.find_where(night => night.id == @saved.value.last_opened) else 0
 }
 
-pub fn note_opened(night: Night) { @saved.change(it => it.last_opened = night.title) }
+pub fn note_opened(night: Night) { @saved.change(it => it.last_opened = night.id) }
 
 pub fn note_solved(night: Night, rolls: Int) {
   @saved.change(it => {
-    it.best_rolls[night.title] = min(rolls, it.best_rolls.get(night.title) else rolls)
+    it.best_rolls[night.id] = min(rolls, it.best_rolls.get(night.id) else rolls)
   })
 }
 
@@ -34,7 +34,7 @@ pub fn note_solved(night: Night, rolls: Int) {
 // tabs saving at once can cost a score, or another night's rolls.
 pub const rolls_prefix = "blanket-rolls/"
 
-fn rolls_key(night: Night) -> Text { rolls_prefix + night.title }
+fn rolls_key(night: Night) -> Text { rolls_prefix + night.id }
 
 // The night as its latest roll, undo or restart left it, in any tab.
 pub fn latest_attempt(night: Night) -> Attempt {

@@ -2,11 +2,12 @@
 import icons { Icon }
 import ./board { Board }
 import ./draft
+import ./fitness { FitNight }
 import ./keys
 import ./narration
 import ./tools { Tool }
 
-pub view Editor() {
+pub view Editor(on.play: FitNight) {
   var tool = Tool.ada
 
   task check_draft {
@@ -41,6 +42,13 @@ pub view Editor() {
         "Undo"
       </button>
       <button on.click={draft.copy_current_night()}>"Copy the current night"</button>
+      <button
+        class="primary"
+        disabled={draft.verdict is not some(:fit(_))}
+        on.click={if draft.verdict is some(:fit(fit)) { on.play(fit) }}
+      >
+        "Play"
+      </button>
     </div>
   </div>
 }

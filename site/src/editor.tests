@@ -41,7 +41,7 @@ test "the verdict follows each edit" {
   expect verdict(tab) == "It can be done in 2."
   use_tool(tab, "Spring", 2)
   use_tool(tab, "Gap", 3)
-  expect verdict(tab) == "There's no sleep within 15 rolls."
+  expect verdict(tab) == "There's no sleep within 15 rolls." and tab.is_disabled("Play")
 }
 
 test "each stripe shows its total of cloth" {
@@ -61,7 +61,7 @@ test "each unfit draft gets its own reason" {
   )
   tab = edit_night(number)
   use_tool(tab, tool, square, :knees)
-  expect verdict(tab) == reason
+  expect verdict(tab) == reason and tab.is_disabled("Play")
   tab.type("Title", "   ")
   expect verdict(tab) == "The title is empty."
 }
@@ -161,7 +161,7 @@ test "an earlier draft's verdict never shows" {
   expect text_of(tab, ".finding") == "Checking…"
   if each(false, true) { expect verdict(tab) == "There's no sleep within 15 rolls." }
   tab.click("Copy the current night")
-  expect text_of(tab, ".finding") == "Checking…"
+  expect text_of(tab, ".finding") == "Checking…" and tab.is_disabled("Play")
   always(() => not tab.has_text(css(".finding"), "no sleep"), () => wait(6s))
   expect text_of(tab, ".finding") == "It can be done in 3."
 }

@@ -1,5 +1,6 @@
 // Decides whether a made night is fit to play.
 import ./bed { Bed }
+import ./code
 import ./night { Night }
 import ./plan { Flaw, Plan }
 import ./position { Position }
@@ -13,12 +14,18 @@ pub type FitNight { pub readonly night: Night }
 
 pub type Verdict = fit(FitNight) | unfit(Flaw)
 
+pub const id_prefix = "blanket-made/"
+
+// A made night's id holds all of it, so no two can share one.
+pub fn id_of(plan: Plan) -> Text { id_prefix + code.encode(plan.trimmed()) }
+
 // This can take a second or two.
 pub fn judge(plan: Plan) -> Verdict {
   if plan.flaw() is some(flaw) { return :unfit(flaw) }
   Plan { title, bed, start } = plan.trimmed()
   solution = shortest_solution(bed, start, within: most_rolls) else return :unfit(:no_sleep)
   night = Night {
+    id: id_of(plan),
     title,
     note: "",
     bed,

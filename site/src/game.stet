@@ -2,20 +2,34 @@
 import ./attempt { Attempt }
 import ./calendar { nights }
 import ./diary
+import ./fitness { FitNight }
+import ./night { Night }
 import ./playback
 import ./solver { Advice }
 import ./sound
 import ./turn { Roll, Turn }
 import ./visit { Visit, is_taken_back }
 
-pub var night_index = diary.last_opened_index()
-pub var visit = Visit(diary.latest_attempt(nights[@night_index]))
+pub type Choice = of_the_month(index: Int) | made(FitNight)
+
+fn night_of(chosen: Choice) -> Night {
+  match chosen {
+    :of_the_month(index) => nights[index]
+    :made(fit) => fit.night
+  }
+}
+
+var choice = Choice.of_the_month(diary.last_opened_index())
+pub var visit = Visit(diary.latest_attempt(night_of(@choice)))
 
 // What there is to tell the player about the last thing that they did.
 pub type News = nothing | rolled(Turn) | cat_objects | hint(Advice)
 pub var news = News.nothing
 
-pub live night = nights[@night_index]
+// This is none for a made night.
+pub live night_index: Int? = if @choice is :of_the_month(index) { index } else { none }
+
+pub live night = night_of(@choice)
 pub live attempt = @visit.attempt
 pub live position = @attempt.position()
 pub live status = @attempt.status()
@@ -85,12 +99,12 @@ pub fn restart() {
   show_at_rest()
 }
 
-pub fn open_night(index: Int) {
-  latest = diary.latest_attempt(nights[index])
+pub fn open_night(chosen: Choice) {
+  latest = diary.latest_attempt(night_of(chosen))
 
   // Choosing the night that's being played just goes back to it, unless it has moved on.
-  if index == @night_index and latest == @attempt { return }
-  @night_index = index
+  if chosen == @choice and latest == @attempt { return }
+  @choice = chosen
   @visit = Visit(latest)
   show_at_rest()
 }

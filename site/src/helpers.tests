@@ -1,6 +1,7 @@
 import test_tabs { BrowserTab, becomes_true, css, open_tab }
 import ./bed { Row, Who }
 import ./calendar { nights }
+import ./code
 import ./diagram
 import ./narration
 import ./night { Night, parse_rolls }
@@ -25,6 +26,13 @@ pub fn every_turn(night: Night) -> List<(Roll, Turn)> {
   }
 
   turns
+}
+
+// Night 1, with Otto nearer.
+pub fn short_night(otto_on: Int = 4) -> Plan {
+  var plan = nights[0].plan()
+  plan.start.columns.otto = otto_on - 1
+  plan
 }
 
 // It takes 15 rolls with Ada on square 6, and 16 with her on 7.
@@ -127,6 +135,13 @@ pub fn arrange(tab: BrowserTab, draft: Plan, goal: Plan) {
 pub fn verdict(tab: BrowserTab) -> Text {
   expect becomes_true(5s, () => not tab.has_text(css(".finding"), "Checking…"))
   text_of(tab, ".finding")
+}
+
+pub fn play_draft(tab: BrowserTab, plan: Plan) {
+  tab.store(:local, "blanket-draft", code.encode(plan))
+  open_editor(tab)
+  _ = verdict(tab)
+  tab.click("Play")
 }
 
 // Presses the buttons for rolls such as "A> O<".

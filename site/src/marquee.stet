@@ -5,9 +5,11 @@ import ./playback
 pub view Marquee() {
   <div class="marquee">
     match playback.phase {
-      :night => {
-        <h2><span>"Night {game.night_index + 1} "</span>{game.night.title}</h2>
+      :night => if game.night_index is some(index) {
+        <h2><span>"Night {index + 1} "</span>{game.night.title}</h2>
         <p>{game.night.note}</p>
+      } else {
+        <h2 class="made" dir="auto">{game.night.title}</h2>
       }
       :wrestling => <div class="call" key={playback.call}>{playback.call}</div>
       :morning => <div class="remarks">

@@ -17,19 +17,22 @@ pub view Morning() {
   live fewest = game.night.fewest_rolls()
 
   <p class="verdict" role="status">
-    "Night {game.night_index + 1} took {@rolls} rolls. "
+    if game.night_index is some(index) { "Night {index + 1}" } else { "This night" }
+    " took {@rolls.with_noun("roll", "rolls")}. "
     if @rolls == @fewest { "It can't be done in fewer." } else { "It can be done in {@fewest}." }
-    if diary.solved_count == nights.size { " They've slept through the whole month!" }
+    if game.night_index is not none and diary.solved_count == nights.size { " They've slept through the whole month!" }
   </p>
   <div class="row">
     <button on.click={playback.replay(game.attempt.turns)}>"Watch again"</button>
     <button on.click={game.restart()}>"Play again"</button>
-    if game.night_index + 1 < nights.size {
-      <button class="primary" autofocus on.click={game.open_night(game.night_index + 1)}>
+    if game.night_index is some(index) and index + 1 < nights.size {
+      <button class="primary" autofocus on.click={game.open_night(:of_the_month(index + 1))}>
         "Next night" <Icon name={icons.moon}/>
       </button>
     } else {
-      <button class="primary" autofocus on.click={dialogs.open(:nights)}>"See the month"</button>
+      <button class="primary" autofocus on.click={dialogs.open(:nights)}>
+        if game.night_index is none { "See your nights" } else { "See the month" }
+      </button>
     }
   </div>
 }

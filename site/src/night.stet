@@ -7,6 +7,8 @@ import ./position { Position }
 import ./turn { Roll, every_roll }
 
 pub data Night {
+  // Its score and rolls are kept under this. For one of the month's, it's the title.
+  id: Text,
   title: Text,
   note: Text,
   bed: Bed,
@@ -21,7 +23,7 @@ pub data Night {
 // The solution is written as in "A> O<", for Ada rolling right and then Otto rolling left.
 pub fn Night.new(title: Str, note: Str, picture: Str, solution: Str, ada: Str, otto: Str) -> Night {
   (bed, start) = diagram.parse(picture)
-  Night { title, note, bed, start, solution: parse_rolls(solution), ada_says: ada, otto_says: otto }
+  Night { id: title, title, note, bed, start, solution: parse_rolls(solution), ada_says: ada, otto_says: otto }
 }
 
 pub fn parse_rolls(text: Str) -> List<Roll> { read_rolls(text) else panic("that isn't a roll") }

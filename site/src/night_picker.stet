@@ -4,7 +4,7 @@ import ./calendar { chapters, nights }
 import ./diary
 import ./night { Night }
 
-pub view NightPicker(current: Int, on.pick: Int) {
+pub view NightPicker(current: Int?, on.pick: Int) {
   var rolls_so_far = count_rolls()
   live other_tabs = storage.watch(diary.rolls_prefix, on.outside_change: recount())
 

@@ -1,0 +1,33 @@
+// Playing a made night.
+import test_tabs { css, open_tab, wait }
+import ./helpers { choose_night, play, play_draft, short_night, text_of }
+
+with test_tabs
+
+test "a made night has a replay and remarks, and its morning leads to the list" {
+  tab = open_tab("/")
+  play_draft(tab, short_night())
+  expect text_of(tab, "h2, .tally") == "The burrito | 0 rolls · it can be done in 2"
+  play(tab, "A> A>")
+  wait(1.5s)
+  expect text_of(tab, ".call") == "Ada versus Otto! Ding ding!"
+  tab.click("Skip to morning")
+  expect text_of(tab, ".verdict") == "This night took 2 rolls. It can't be done in fewer."
+  expect tab.has_text(css(".remark.ada"), "I slept beautifully.")
+  tab.click("See your nights")
+  expect text_of(tab, ".progress").starts_with("0 of 31") and tab.is_visible("Night 1: The burrito")
+}
+
+test "nights with the same title keep their own rolls" {
+  tab = open_tab("/")
+  play(tab, "O< O<")
+  play_draft(tab, short_night())
+  play(tab, "A>")
+  play_draft(tab, short_night(otto_on: 3))
+  expect text_of(tab, ".tally").starts_with("0 rolls")
+  choose_night(tab, 1)
+  expect text_of(tab, ".tally") == "2 rolls · it can be done in 3"
+  play_draft(tab, short_night())
+  for key in ["r", "z"] { tab.press(key) }
+  expect text_of(tab, ".tally") == "1 roll · it can be done in 2"
+}
