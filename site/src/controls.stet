@@ -23,6 +23,7 @@ pub view Report() {
       }
       :rolled(turn) => "{narration.of_turn(game.night.bed, turn)}"
       :cat_objects => "That would disturb the cat, so nobody moves."
+      :looking_ahead => "Looking ahead…"
       :hint(advice) => "{narration.of_advice(advice)}"
     }
     if game.visit.before_restart is some(earlier) {

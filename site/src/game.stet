@@ -1,6 +1,7 @@
 // The night that's being played, and everything that a player can do to it.
 import ./attempt { Attempt }
 import ./calendar { nights }
+import ./checks
 import ./diary
 import ./fitness { FitNight }
 import ./night { Night }
@@ -23,7 +24,7 @@ var choice = Choice.of_the_month(diary.last_opened_index())
 pub var visit = Visit(diary.latest_attempt(night_of(@choice)))
 
 // What there is to tell the player about the last thing that they did.
-pub type News = nothing | rolled(Turn) | cat_objects | hint(Advice)
+pub type News = nothing | rolled(Turn) | cat_objects | looking_ahead | hint(Advice)
 pub var news = News.nothing
 
 // This is none for a made night.
@@ -87,7 +88,18 @@ fn take_back() -> Turn? {
   turn
 }
 
-pub fn ask_for_hint() { @news = :hint(solver.advise(@attempt) else return) }
+pub fn ask_for_hint() {
+  if @status == :asleep { return }
+  @news = if @choice is :made(_) { :looking_ahead } else { :hint(solver.advise(@attempt) else return) }
+}
+
+// Whatever moves anyone also changes the news, which stops this. So a hint is never out of date.
+task find_hint {
+  run while @news == :looking_ahead
+
+  (bed, from) = (copy @night.bed, copy @position)
+  @news = :hint(await checks.advice_at(bed, from) else panic("they're awake"))
+}
 
 pub fn restart() {
   // With no rolls here to drop, saving would only wipe out another tab's.

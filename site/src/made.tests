@@ -1,6 +1,6 @@
 // Playing a made night.
 import test_tabs { css, open_tab, wait }
-import ./helpers { choose_night, play, play_draft, short_night, text_of }
+import ./helpers { choose_night, long_night, play, play_draft, short_night, text_of }
 
 with test_tabs
 
@@ -30,4 +30,35 @@ test "nights with the same title keep their own rolls" {
   play_draft(tab, short_night())
   for key in ["r", "z"] { tab.press(key) }
   expect text_of(tab, ".tally") == "1 roll · it can be done in 2"
+}
+
+test "Hint looks 15 rolls ahead, and says no more than it found" {
+  tab = open_tab("/")
+  play_draft(tab, long_night(ada_on: 6))
+  tab.click("Hint")
+  wait(1s)
+  expect text_of(tab, ".news") == "Roll Ada left. Sleep is 15 rolls away."
+  expect tab.name_of(css(".hinted")) == "Roll Ada left"
+  for roll in ["A>", "O>"] {
+    play(tab, roll)
+    tab.click("Hint")
+    wait(1s)
+    expect text_of(tab, ".news") == "No sleep found within 15 rolls. Try Undo."
+  }
+
+  for _ in 0..2 { tab.click("Undo") }
+  play(tab, "A< A< A< A< A< A> A> A< A< O< O< O< O< O< O<")
+  expect tab.is_visible("Skip to morning")
+}
+
+test "a hint that's still being looked for is dropped if the player moves on" {
+  (key, news) =
+    each(("d", "Ada rolls over."), ("z", ""), ("r", "Restarted. Undo brings back your 1 roll."))
+  tab = open_tab("/")
+  play_draft(tab, long_night(ada_on: 6))
+  for first in ["a", "h"] { tab.press(first) }
+  expect text_of(tab, ".news") == "Looking ahead…"
+  tab.press(key)
+  wait(1s)
+  expect text_of(tab, ".news") == news
 }

@@ -43,6 +43,7 @@ pub fn of_advice(advice: Advice) -> Text {
     :roll(next, rolls_left) =>
       "{of_roll(next)}. Sleep is {rolls_left.with_noun("roll", "rolls")} away."
     :undo(rolls) => "There's no sleep from here. Undo {rolls.with_noun("roll", "rolls")}."
+    :none_within(rolls) => "No sleep found within {rolls} rolls. Try Undo."
   }
 }
 

@@ -33,7 +33,7 @@ fn try_each_roll(bed: Bed, position: Position, rolls: [Roll], edit ways: Ways) {
   }
 }
 
-pub type Advice = roll(next: Roll, rolls_left: Int) | undo(rolls: Int)
+pub type Advice = roll(next: Roll, rolls_left: Int) | undo(rolls: Int) | none_within(rolls: Int)
 
 // Returns none if they're already asleep.
 pub fn advise(attempt: Attempt) -> Advice? {
@@ -45,4 +45,10 @@ pub fn advise(attempt: Attempt) -> Advice? {
   good_turns =
     attempt.turns.partition_point(turn => shortest_solution(attempt.bed, turn.end) is not none)
   :undo(attempt.turns.size - good_turns)
+}
+
+// For a night that may be too large to search in full. Returns none if they're already asleep.
+pub fn look_ahead(bed: Bed, position: Position, within: Size) -> Advice? {
+  rolls = shortest_solution(bed, position, within) else return :none_within(within)
+  :roll(try rolls.first(), rolls.size)
 }
