@@ -18,14 +18,18 @@ dialog p { color: inherit; }
 .chapter { display: grid; gap: 0.2rem; }
 .tiles { display: grid; grid-template-columns: repeat(auto-fill, minmax(min(13rem, 100%), 1fr)); gap: 0.3rem; }
 .tile { justify-content: start; gap: 0.5rem; min-height: 2.9rem; padding: 0.2rem 0.5rem; line-height: 1.15; text-align: start; white-space: normal; }
-.tile b { flex: none; width: 1.2em; font-size: 1.25rem; text-align: center; }
+.tile b { flex: none; min-width: 1.2em; font-size: 1.25rem; text-align: center; }
 .tile .about { display: flex; flex: 1; flex-wrap: wrap; gap: 0 0.6rem; }
-.tile .title { width: 100%; font-size: 1rem; }
+.tile .title { width: 100%; font-size: 1rem; overflow-wrap: anywhere; white-space: pre-wrap; }
 .tile .so-far { font-style: italic; }
 .tile small { display: flex; gap: 0.15em; align-items: center; color: inherit; font-size: 0.8rem; }
 .tile.solved, .tile.solved:enabled:hover { background: var(--deep-red); color: var(--linen); }
 .tile[aria-current="true"] { box-shadow: 0 0 0 2px var(--ink); }
 .fewest svg { display: block; width: 1em; height: 1em; fill: #ffd34e; stroke: #ffd34e; }
+
+.made-night { display: flex; gap: 0.2rem; }
+.made-night .tile { flex: 1; min-width: 0; }
+.made-night > small { align-self: center; width: min-content; line-height: 1.1; }
 
 .rules { display: grid; grid-template-columns: repeat(auto-fit, minmax(min(17rem, 100%), 1fr)); gap: 0.7rem 1.4rem; padding: 0; }
 .rules li { display: grid; grid-template-columns: 3.8rem 1fr; gap: 0.7rem; align-items: start; margin: 0; font-size: 1rem; line-height: 1.3; }

@@ -63,6 +63,7 @@ button.ghost { border-color: transparent; background: none; color: inherit; }
 .marquee .made { line-height: 1.15; overflow-wrap: anywhere; white-space: pre-wrap; }
 .marquee > p { max-width: 40rem; line-height: 1.3; text-wrap: balance; }
 
+.waiting { grid-area: 2 / 1 / -1 / -1; place-self: center; font-style: italic; }
 .stage { display: grid; place-items: center; container-type: size; }
 
 .bedside { z-index: 1; display: grid; gap: 0.4rem; align-content: start; justify-items: center; min-height: 8.6rem; text-align: center; }

@@ -6,6 +6,7 @@ import ./keys
 import ./marquee { Marquee }
 import ./masthead { Masthead }
 import ./morning { Morning, Ringside }
+import ./opening
 import ./playback
 import ./stage { Stage }
 
@@ -15,20 +16,31 @@ claim never uses attempt.Attempt.undo except [game.undo]
 claim never uses attempt.Attempt.roll except [game.roll, attempt.Attempt.resumed]
 
 view Page() {
-  <main class="game light {playback.phase.name}" on.keydown={keys.press(event)}>
+  <main
+    class="game light {playback.phase.name}"
+    on.keydown={if not opening.is_waiting { keys.press(event) }}
+  >
     <Masthead/>
-    <Marquee/>
-    <Stage/>
-    <div class="bedside">
-      if game.status != :asleep {
-        <Report/>
-        <Controls/>
-      } else if playback.phase == :morning {
-        <Morning/>
-      } else {
-        <Ringside/>
-      }
-    </div>
+    if opening.is_waiting {
+      <p class="waiting" role="status">"Making the bed…"</p>
+    } else {
+      <Bedroom/>
+    }
     <Dialogs/>
   </main>
+}
+
+view Bedroom() {
+  <Marquee/>
+  <Stage/>
+  <div class="bedside">
+    if game.status != :asleep {
+      <Report/>
+      <Controls/>
+    } else if playback.phase == :morning {
+      <Morning/>
+    } else {
+      <Ringside/>
+    }
+  </div>
 }

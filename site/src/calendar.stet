@@ -21,6 +21,8 @@ pub const chapters: List<Chapter> = [
 
 pub const nights: List<Night> = chapters.flat_map(chapter => chapter.nights)
 
+pub fn index_of(id: Str) -> Int? { nights.find_where(night => night.id == id) }
+
 // The build works this out by playing every night.
 const are_all_solvable: Bool = nights.all(night => night.is_solvable())
 

@@ -4,7 +4,9 @@ import ./draft
 import ./editor { Editor }
 import ./game
 import ./night_picker { NightPicker }
+import ./opening { Wish }
 import ./rulebook { Rulebook }
+import ./shelf
 
 pub table Topic | title: Str {
   nights        | "Choose a night"
@@ -14,10 +16,14 @@ pub table Topic | title: Str {
 
 var topic: Topic? = none
 
-pub fn open(chosen: Topic) { @topic = chosen }
+pub fn open(chosen: Topic) {
+  // A tab that was frozen has missed what the others saved.
+  if chosen == :nights { shelf.read_again() }
+  @topic = chosen
+}
 
-fn pick_night(chosen: game.Choice) {
-  game.open_night(chosen)
+fn pick_night(wish: Wish) {
+  opening.open(wish)
   @topic = none
 }
 
@@ -29,18 +35,25 @@ fn make_a_night() {
 pub view Dialogs() {
   shown = @topic else return
 
-  <dialog.Dialog key={shown} aria-label={shown.title} on.close={@topic = none} on.keydown={if shown == :editor { editor.press(event) }}>
+  <dialog.Dialog
+    key={shown}
+    aria-label={shown.title}
+    on.close={@topic = none}
+    on.keydown={if shown == :editor { editor.press(event) }}
+  >
     <div class="row dialog-top">
       <h2>{shown.title}</h2>
-      if shown == :nights { <button on.click={make_a_night()}>"Make a night"</button> }
+      if shown == :nights {
+        <button disabled={opening.is_waiting} on.click={make_a_night()}>"Make a night"</button>
+      }
       <button class="ghost" aria-label="Close" on.click={@topic = none}>
         <Icon name={icons.x}/>
       </button>
     </div>
     match shown {
-      :nights => <NightPicker current={game.night_index} on.pick={pick_night(:of_the_month(value))}/>
+      :nights => <NightPicker current_id={game.night.id} on.pick={pick_night(value)}/>
       :rules => <Rulebook/>
-      :editor => <Editor on.play={pick_night(:made(value))}/>
+      :editor => <Editor on.play={pick_night(:drafted(value))}/>
     }
   </dialog.Dialog>
 }

@@ -18,9 +18,7 @@ pub live solved_count = nights.count(night => best_rolls(night) is not none)
 // Returns none if the night hasn't been solved.
 pub fn best_rolls(night: Night) -> Int? { @saved.value.best_rolls.get(night.id) }
 
-pub fn last_opened_index() -> Int {
-  nights.find_where(night => night.id == @saved.value.last_opened) else 0
-}
+pub fn last_opened() -> Text { @saved.value.last_opened }
 
 pub fn note_opened(night: Night) { @saved.change(it => it.last_opened = night.id) }
 

@@ -20,7 +20,7 @@ fn night_of(chosen: Choice) -> Night {
   }
 }
 
-var choice = Choice.of_the_month(diary.last_opened_index())
+var choice = Choice.of_the_month(calendar.index_of(diary.last_opened()) else 0)
 pub var visit = Visit(diary.latest_attempt(night_of(@choice)))
 
 // What there is to tell the player about the last thing that they did.

@@ -1,4 +1,4 @@
-import test_tabs { BrowserTab, becomes_true, css, open_tab }
+import test_tabs { BrowserTab, becomes_true, css, open_tab, wait }
 import ./bed { Row, Who }
 import ./calendar { nights }
 import ./code
@@ -142,6 +142,14 @@ pub fn play_draft(tab: BrowserTab, plan: Plan) {
   open_editor(tab)
   _ = verdict(tab)
   tab.click("Play")
+}
+
+pub fn your_nights(tab: BrowserTab) -> Text {
+  tab.click("Nights")
+  wait(1s)
+  listed = text_of(tab, ".made-night")
+  tab.click("Close")
+  listed
 }
 
 // Presses the buttons for rolls such as "A> O<".

@@ -1,6 +1,7 @@
 // The words above the bed.
 import ./game
 import ./playback
+import ./shelf
 
 pub view Marquee() {
   <div class="marquee">
@@ -10,6 +11,9 @@ pub view Marquee() {
         <p>{game.night.note}</p>
       } else {
         <h2 class="made" dir="auto">{game.night.title}</h2>
+        if shelf.has_failed_to_save(game.night.id) {
+          <p class="unsaved" role="status">"This night isn't saved, and lasts until a reload."</p>
+        }
       }
       :wrestling => <div class="call" key={playback.call}>{playback.call}</div>
       :morning => <div class="remarks">

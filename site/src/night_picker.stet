@@ -1,15 +1,13 @@
 import icons { Icon }
 import storage
 import ./calendar { chapters, nights }
+import ./checks
 import ./diary
 import ./night { Night }
+import ./opening { Wish }
+import ./shelf
 
-pub view NightPicker(current: Int?, on.pick: Int) {
-  var rolls_so_far = count_rolls()
-  live other_tabs = storage.watch(diary.rolls_prefix, on.outside_change: recount())
-
-  fn recount() { @rolls_so_far = count_rolls() }
-
+pub view NightPicker(current_id: Str, on.pick: Wish) {
   <p class="progress">
     "{diary.solved_count} of {nights.size} slept through. A star is for the fewest rolls."
   </p>
@@ -20,44 +18,87 @@ pub view NightPicker(current: Int?, on.pick: Int) {
         for night in chapter.nights key night.title {
           index = nights.find(night) else panic("every chapter's nights are in the calendar")
           <Tile
-            night={night}
+            kind="Night"
             number={index + 1}
-            rolls_so_far={@rolls_so_far[index]}
-            is_current={index == current}
-            on.click={on.pick(index)}
+            title={night.title}
+            night={night}
+            is_current={night.id == current_id}
+            on.click={on.pick(:of_the_month(index))}
           />
         }
       </div>
     </section>
   }
+  <YourNights current_id={current_id} on.pick={on.pick(value)}/>
 }
 
-fn count_rolls() -> List<Int> { nights.map(night => diary.latest_attempt(night).turns.size) }
+view YourNights(current_id: Str, on.pick: Wish) {
+  live listed = shelf.entries.filter(entry => checks.kept.get(entry.plan) is not some(:unfit(_)))
 
-view Tile(night: Night, number: Int, rolls_so_far: Int, is_current: Bool, ...button) {
-  live best = diary.best_rolls(night)
+  task judge_each {
+    restart on shelf.entries
+
+    for entry in copy shelf.entries { _ = await checks.kept_verdict_on(entry.plan) }
+  }
+
+  if @listed.is_empty() { return }
+  <section class="chapter yours">
+    <h3>"Your nights"</h3>
+    <div class="tiles">
+      for index, entry in @listed {
+        <div class="made-night">
+          <Tile
+            kind="Your night"
+            number={index + 1}
+            title={entry.plan.title}
+            night={if checks.kept.get(entry.plan) is some(:fit(fit)) { fit.night } else { none }}
+            is_current={entry.id == current_id}
+            on.click={on.pick(:shelved(entry.id))}
+          />
+          if shelf.has_failed_to_save(entry.id) { <small>"not saved"</small> }
+        </div>
+      }
+    </div>
+  </section>
+}
+
+// `night` is none until a made night has been judged.
+view Tile(kind: Str, number: Int, title: Str, night: Night?, is_current: Bool, ...button) {
+  var rolls_so_far = 0
+  live other_tabs = storage.watch(diary.rolls_prefix, on.outside_change: recount())
+
+  fn recount() { @rolls_so_far = diary.latest_attempt(night else return).turns.size }
+
+  task count {
+    restart on night
+
+    recount()
+  }
+
+  live best: Int? = if night is some(judged) { diary.best_rolls(judged) } else { none }
   live outcome = if @best is some(rolls) { ", solved in {rolls}" } else { "" }
-  live progress = "{rolls_so_far.with_noun("roll", "rolls")} so far"
-  live unfinished = if rolls_so_far > 0 { ", {@progress}" } else { "" }
+  live progress = "{@rolls_so_far.with_noun("roll", "rolls")} so far"
+  live unfinished = if @rolls_so_far > 0 { ", {@progress}" } else { "" }
 
   <button
     class="tile"
     class.solved={@best is not none}
-    aria-label="Night {number}: {night.title}{@outcome}{@unfinished}"
+    aria-label="{kind} {number}: {title}{@outcome}{@unfinished}"
     aria-current={is_current}
     autofocus={is_current}
     ...
   >
     <b>"{number}"</b>
     <span class="about">
-      <span class="title">{night.title}</span>
+      <span class="title"><bdi>{title}</bdi></span>
+      if night is none { <small>"checking…"</small> }
       if @best is some(rolls) {
         <small>
-          if rolls == night.fewest_rolls() { <span class="fewest"><Icon name={icons.star}/></span> }
+          if rolls == night?.fewest_rolls() { <span class="fewest"><Icon name={icons.star}/></span> }
           "in {rolls}"
         </small>
       }
-      if rolls_so_far > 0 { <small class="so-far">{@progress}</small> }
+      if @rolls_so_far > 0 { <small class="so-far">{@progress}</small> }
     </span>
   </button>
 }

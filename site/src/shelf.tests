@@ -1,0 +1,108 @@
+import test_tabs { BrowserTab, css, open_blank_tab, open_tab, wait }
+import ./helpers { long_night, play, play_draft, short_night, text_of, your_nights }
+
+with test_tabs
+
+test "a made night comes back with its rolls, and its star is its own" {
+  tab = open_tab("/")
+  expect your_nights(tab) == ""
+  play_draft(tab, short_night())
+  play(tab, "A>")
+  tab.reload()
+
+  // Until it has been judged again, no key reaches it or night 1.
+  expect tab.is_visible("Making the bed…")
+  tab.press("d")
+  wait(1s)
+  expect text_of(tab, "h2, .tally") == "The burrito | 1 roll · it can be done in 2"
+  play(tab, "A>")
+  tab.reload()
+  expect your_nights(tab) == "1 The burrito in 2"
+  tab.click("Nights")
+  expect tab.count(css(".fewest")) == 1 and tab.is_visible("Night 1: The burrito")
+  expect text_of(tab, ".progress").starts_with("0 of 31")
+}
+
+test "Play puts a night last, unless its trimmed title, bed and start are there already" {
+  tab = open_tab("/")
+  play_draft(tab, short_night())
+  play(tab, "A> A>")
+  play_draft(tab, short_night(otto_on: 3))
+  play(tab, "O>")
+  for title in ["Again", " The burrito ", "The burrito"] {
+    play_draft(tab, Plan { ..short_night(), title })
+  }
+
+  tab.reload()
+  expect your_nights(tab) == "1 The burrito in 2 | 2 The burrito 1 roll so far | 3 Again"
+  for button in ["Nights", "Your night 2: The burrito, 1 roll so far"] { tab.click(button) }
+  expect tab.name_of(css(".picture")).contains("Otto is at 4.") and tab.is_enabled("Undo")
+}
+
+test "two tabs keep each other's nights, and their own beds" {
+  (first, second) = (open_tab("/"), open_tab("/"))
+  play_draft(first, long_night(ada_on: 6))
+  play_draft(second, short_night())
+  expect text_of(first, "h2, .tally") == "The long way | 0 rolls · it can be done in 15"
+  for tab in [first, second] {
+    tab.reload()
+    expect your_nights(tab) == "1 The long way | 2 The burrito"
+  }
+}
+
+test "so does a tab that hasn't heard of the other's" {
+  tab = open_tab("/")
+  play_draft(tab, short_night())
+  helpers.open_editor(tab)
+  tab.type("Title", "Later")
+  wait(1s)
+  tab.store(:local, id_of(long_night(ada_on: 6)), "2", is_heard: false)
+  tab.click("Play")
+  expect your_nights(tab) == "1 The burrito | 2 The long way | 3 Later"
+}
+
+test "a stored night that's damaged or unfit is never played, and costs no other" {
+  var huge = short_night()
+  huge.bed.width = 1000
+  whole = id_of(short_night())
+  bad = ["{whole[..whole.size - 1]}", id_of(huge), id_of(long_night(ada_on: 7))][each(0..3)]
+  tab = open_blank_tab()
+  tab.store(:local, bad, "1")
+  tab.store(:local, whole, each("2", "scribble", "9223372036854775807"))
+  tab.store(:local, "blanket-diary", "\{\"last_opened\":\"{bad}\"}")
+  tab.visit("/")
+  expect your_nights(tab) == "1 The burrito"
+  expect text_of(tab, "h2") == "Night 1 The burrito"
+  play_draft(tab, short_night(otto_on: 3))
+  expect your_nights(tab) == "1 The burrito | 2 The burrito"
+}
+
+test "choosing a night overtakes one that's still being judged" {
+  tab = open_tab("/")
+  play_draft(tab, short_night())
+  tab.reload()
+  expect tab.is_visible("Making the bed…")
+  helpers.choose_night(tab, each(1, 4))
+  chosen = text_of(tab, "h2")
+  wait(1s)
+  expect text_of(tab, "h2") == chosen
+  tab.reload()
+  expect text_of(tab, "h2") == chosen
+}
+
+test "a night that can't be saved says so, and lasts with its score until a reload" {
+  tab = open_tab("/")
+  helpers.open_editor(tab)
+  helpers.use_tool(tab, "Otto", 4)
+  wait(1s)
+  tab.set_storage_full(true)
+  tab.click("Play")
+  expect tab.is_visible("This night isn't saved, and lasts until a reload.")
+  play(tab, "A> A>")
+  helpers.choose_night(tab, 4)
+  expect your_nights(tab) == "1 The burrito in 2 not saved"
+  for button in ["Nights", "Your night 1: The burrito, solved in 2"] { tab.click(button) }
+  expect text_of(tab, "h2") == "The burrito"
+  tab.reload()
+  expect your_nights(tab) == ""
+}
