@@ -14,6 +14,7 @@ dialog:has(> .dialog-top) { --inset: min(1.3rem, 4vw); padding: 0 var(--inset) v
 
 dialog h2 { flex: 1; font-size: clamp(1.15rem, 5vw, 1.6rem); }
 dialog p { color: inherit; }
+dialog.confirm { width: min(26rem, 100% - 2rem); overflow-wrap: anywhere; }
 
 .chapter { display: grid; gap: 0.2rem; }
 .tiles { display: grid; grid-template-columns: repeat(auto-fill, minmax(min(13rem, 100%), 1fr)); gap: 0.3rem; }
@@ -29,6 +30,7 @@ dialog p { color: inherit; }
 
 .made-night { display: flex; gap: 0.2rem; }
 .made-night .tile { flex: 1; min-width: 0; }
+.made-night .remove { flex: none; padding-inline: 0.5rem; }
 .made-night > small { align-self: center; width: min-content; line-height: 1.1; }
 
 .rules { display: grid; grid-template-columns: repeat(auto-fit, minmax(min(17rem, 100%), 1fr)); gap: 0.7rem 1.4rem; padding: 0; }

@@ -1,6 +1,8 @@
+import widgets/dialog
 import ./attempt
 import ./controls { Controls, Report }
 import ./dialogs { Dialogs }
+import ./diary
 import ./game
 import ./keys
 import ./marquee { Marquee }
@@ -8,12 +10,17 @@ import ./masthead { Masthead }
 import ./morning { Morning, Ringside }
 import ./opening
 import ./playback
+import ./shelf
 import ./stage { Stage }
 
 // No button, key or task can play or undo a turn of the night in any other way. Resuming plays
 // saved rolls into a new attempt, and can't touch the one that's being played.
 claim never uses attempt.Attempt.undo except [game.undo]
 claim never uses attempt.Attempt.roll except [game.roll, attempt.Attempt.resumed]
+
+// A made night, its score and its rolls are removed only once the player has agreed.
+claim before shelf.remove(_) { dialog.confirm returned true }
+claim before diary.forget(id) { shelf.remove(id) returned true }
 
 view Page() {
   <main
@@ -27,6 +34,7 @@ view Page() {
       <Bedroom/>
     }
     <Dialogs/>
+    <dialog.ConfirmDialog/>
   </main>
 }
 

@@ -4,6 +4,7 @@ import storage
 import ./attempt { Attempt }
 import ./calendar { nights }
 import ./night { Night, write_rolls }
+import ./shelf
 
 data Diary { best_rolls: Map<Text, Int> = Map(), last_opened: Text = "" }
 Diary is Json
@@ -23,6 +24,7 @@ pub fn last_opened() -> Text { @saved.value.last_opened }
 pub fn note_opened(night: Night) { @saved.change(it => it.last_opened = night.id) }
 
 pub fn note_solved(night: Night, rolls: Int) {
+  if shelf.is_removed(night.id) { return }
   @saved.change(it => {
     it.best_rolls[night.id] = min(rolls, it.best_rolls.get(night.id) else rolls)
   })
@@ -41,12 +43,19 @@ pub fn latest_attempt(night: Night) -> Attempt {
 }
 
 pub fn note_attempt(night: Night, attempt: Attempt) {
+  if shelf.is_removed(night.id) { return }
   rolls = if attempt.status() == :asleep { "" } else { write_rolls(attempt.rolls) }
   if Storage.set(:local, rolls_key(night), if rolls.is_empty() { none } else { rolls }) {
     _ = @unsaved.swap_remove(rolls_key(night))
   } else {
     @unsaved[rolls_key(night)] = rolls
   }
+}
+
+pub fn forget(id: Str) {
+  _ = Storage.set(:local, rolls_prefix + id, none)
+  _ = @unsaved.swap_remove(rolls_prefix + id)
+  @saved.change(it => _ = it.best_rolls.swap_remove(id))
 }
 
 pub fn has_failed_to_save(night: Night) -> Bool { @unsaved.has(rolls_key(night)) }

@@ -13,6 +13,8 @@ pub view Marquee() {
         <h2 class="made" dir="auto">{game.night.title}</h2>
         if shelf.has_failed_to_save(game.night.id) {
           <p class="unsaved" role="status">"This night isn't saved, and lasts until a reload."</p>
+        } else if shelf.find(game.night.id) is none {
+          <p class="unsaved" role="status">"Another tab removed this, so nothing is saved."</p>
         }
       }
       :wrestling => <div class="call" key={playback.call}>{playback.call}</div>

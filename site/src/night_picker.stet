@@ -1,5 +1,6 @@
 import icons { Icon }
 import storage
+import widgets/dialog
 import ./calendar { chapters, nights }
 import ./checks
 import ./diary
@@ -56,10 +57,29 @@ view YourNights(current_id: Str, on.pick: Wish) {
             on.click={on.pick(:shelved(entry.id))}
           />
           if shelf.has_failed_to_save(entry.id) { <small>"not saved"</small> }
+          <button
+            class="ghost remove"
+            aria-label="Remove your night {index + 1}: {entry.plan.title}"
+            on.click={ask_to_remove(entry)}
+          >
+            <Icon name={icons.trash_2}/>
+          </button>
         </div>
       }
     </div>
   </section>
+}
+
+action ask_to_remove(entry: shelf.Entry) {
+  skip if running
+
+  is_sure = await dialog.confirm(
+    "Remove “{entry.plan.title}”?",
+    detail: "Its score and rolls go with it.",
+    accept: "Remove",
+    is_destructive: true,
+  )
+  if is_sure { opening.remove(entry.id) }
 }
 
 // `night` is none until a made night has been judged.

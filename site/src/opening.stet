@@ -43,6 +43,12 @@ fn named(id: Str) -> Choice {
   :of_the_month(0)
 }
 
+pub fn remove(id: Str) {
+  if not shelf.remove(id) { return }
+  diary.forget(id)
+  if game.night.id == id { game.open_night(:of_the_month(0)) }
+}
+
 fn was_on_made_night() -> Bool { shelf.find(diary.last_opened()) is not none }
 
 task resume {

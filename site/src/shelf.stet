@@ -34,6 +34,19 @@ pub fn add(fit: FitNight) {
   read_again()
 }
 
+// Returns false if the browser wouldn't let go of it.
+pub fn remove(id: Str) -> Bool {
+  _ = Storage.set(:local, id, none)
+  @unsaved.retain(entry => entry.id != id)
+  read_again()
+  is_removed(id)
+}
+
+// Whether this is a made night that some tab has removed, even if this one hasn't heard.
+pub fn is_removed(id: Str) -> Bool {
+  id.starts_with(id_prefix) and Storage.get(:local, id) is none and not has_failed_to_save(id)
+}
+
 pub fn read_again() {
   found = read_saved()
   @unsaved.retain(held => not found.any(entry => entry.id == held.id))

@@ -106,3 +106,59 @@ test "a night that can't be saved says so, and lasts with its score until a relo
   tab.reload()
   expect your_nights(tab) == ""
 }
+
+fn remove_first(tab: BrowserTab, answer: Str = "Remove") {
+  for button in ["Nights", "Remove your night 1: The burrito", answer, "Close"] {
+    tab.click(button)
+  }
+}
+
+test "removing a night asks first, and takes its score and rolls but no other's" {
+  tab = open_tab("/")
+  for otto_on in [4, 3] {
+    play_draft(tab, short_night(otto_on))
+    play(tab, "A> A>")
+    tab.press("z")
+  }
+
+  remove_first(tab, answer: "Cancel")
+  expect your_nights(tab) == "1 The burrito in 2 1 roll so far | 2 The burrito in 2 1 roll so far"
+  remove_first(tab)
+  expect text_of(tab, "h2") == "The burrito"
+    and tab.name_of(css(".picture")).contains("Otto is at 3.")
+  if each(false, true) { tab.reload() }
+  wait(1s)
+  play_draft(tab, short_night())
+  expect your_nights(tab) == "1 The burrito in 2 1 roll so far | 2 The burrito"
+}
+
+test "removing the night that's being played opens night 1, even with the storage full" {
+  tab = helpers.open_night(4)
+  play_draft(tab, short_night())
+  tab.set_storage_full(each(false, true))
+  remove_first(tab)
+  expect text_of(tab, "h2") == "Night 1 The burrito"
+  tab.reload()
+  expect text_of(tab, "h2") == "Night 1 The burrito" and your_nights(tab) == ""
+}
+
+test "no key rolls anyone behind the list, once the focused night has gone from it" {
+  tab = open_tab("/")
+  play_draft(tab, short_night())
+  helpers.choose_night(tab, 1)
+  for button in ["Nights", "Remove your night 1: The burrito", "Remove"] { tab.click(button) }
+  for key in ["d", "escape"] { tab.press(key) }
+  expect text_of(tab, "h2, .tally") == "Night 1 The burrito | 0 rolls · it can be done in 3"
+}
+
+test "a tab that's still on a removed night brings back neither it, a score nor rolls" {
+  (first, second) = (open_tab("/"), open_tab("/"))
+  play_draft(first, short_night())
+  remove_first(second)
+  expect first.is_visible("Another tab removed this, so nothing is saved.")
+  play(first, "A> A>")
+  first.press("z")
+  expect your_nights(second) == ""
+  play_draft(second, short_night())
+  expect your_nights(second) == "1 The burrito"
+}
