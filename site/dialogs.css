@@ -33,5 +33,7 @@ dialog.confirm { width: min(26rem, 100% - 2rem); overflow-wrap: anywhere; }
 .made-night .remove { flex: none; padding-inline: 0.5rem; }
 .made-night > small { align-self: center; width: min-content; line-height: 1.1; }
 
+.shown-link { width: 100%; font: 0.85rem / 1.3 ui-monospace, monospace; word-break: break-all; }
+
 .rules { display: grid; grid-template-columns: repeat(auto-fit, minmax(min(17rem, 100%), 1fr)); gap: 0.7rem 1.4rem; padding: 0; }
 .rules li { display: grid; grid-template-columns: 3.8rem 1fr; gap: 0.7rem; align-items: start; margin: 0; font-size: 1rem; line-height: 1.3; }

@@ -61,6 +61,7 @@ button.ghost { border-color: transparent; background: none; color: inherit; }
 .marquee h2 { font-size: 1.8rem; }
 .marquee h2 span { margin-right: 0.3em; color: var(--deep-red); font-style: italic; font-weight: 400; }
 .marquee .made { line-height: 1.15; overflow-wrap: anywhere; white-space: pre-wrap; }
+.marquee .copy-link { justify-self: center; min-height: 2rem; margin-top: 0.25rem; padding-block: 0; font-size: 1rem; }
 .marquee > p { max-width: 40rem; line-height: 1.3; text-wrap: balance; }
 
 .waiting { grid-area: 2 / 1 / -1 / -1; place-self: center; font-style: italic; }
@@ -68,6 +69,7 @@ button.ghost { border-color: transparent; background: none; color: inherit; }
 
 .bedside { z-index: 1; display: grid; gap: 0.4rem; align-content: start; justify-items: center; min-height: 8.6rem; text-align: center; }
 .news { min-height: 1.5em; padding: 0 0.5em; border-radius: 0.5em; font-style: italic; }
+.news strong, .unsaved { color: var(--deep-red); }
 .news:not(:empty) { background: var(--paper); }
 
 .controls { display: grid; grid-template-columns: auto auto auto; justify-content: space-between; width: min(100%, 60rem); }

@@ -23,6 +23,7 @@ pub view Report() {
       }
       :rolled(turn) => "{narration.of_turn(game.night.bed, turn)}"
       :cat_objects => "That would disturb the cat, so nobody moves."
+      :bad_link => <strong>"That link doesn't work, so no night was added."</strong>
       :looking_ahead => "Looking ahead…"
       :hint(advice) => "{narration.of_advice(advice)}"
     }

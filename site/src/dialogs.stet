@@ -6,12 +6,14 @@ import ./game
 import ./night_picker { NightPicker }
 import ./opening { Wish }
 import ./rulebook { Rulebook }
+import ./sharing { ShownLink }
 import ./shelf
 
 pub table Topic | title: Str {
   nights        | "Choose a night"
   rules         | "The rules of the bed"
   editor        | "Your draft"
+  link | "Send it to a friend"
 }
 
 var topic: Topic? = none
@@ -22,9 +24,11 @@ pub fn open(chosen: Topic) {
   @topic = chosen
 }
 
+pub fn close() { @topic = none }
+
 fn pick_night(wish: Wish) {
   opening.open(wish)
-  @topic = none
+  close()
 }
 
 fn make_a_night() {
@@ -38,7 +42,7 @@ pub view Dialogs() {
   <dialog.Dialog
     key={shown}
     aria-label={shown.title}
-    on.close={@topic = none}
+    on.close={close()}
     on.keydown={if shown == :editor { editor.press(event) }}
   >
     <div class="row dialog-top">
@@ -46,12 +50,13 @@ pub view Dialogs() {
       if shown == :nights {
         <button disabled={opening.is_waiting} on.click={make_a_night()}>"Make a night"</button>
       }
-      <button class="ghost" aria-label="Close" on.click={@topic = none}>
+      <button class="ghost" aria-label="Close" on.click={close()}>
         <Icon name={icons.x}/>
       </button>
     </div>
     match shown {
       :nights => <NightPicker current_id={game.night.id} on.pick={pick_night(value)}/>
+      :link => <ShownLink/>
       :rules => <Rulebook/>
       :editor => <Editor on.play={pick_night(:drafted(value))}/>
     }

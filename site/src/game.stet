@@ -24,7 +24,7 @@ var choice = Choice.of_the_month(calendar.index_of(diary.last_opened()) else 0)
 pub var visit = Visit(diary.latest_attempt(night_of(@choice)))
 
 // What there is to tell the player about the last thing that they did.
-pub type News = nothing | rolled(Turn) | cat_objects | looking_ahead | hint(Advice)
+pub type News = nothing | rolled(Turn) | cat_objects | looking_ahead | hint(Advice) | bad_link
 pub var news = News.nothing
 
 // This is none for a made night.
@@ -100,6 +100,8 @@ task find_hint {
   (bed, from) = (copy @night.bed, copy @position)
   @news = :hint(await checks.advice_at(bed, from) else panic("they're awake"))
 }
+
+pub fn report_bad_link() { @news = :bad_link }
 
 pub fn restart() {
   // With no rolls here to drop, saving would only wipe out another tab's.

@@ -1,6 +1,7 @@
 // The words above the bed.
 import ./game
 import ./playback
+import ./sharing { CopyLink }
 import ./shelf
 
 pub view Marquee() {
@@ -16,6 +17,7 @@ pub view Marquee() {
         } else if shelf.find(game.night.id) is none {
           <p class="unsaved" role="status">"Another tab removed this, so nothing is saved."</p>
         }
+        <CopyLink/>
       }
       :wrestling => <div class="call" key={playback.call}>{playback.call}</div>
       :morning => <div class="remarks">

@@ -5,6 +5,7 @@ import ./dialogs
 import ./diary
 import ./game
 import ./playback
+import ./sharing { CopyLink }
 
 // The button comes first, so that a double click on it doesn't land on one of the morning's.
 pub view Ringside() {
@@ -25,6 +26,7 @@ pub view Morning() {
   <div class="row">
     <button on.click={playback.replay(game.attempt.turns)}>"Watch again"</button>
     <button on.click={game.restart()}>"Play again"</button>
+    if game.night_index is none { <CopyLink/> }
     if game.night_index is some(index) and index + 1 < nights.size {
       <button class="primary" autofocus on.click={game.open_night(:of_the_month(index + 1))}>
         "Next night" <Icon name={icons.moon}/>

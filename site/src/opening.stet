@@ -1,12 +1,15 @@
 // The ways to open a night. A made night has to be judged first, and a later choice overtakes it.
+import router
 import ./calendar
 import ./checks
+import ./dialogs
 import ./diary
 import ./fitness { FitNight }
 import ./game { Choice }
+import ./link
 import ./shelf
 
-pub type Wish = of_the_month(index: Int) | shelved(id: Text) | drafted(FitNight) | last_opened
+pub type Wish = of_the_month(index: Int) | shelved(id: Text) | drafted(FitNight) | linked(fragment: Text)
 
 // Meanwhile, no night is shown or played.
 pub live is_waiting = open.running
@@ -14,14 +17,17 @@ pub live is_waiting = open.running
 pub action open(wish: Wish) {
   restart if running
 
-  chosen: Choice = match wish {
+  found: Choice? = match wish {
     :of_the_month(index) => :of_the_month(index)
     :shelved(id) => await named(id)
     :drafted(fit) => shelve(fit)
-    :last_opened => await named(diary.last_opened())
+    :linked(fragment) => await linked(fragment)
   }
 
+  chosen = found else await named(diary.last_opened())
   game.open_night(chosen)
+  if found is none { game.report_bad_link() }
+  drop_link()
 
   // The game doesn't note a night that it was on already, such as night 1 while a made one resumes.
   if chosen is :made(_) or was_on_made_night() { diary.note_opened(game.night) }
@@ -31,6 +37,17 @@ fn shelve(fit: FitNight) -> Choice {
   shelf.add(fit)
   checks.keep(fit.night.plan(), :fit(fit))
   :made(fit)
+}
+
+fn linked(fragment: Str) -> Choice? {
+  plan = try link.plan_in(fragment)
+  if await checks.verdict_on(plan) is :fit(fit) { shelve(fit) } else { none }
+}
+
+// Otherwise a reload would follow it again.
+fn drop_link() {
+  (path, some(_)) = router.url.cut('#') else return
+  router.replace(Href.on_this_site(path) else "/")
 }
 
 // Night 1 stands in for a night that's unfit or gone.
@@ -52,5 +69,14 @@ pub fn remove(id: Str) {
 fn was_on_made_night() -> Bool { shelf.find(diary.last_opened()) is not none }
 
 task resume {
-  if was_on_made_night() { open(:last_opened) }
+  if router.fragment().is_empty() and was_on_made_night() { open(:shelved(diary.last_opened())) }
+}
+
+// A link that's pasted into an open tab changes only the fragment.
+task follow_link {
+  restart on router.fragment()
+
+  if router.fragment().is_empty() { return }
+  dialogs.close()
+  open(:linked(router.fragment()))
 }

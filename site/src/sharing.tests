@@ -1,0 +1,99 @@
+import test_tabs { BrowserTab, css, open_tab, wait }
+import ./helpers {
+  choose_night, long_night, open_editor, open_night, play, play_draft, short_night, text_of,
+  your_nights,
+}
+import ./plan { Plan }
+
+with test_tabs
+
+const odd_title = "Zoë & <b>кот</b> #1? 100%"
+
+fn link_to(plan: Plan) -> Text { "/#" + link.fragment_for(plan) }
+
+fn follow(tab: BrowserTab, path: Str) {
+  tab.visit(path)
+  wait(1s)
+}
+
+test "a link gives a friend just the night, once, and lets go of it" {
+  mine = open_tab("/")
+  open_editor(mine)
+  helpers.use_tool(mine, "Otto", 4)
+  mine.type("Title", odd_title)
+  wait(1s)
+  for button in ["Play", "Roll Ada right", "Copy link"] { mine.click(button) }
+  path = link_to(Plan { ..short_night(), title: odd_title })
+  sent = mine.value("Link")
+  expect mine.is_visible("Copied.") and mine.copied() == sent
+  expect sent.starts_with("http") and sent.ends_with(path)
+
+  theirs = open_tab(path, browser: "friend")
+  wait(1s)
+  expect text_of(theirs, "h2, .tally") == "{odd_title} | 0 rolls · it can be done in 2"
+  expect helpers.x_of(theirs, ".sleeper.otto") == 350.0
+  play(theirs, "A>")
+  follow(theirs, path)
+  expect your_nights(theirs) == "1 {odd_title} 1 roll so far"
+  expect text_of(theirs, ".tally") == "1 roll · it can be done in 2"
+  choose_night(theirs, 4)
+  theirs.reload()
+  wait(1s)
+  expect text_of(theirs, "h2") == "Night 4 Spin cycle"
+}
+
+test "a link that's cut short, unreadable or unfit says so, and adds nothing" {
+  var huge = short_night()
+  huge.bed.width = 1000
+  whole = link_to(Plan { ..short_night(), title: odd_title })
+  paths: List<Text> = [
+    whole[..whole.size - 1],
+    "/#night=",
+    "/#ni",
+    "/#night=%ff%",
+    link_to(long_night(ada_on: 7)),
+    link_to(huge),
+  ]
+  tab = open_night(4)
+  play(tab, "O<")
+  for path in paths {
+    opened = open_tab(path)
+    wait(1s)
+    expect text_of(opened, "h2, .news, .tally")
+      == "Night 4 Spin cycle | That link doesn't work, so no night was added."
+        + " | 1 roll · it can be done in 3"
+    expect your_nights(opened) == ""
+    opened.close()
+  }
+}
+
+test "a link leaves the draft alone, and a bad one goes back to a made night too" {
+  tab = open_night(2)
+  open_editor(tab)
+  follow(tab, link_to(short_night()))
+  expect text_of(tab, "h2") == "The burrito"
+  follow(tab, "/#night=scribble")
+  expect text_of(tab, "h2, .news") == "The burrito | That link doesn't work, so no night was added."
+  open_editor(tab)
+  expect tab.value("Title") == "Overboard"
+}
+
+test "a night that's chosen while a link is being judged stays open" {
+  tab = open_tab(link_to(short_night()))
+  expect tab.is_visible("Making the bed…")
+  choose_night(tab, 4)
+  for _ in 0..2 {
+    wait(1s)
+    expect text_of(tab, "h2") == "Night 4 Spin cycle"
+    tab.reload()
+  }
+}
+
+test "the month's nights have no link, and a made night's morning does" {
+  tab = open_tab("/")
+  expect not tab.is_visible("Copy link")
+  play_draft(tab, short_night())
+  play(tab, "A> A>")
+  tab.click("Skip to morning")
+  expect tab.is_visible("Copy link")
+}
