@@ -80,7 +80,8 @@ and Z undoes. After each edit the editor gives the fewest rolls, or names one th
 
 A night is **fit** when all of these hold, and no other night is ever played:
 
-- Its title, trimmed, has 1 to 40 characters. A letter with its marks, or an emoji, counts as one.
+- Its title, trimmed, has 1 to 40 characters. A letter with its marks, or an emoji, counts as one
+  for every 32 code points or fewer.
 - The bed is 5 to 9 squares wide.
 - The stripes have equal cloth, 3 to 7 squares each, and reach at most one square off the bed.
 - Ada, any Pip and Otto lie in that order without overlapping, and whoever's wrapped lies under that

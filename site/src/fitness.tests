@@ -46,6 +46,11 @@ test "a title has 1 to 40 characters in any alphabet, once it's trimmed" {
 
 expect said_after(1, it => it.title = each("", "   ", "\u{3000}")) == "The title is empty."
 
+test "a title can't be made endless with marks" {
+  expect said_after(1, it => it.title = "x" + "\u{301}".repeat(100_000))
+    == "The title has more than 40 characters."
+}
+
 test "the bed is 5 to 9 squares wide" {
   width = each(Int.min_value(), 4, 5, 9, 10, 1000, Int.max_value())
   expect said_after(1, it => it.bed.width = width)

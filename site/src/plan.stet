@@ -10,6 +10,9 @@ pub const most_width = 9
 pub const least_cloth = 3
 pub const most_cloth = 7
 
+// No alphabet's characters need more. A letter with thousands of marks would hang the browser.
+const most_codes_in_a_character = 32
+
 pub data Plan { title: Text, bed: Bed, start: Position }
 
 pub table Thing | title: Str {
@@ -90,12 +93,17 @@ fn Plan.column_of(self, thing: Thing) -> Int? {
 // Returns none if all that's left to ask is whether it can be won.
 pub fn Plan.flaw(self) -> Flaw? {
   if @impossibility() is some(flaw) { return flaw }
-  characters = unicode.grapheme_count(unicode.trim(@title))
+  characters = title_length(@title)
   if characters < 1 { return :empty_title }
   if characters > longest_title { return :long_title }
   if @flaw_in_places() is some(flaw) { return flaw }
   if @flaw_in_blanket() is some(flaw) { return flaw }
   if @start.status(@bed) == :asleep { :already_won } else { none }
+}
+
+pub fn title_length(title: Str) -> Int {
+  characters = unicode.graphemes(unicode.trim(title)).list()
+  characters.sum(character => character.char_count().ceil_div(most_codes_in_a_character))
 }
 
 fn Plan.flaw_in_places(self) -> Flaw? {
