@@ -12,18 +12,6 @@ pub fn verdict_on(plan: Plan) -> Verdict {
   await worker.run(() => judge(plan)) else judge(plan)
 }
 
-// Verdicts are never stored, since they couldn't be trusted. These last until a reload.
-pub var kept = Map<Plan, Verdict>()
-
-pub fn keep(plan: Plan, verdict: Verdict) { @kept[plan] = verdict }
-
-pub fn kept_verdict_on(plan: Plan) -> Verdict {
-  if @kept.get(plan) is some(verdict) { return verdict }
-  verdict = await verdict_on(plan)
-  keep(plan, verdict)
-  verdict
-}
-
 pub fn advice_at(bed: Bed, position: Position) -> Advice? {
   await worker.run(() => look_ahead(bed, position, most_rolls)) else look_ahead(bed, position, most_rolls)
 }

@@ -2,7 +2,6 @@ import icons { Icon }
 import storage
 import widgets/dialog
 import ./calendar { chapters, nights }
-import ./checks
 import ./diary
 import ./night { Night }
 import ./opening { Wish }
@@ -34,12 +33,12 @@ pub view NightPicker(current_id: Str, on.pick: Wish) {
 }
 
 view YourNights(current_id: Str, on.pick: Wish) {
-  live listed = shelf.entries.filter(entry => checks.kept.get(entry.plan) is not some(:unfit(_)))
+  live listed = shelf.entries.filter(entry => shelf.verdicts.get(entry.id) is not some(:unfit(_)))
 
   task judge_each {
     restart on shelf.entries
 
-    for entry in copy shelf.entries { _ = await checks.kept_verdict_on(entry.plan) }
+    for entry in copy shelf.entries { _ = await shelf.verdict_on(entry) }
   }
 
   if @listed.is_empty() { return }
@@ -52,7 +51,7 @@ view YourNights(current_id: Str, on.pick: Wish) {
             kind="Your night"
             number={index + 1}
             title={entry.plan.title}
-            night={if checks.kept.get(entry.plan) is some(:fit(fit)) { fit.night } else { none }}
+            night={if shelf.verdicts.get(entry.id) is some(:fit(fit)) { fit.night } else { none }}
             is_current={entry.id == current_id}
             on.click={on.pick(:shelved(entry.id))}
           />

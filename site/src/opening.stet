@@ -35,7 +35,6 @@ pub action open(wish: Wish) {
 
 fn shelve(fit: FitNight) -> Choice {
   shelf.add(fit)
-  checks.keep(fit.night.plan(), :fit(fit))
   :made(fit)
 }
 
@@ -53,7 +52,7 @@ fn drop_link() {
 // Night 1 stands in for a night that's unfit or gone.
 fn named(id: Str) -> Choice {
   entry = shelf.find(id) else return :of_the_month(calendar.index_of(id) else 0)
-  if await checks.kept_verdict_on(entry.plan) is :fit(fit) and shelf.find(id) is not none {
+  if await shelf.verdict_on(entry) is :fit(fit) and shelf.find(id) is not none {
     return :made(fit)
   }
 

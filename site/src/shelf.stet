@@ -2,8 +2,9 @@
 // nor two tabs saving at once can cost another. The key is its id, which holds the whole night, and
 // the value is its place in the list.
 import storage
+import ./checks
 import ./code
-import ./fitness { FitNight, id_of, id_prefix }
+import ./fitness { FitNight, Verdict, id_of, id_prefix }
 import ./plan { Plan }
 
 // Anything could have been stored, so an entry has to be judged before it's played.
@@ -15,16 +16,27 @@ live other_tabs = storage.watch(id_prefix, on.outside_change: read_again())
 // Those that the browser wouldn't store. They last until a reload.
 var unsaved = List<Entry>()
 
+// These go by id. They're never stored, since they couldn't be trusted.
+pub var verdicts = Map<Text, Verdict>()
+
 pub live entries = (@saved + @unsaved).sorted_by(entry => entry.place)
 
 pub fn find(id: Str) -> Entry? { @entries.first_where(entry => entry.id == id) }
 
 pub fn has_failed_to_save(id: Str) -> Bool { @unsaved.any(entry => entry.id == id) }
 
+pub fn verdict_on(entry: Entry) -> Verdict {
+  if @verdicts.get(entry.id) is some(verdict) { return verdict }
+  verdict = await checks.verdict_on(entry.plan)
+  @verdicts[entry.id] = verdict
+  verdict
+}
+
 // Puts a night last, unless it's there already.
 pub fn add(fit: FitNight) {
   read_again()
   id = fit.night.id
+  @verdicts[id] = :fit(fit)
   if @saved.any(entry => entry.id == id) { return }
   place = find(id)?.place else (@entries.last()?.place else 0).saturating_add(1)
   if not Storage.set(:local, id, "{place}") and not has_failed_to_save(id) {
