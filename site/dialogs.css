@@ -15,6 +15,7 @@ dialog:has(> .dialog-top) { --inset: min(1.3rem, 4vw); padding: 0 var(--inset) v
 dialog h2 { flex: 1; font-size: clamp(1.15rem, 5vw, 1.6rem); }
 dialog p { color: inherit; }
 dialog.confirm { width: min(26rem, 100% - 2rem); overflow-wrap: anywhere; }
+dialog.confirm h2 { margin-bottom: 0.6rem; }
 
 .chapter { display: grid; gap: 0.2rem; }
 .tiles { display: grid; grid-template-columns: repeat(auto-fill, minmax(min(13rem, 100%), 1fr)); gap: 0.3rem; }

@@ -90,6 +90,7 @@ button.ghost { border-color: transparent; background: none; color: inherit; }
   .masthead { justify-content: space-around; }
   .marquee { min-height: 7.2rem; }
   .marquee h2 { font-size: 1.4rem; }
+  .marquee .made { font-size: 1.2rem; }
   .marquee > p, .news { font-size: 1rem; }
   .bedside { min-height: 14.2rem; }
   .bedside .row { justify-content: center; }

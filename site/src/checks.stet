@@ -13,5 +13,6 @@ pub fn verdict_on(plan: Plan) -> Verdict {
 }
 
 pub fn advice_at(bed: Bed, position: Position) -> Advice? {
-  await worker.run(() => look_ahead(bed, position, most_rolls)) else look_ahead(bed, position, most_rolls)
+  await worker.run(() => look_ahead(bed, position, most_rolls))
+    else look_ahead(bed, position, most_rolls)
 }

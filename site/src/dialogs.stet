@@ -13,7 +13,7 @@ pub table Topic | title: Str {
   nights        | "Choose a night"
   rules         | "The rules of the bed"
   editor        | "Your draft"
-  link | "Send it to a friend"
+  link          | "Send it to a friend"
 }
 
 var topic: Topic? = none

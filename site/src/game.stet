@@ -90,7 +90,11 @@ fn take_back() -> Turn? {
 
 pub fn ask_for_hint() {
   if @status == :asleep { return }
-  @news = if @choice is :made(_) { :looking_ahead } else { :hint(solver.advise(@attempt) else return) }
+  @news = if @choice is :made(_) {
+    :looking_ahead
+  } else {
+    :hint(solver.advise(@attempt) else return)
+  }
 }
 
 // Whatever moves anyone also changes the news, which stops this. So a hint is never out of date.

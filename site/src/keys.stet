@@ -46,7 +46,11 @@ pub fn is_undo(event: KeyEvent) -> Bool {
   action_for(edit @listener, event, among: commands.filter(command => command.id == :undo)) == :undo
 }
 
-fn action_for(edit keyboard: shortcuts.Listener, event: KeyEvent, among: [Command<Action>] = commands) -> Action? {
+fn action_for(
+  edit keyboard: shortcuts.Listener,
+  event: KeyEvent,
+  among: [Command<Action>] = commands,
+) -> Action? {
   keyboard.press(KeyEvent { ..event, key: us_letter(event) else event.key }, among)
 }
 

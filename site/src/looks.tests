@@ -1,5 +1,7 @@
 // What has to be plain to see, measured on the screen.
+import random
 import test_tabs { BoundingBox, BrowserTab, css, open_tab, wait }
+import ./attempt { Attempt }
 import ./bed { Bed, Who }
 import ./calendar { nights }
 import ./helpers { every_turn, open_night, play }
@@ -7,7 +9,8 @@ import ./keys
 import ./narration
 import ./night { Night, write_rolls }
 import ./position { Position }
-import ./turn { Roll }
+import ./samples { made_night }
+import ./turn { Roll, every_roll }
 
 with test_tabs
 
@@ -76,10 +79,42 @@ fn every_crowd() -> List<(Night, List<Roll>)> {
 }
 
 fn show(tab: BrowserTab, night: Night, rolls: [Roll]) {
-  tab.store(:local, "blanket-diary", "\{\"last_opened\":\"{night.title}\"}")
-  tab.store(:local, "blanket-rolls/{night.title}", write_rolls(rolls))
+  if not nights.has(night) { tab.store(:local, night.id, "1") }
+  tab.store(:local, "blanket-diary", "\{\"last_opened\":\"{night.id}\"}")
+  tab.store(:local, "blanket-rolls/{night.id}", write_rolls(rolls))
   tab.reload()
+  if not nights.has(night) { wait(50ms) }
   expect tab.has_text(css("h2"), night.title) and tab.has_text(css(".tally"), "{rolls.size} roll")
+}
+
+// The same for the further kinds that a few aimless rolls bring about in some made nights.
+fn crowds_in_made_nights() -> List<(Night, List<Roll>)> {
+  var found = Map<Crowd, (Night, List<Roll>)>(), dice = random.new(1)
+  for seed in 0..600 {
+    night = made_night(seed)
+    var attempt = Attempt(night.bed, night.start)
+    for _ in 0..40 {
+      if attempt.status() != :restless { attempt.undo() }
+      if not attempt.roll(every_roll[dice.below(4)]) or attempt.status() == :asleep { continue }
+      position = attempt.position()
+      for column in position.stripes.flat_map(stripe => stripe.folds) {
+        crowd = crowd_at(night.bed, position, column)
+        if not found.has(crowd) { found[crowd] = (night, attempt.rolls) }
+      }
+    }
+  }
+
+  // What's clear in a fuller column is clear in this one too.
+  found.filter((crowd, _) => not found.any((other, _) => is_fuller(other, crowd))).values()
+}
+
+fn is_fuller(crowd: Crowd, other: Crowd) -> Bool {
+  tags = crowd.folds + (crowd.wraps else [])
+  other_tags = other.folds + (other.wraps else [])
+  crowd != other
+    and Crowd { ..crowd, folds: other.folds, wraps: other.wraps } == other
+    and tags.size == other_tags.size
+    and every index in 0..tags.size { tags[index] or not other_tags[index] }
 }
 
 fn expect_nothing_covered(tab: BrowserTab) {
@@ -93,6 +128,15 @@ test "whatever shares a column with some folds, the tags, the feet and the sprin
   set_time_limit(300s)
   tab = if each(false, true) { open_on_phone() } else { open_tab("/") }
   for (night, rolls) in every_crowd() {
+    show(tab, night, rolls)
+    expect_nothing_covered(tab)
+  }
+}
+
+test "so they are in made nights" {
+  set_time_limit(300s)
+  tab = if each(false, true) { open_on_phone() } else { open_tab("/") }
+  for (night, rolls) in crowds_in_made_nights() {
     show(tab, night, rolls)
     expect_nothing_covered(tab)
   }
@@ -146,6 +190,21 @@ test "every night is legible on a phone without scrolling, even with its longest
   expect_fit_for_phone(tab)
 
   for next in night.solution { tab.press(keys.for_roll(next.who, next.toward)) }
+  tab.click("Skip to morning")
+  expect_fit_for_phone(tab)
+}
+
+test "so is the widest made night, under the longest title" {
+  set_time_limit(120s)
+  tab = open_on_phone()
+  tab.set_reduced_motion(true)
+  var plan = helpers.long_night(ada_on: 6)
+  plan.title = each("W", "猫").repeat(40)
+  helpers.play_draft(tab, plan)
+  for key in ["a", "r", "h"] { tab.press(key) }
+  wait(1s)
+  expect_fit_for_phone(tab)
+  play(tab, "A< A< A< A< A< A> A> A< A< O< O< O< O< O< O<")
   tab.click("Skip to morning")
   expect_fit_for_phone(tab)
 }

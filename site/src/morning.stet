@@ -21,7 +21,9 @@ pub view Morning() {
     if game.night_index is some(index) { "Night {index + 1}" } else { "This night" }
     " took {@rolls.with_noun("roll", "rolls")}. "
     if @rolls == @fewest { "It can't be done in fewer." } else { "It can be done in {@fewest}." }
-    if game.night_index is not none and diary.solved_count == nights.size { " They've slept through the whole month!" }
+    if game.night_index is not none and diary.solved_count == nights.size {
+      " They've slept through the whole month!"
+    }
   </p>
   <div class="row">
     <button on.click={playback.replay(game.attempt.turns)}>"Watch again"</button>

@@ -23,7 +23,16 @@ pub data Night {
 // The solution is written as in "A> O<", for Ada rolling right and then Otto rolling left.
 pub fn Night.new(title: Str, note: Str, picture: Str, solution: Str, ada: Str, otto: Str) -> Night {
   (bed, start) = diagram.parse(picture)
-  Night { id: title, title, note, bed, start, solution: parse_rolls(solution), ada_says: ada, otto_says: otto }
+  Night {
+    id: title,
+    title,
+    note,
+    bed,
+    start,
+    solution: parse_rolls(solution),
+    ada_says: ada,
+    otto_says: otto,
+  }
 }
 
 pub fn parse_rolls(text: Str) -> List<Roll> { read_rolls(text) else panic("that isn't a roll") }

@@ -86,7 +86,9 @@ view Tile(kind: Str, number: Int, title: Str, night: Night?, is_current: Bool, .
   var rolls_so_far = 0
   live other_tabs = storage.watch(diary.rolls_prefix, on.outside_change: recount())
 
-  fn recount() { @rolls_so_far = diary.latest_attempt(night else return).turns.size }
+  fn recount() {
+    @rolls_so_far = diary.latest_attempt(night else return).turns.size
+  }
 
   task count {
     restart on night
@@ -113,7 +115,9 @@ view Tile(kind: Str, number: Int, title: Str, night: Night?, is_current: Bool, .
       if night is none { <small>"checking…"</small> }
       if @best is some(rolls) {
         <small>
-          if rolls == night?.fewest_rolls() { <span class="fewest"><Icon name={icons.star}/></span> }
+          if rolls == night?.fewest_rolls() {
+            <span class="fewest"><Icon name={icons.star}/></span>
+          }
           "in {rolls}"
         </small>
       }

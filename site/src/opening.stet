@@ -9,7 +9,11 @@ import ./game { Choice }
 import ./link
 import ./shelf
 
-pub type Wish = of_the_month(index: Int) | shelved(id: Text) | drafted(FitNight) | linked(fragment: Text)
+pub type Wish =
+  | of_the_month(index: Int)
+  | shelved(id: Text)
+  | drafted(FitNight)
+  | linked(fragment: Text)
 
 // Meanwhile, no night is shown or played.
 pub live is_waiting = open.running
@@ -52,9 +56,7 @@ fn drop_link() {
 // Night 1 stands in for a night that's unfit or gone.
 fn named(id: Str) -> Choice {
   entry = shelf.find(id) else return :of_the_month(calendar.index_of(id) else 0)
-  if await shelf.verdict_on(entry) is :fit(fit) and shelf.find(id) is not none {
-    return :made(fit)
-  }
+  if await shelf.verdict_on(entry) is :fit(fit) and shelf.find(id) is not none { return :made(fit) }
 
   :of_the_month(0)
 }

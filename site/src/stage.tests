@@ -1,13 +1,14 @@
 // "Every wrap is countable." These tests count what's drawn, as a player would, and expect to get
 // the whole position back. A square is 100 wide, and the stripes start at y = 128 and are 110 deep.
 import random
-import test_tabs { BrowserTab, css, wait }
+import test_tabs { BrowserTab, css, open_tab, wait }
 import ./attempt { Attempt }
 import ./bed { Pair, Row }
 import ./calendar { nights }
 import ./helpers { open_night, text_of, x_of }
-import ./night { parse_rolls }
+import ./night { Night, parse_rolls }
 import ./position { Position }
+import ./samples { made_night }
 import ./stripe { Stripe }
 import ./turn { Roll, every_roll }
 
@@ -90,9 +91,11 @@ fn count_apart(tab: BrowserTab, marks: Str, place: Str) -> Int {
 fn placed_at(x: Int, y: Int) -> Text { "[transform=\"translate({x} {y})\"]" }
 
 fn expect_countable(number: Int, rolls: [Roll]) {
-  night = nights[number - 1]
+  expect_countable_in(open_night(number), nights[number - 1], rolls)
+}
+
+fn expect_countable_in(tab: BrowserTab, night: Night, rolls: [Roll]) {
   var attempt = Attempt(night.bed, night.start)
-  tab = open_night(number)
   tab.set_frame_rate(10)
   expect read_position(tab) == night.start
   for roll in rolls {
@@ -126,6 +129,21 @@ test "so can wherever some aimless rolls lead in each night" {
   number = each(1..=nights.size)
   var dice = random.new(number)
   expect_countable(number, List.filled_by(6, _ => every_roll[dice.below(every_roll.size)]))
+}
+
+test "so can made nights, up to six wraps on a sleeper and six folds in a heap" {
+  set_time_limit(120s)
+  wants_wraps = each(false, true)
+  var seed = each(0, 1000, 2000)
+  while not made_night(seed).start.stripes.any(stripe => has_six(stripe, wants_wraps)) { seed += 1 }
+  night = made_night(seed)
+  tab = open_tab("/")
+  helpers.play_draft(tab, night.plan())
+  expect_countable_in(tab, night, night.solution)
+}
+
+fn has_six(stripe: Stripe, of_wraps: Bool) -> Bool {
+  if of_wraps { Who.all.any(who => stripe.wraps_on(who) == 6) } else { stripe.folds.size == 6 }
 }
 
 test "in the middle of a roll, a wrap turns into a fold all at once" {

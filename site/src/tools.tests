@@ -1,6 +1,7 @@
 import ./calendar { nights }
 import ./helpers { edits_between, long_night, sleepless_night }
 import ./narration
+import ./samples { made_night }
 
 // Squares count from 1.
 fn use_on(tool: Tool, square: Int, row: Row? = none) -> Edit {
@@ -20,6 +21,14 @@ test "any of the nights can be turned into any other" {
       expect after(index + 1, edits_between(night.plan(), goal)) == goal
     }
   }
+}
+
+test "so can any fit night" {
+  seed = each(0..100)
+  var plan = made_night(seed).plan()
+  goal = made_night(seed + 1).plan()
+  for change in edits_between(plan, goal) { plan = edited(plan, change) }
+  expect plan == goal
 }
 
 test "a hazard moves to a new square, and is removed from its own" {

@@ -45,10 +45,13 @@ pub table FoldPlace | x: F64 | width: F64 | tag_y: Int {
 pub view Pleats(count: Int, place: FoldPlace = :middle) {
   spacing = min(26.0, place.width / F64(count))
 
+  // Thicker lines would run together in a deep heap beside the spring.
+  ink = min(6.0, 0.6 * spacing)
+
   for index in 0..count {
     x = place.x + (F64(index) - F64(count - 1) / 2.0) * spacing
     <g class="fold" transform="translate({x} 0)">
-      <Shape width={6} outline="-6,112 -12,78 -5,40 -10,2 2,-7 12,4 14,42 8,80 10,112"/>
+      <Shape width={ink} outline="-6,112 -12,78 -5,40 -10,2 2,-7 12,4 14,42 8,80 10,112"/>
     </g>
   }
 }
