@@ -25,6 +25,8 @@ pub fn encode(plan: Plan) -> Text {
 
 // Returns none unless this is just what `encode` gives for some plan, which may still be unfit.
 pub fn decode(code: Str) -> Plan? {
+  claim if result is some(plan) { encode(plan) == code }
+
   bytes = try codec.from_base64(code)
   if bytes.size < checksum_size { return none }
   plan = try plan_from(try json.try_decode<Written>(try bytes[checksum_size..].utf8()))

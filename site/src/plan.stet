@@ -2,6 +2,7 @@
 import unicode
 import ./bed { Bed, Pair, Row, Who }
 import ./position { Position, toddler_length }
+import ./standards { is_well_made }
 import ./stripe { Stripe }
 
 pub const longest_title = 40
@@ -92,6 +93,8 @@ fn Plan.column_of(self, thing: Thing) -> Int? {
 
 // Returns none if all that's left to ask is whether it can be won.
 pub fn Plan.flaw(self) -> Flaw? {
+  claim (result is none) == is_well_made(self)
+
   if @impossibility() is some(flaw) { return flaw }
   characters = title_length(@title)
   if characters < 1 { return :empty_title }
