@@ -36,6 +36,8 @@ pub fn decode(code: Str) -> Plan? {
 }
 
 fn written(plan: Plan) -> Written {
+  claim plan_from(result) == plan
+
   Position { columns, toddler, stripes: [chest, knees, toes] } = plan.start
   stripes = [written_stripe(chest), written_stripe(knees), written_stripe(toes)]
   Written { title: plan.title, bed: plan.bed, columns, toddler, stripes }
@@ -48,6 +50,8 @@ fn plan_from(parts: Written) -> Plan? {
 }
 
 fn written_stripe(stripe: Stripe) -> WrittenStripe {
+  claim stripe_from(result) == stripe
+
   (stripe.left, stripe.right, stripe.folds, stripe.wraps.ada, stripe.wraps.otto)
 }
 

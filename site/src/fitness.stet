@@ -1,16 +1,23 @@
 // Decides whether a made night is fit to play.
+import ./attempt { Attempt }
 import ./bed { Bed }
+import ./calendar { nights }
 import ./code
 import ./night { Night }
 import ./plan { Flaw, Plan }
 import ./position { Position }
-import ./solver { shortest_solution }
+import ./sense { is_sensible }
+import ./solver { is_win, shortest_solution }
+import ./standards { is_well_made }
 import ./turn { Roll, play }
 
 pub const most_rolls = 15
 
 // Only `judge` can make one.
 pub type FitNight { pub readonly night: Night }
+  // So all that's claimed of turns and attempts holds in a made night.
+  claim is_sensible(@night.bed, @night.start)
+  claim 1 <= @night.solution.size <= 15 and wins(@night.bed, @night.start, @night.solution)
 
 pub type Verdict = fit(FitNight) | unfit(Flaw)
 
@@ -19,8 +26,36 @@ pub const id_prefix = "blanket-made/"
 // A made night's id holds all of it, so no two can share one.
 pub fn id_of(plan: Plan) -> Text { id_prefix + code.encode(plan.trimmed()) }
 
+pub proof fn ids_differ(a: Plan, b: Plan) {
+  claim if id_of(a) == id_of(b) {
+    code.decode(code.encode(a.trimmed())) == a.trimmed() and a.trimmed() == b.trimmed()
+  }
+}
+
+// Nor can it share one with any of the month's nights.
+const is_prefix_unused: Bool = not nights.any(night => night.id.starts_with(id_prefix))
+
+claim is_prefix_unused
+
 // This can take a second or two.
 pub fn judge(plan: Plan) -> Verdict {
+  claim if result is :fit(fit) { is_well_made(plan) and fit.night.plan() == plan.trimmed() }
+  claim if result is :fit(fit) { fit.night.id == id_of(plan) }
+
+  // Its fewest rolls are the true fewest.
+  claim every won: Attempt {
+    if result is :fit(fit) and is_win(won, plan.bed, plan.start) {
+      fit.night.fewest_rolls() <= won.turns.size
+    }
+  }
+
+  // No fit night is turned away.
+  claim every won: Attempt {
+    if is_well_made(plan) and is_win(won, plan.bed, plan.start) and won.turns.size <= 15 {
+      result is :fit(_)
+    }
+  }
+
   if plan.flaw() is some(flaw) { return :unfit(flaw) }
   Plan { title, bed, start } = plan.trimmed()
   solution = shortest_solution(bed, start, within: most_rolls) else return :unfit(:no_sleep)
