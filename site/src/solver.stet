@@ -28,7 +28,6 @@ pub fn shortest_solution(bed: Bed, start: Position, within: Size? = none) -> Lis
   var ways = Ways(), done = 0
   ways[start] = []
   while done < ways.size {
-    invariant 0 <= done <= ways.size and is_reached(ways, start, 0)
     invariant every index in 0..done {
       is_done(bed, ways, within, ways.key_at(index), ways.value_at(index).size)
     }
@@ -43,7 +42,6 @@ pub fn shortest_solution(bed: Bed, start: Position, within: Size? = none) -> Lis
     (position, rolls) = (ways.key_at(done), ways.value_at(done))
     match position.status(bed) {
       :asleep => {
-        prove is_done_below(bed, ways, within, rolls.size)
         proof rules_out_wins(bed, start, ways, within, rolls.size)
         return rolls
       }

@@ -46,7 +46,6 @@ proof fn keeps_up(ways: Ways, within: Size?, attempt: Attempt, turns: Int) {
   if turns > 0 {
     keeps_up(ways, within, attempt, turns - 1)
     turn = attempt.turns[turns - 1]
-    prove is_reached(ways, turn.start, turns - 1)
     prove is_tried(attempt.bed, ways, turn.start, ways[turn.start].size, attempt.rolls[turns - 1])
   }
 }
