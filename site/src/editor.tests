@@ -1,3 +1,4 @@
+import random
 import test_tabs { BrowserTab, css, open_blank_tab, open_tab, wait }
 import ./calendar { nights }
 import ./code
@@ -228,4 +229,21 @@ test "the widest bed can be arranged by touch on a phone, where nothing scrolls 
   for box in tab.bounding_boxes(css("dialog :is(button, label, .spot, .total)")) {
     expect box.x >= 0.0 and box.x + box.width <= 360.0 and box.y + box.height <= 640.0
   }
+}
+
+test "whatever tools are used on whichever squares, the draft is drawn, judged and kept" {
+  set_time_limit(120s)
+  var dice = random.new(each(1, 2)), plan = nights[21].plan()
+  tab = edit_night(22)
+  for _ in 0..100 {
+    tool = Tool.all[dice.below(Tool.all.size)]
+    spot = tools.Spot { column: dice.below(9) - 1, row: Row.all.get(dice.below(4)) }
+    use_tool(tab, tool.label, spot.column + 1, spot.row)
+    plan = tools.edited(plan, :use(tool, spot)) catch _ { continue }
+    expect shows(tab, plan) and verdict(tab) == narration.of_verdict(fitness.judge(plan))
+  }
+
+  tab.reload()
+  open_editor(tab)
+  expect shows(tab, plan)
 }

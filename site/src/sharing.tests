@@ -97,3 +97,15 @@ test "the month's nights have no link, and a made night's morning does" {
   tab.click("Skip to morning")
   expect tab.is_visible("Copy link")
 }
+
+test "tabs that follow links at the same time keep every night, once" {
+  plans = [short_night(), long_night(ada_on: 6), short_night()]
+  tabs = plans.map(plan => open_tab(link_to(plan)))
+  for tab in tabs { expect tab.is_visible("Making the bed…") }
+  wait(1s)
+  for index, tab in tabs {
+    expect text_of(tab, "h2") == plans[index].title
+    tab.click("Nights")
+    expect tab.texts(css(".made-night .title")).sorted() == ["The burrito", "The long way"]
+  }
+}
