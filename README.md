@@ -2,6 +2,7 @@
 
 A puzzle in 31 nights. Ada and Otto wind up the blanket like spools, and must both be covered by
 morning. Solve a night, and it replays as a wrestling match. Then they say they slept beautifully.
+You can also make nights of your own, and send them to a friend.
 
 Drag a sleeper sideways, press their buttons, or use **A** and **D** for Ada and **←** and **→**
 for Otto. Pointing at a button, or holding a drag, sketches what that roll would do. **Z** undoes,
@@ -88,7 +89,7 @@ A night is **fit** when all of these hold, and no other night is ever played:
   stripe.
 - Ada, Otto and any cat, gap and spring are in different columns of the bed, and the gap isn't in
   the first or last.
-- No fold is under the cat, and neither sleeper starts beside cold feet. Pip, who never recoils, may.
+- No fold is under the cat, and neither sleeper starts beside cold feet. Pip may.
 - It isn't already won, and can be won within 15 rolls.
 
 **The draft** begins as a copy of the current night, and is saved at each edit.
@@ -102,6 +103,8 @@ A night is **fit** when all of these hold, and no other night is ever played:
 
 - Two made nights are the same only if their trimmed titles, beds and starts all match. Each has its
   own score and rolls, and none counts toward the month. Its morning leads to the list.
+- A made night is judged again after a reload, since anything could have been stored. Meanwhile the
+  page says "Making the bed…", or the list says "checking…".
 - **Hint** looks 15 rolls ahead while you go on playing. If it finds no sleep it says just that, and
   suggests Undo.
 - **Removing** a made night, from the list, asks first, and takes its score and rolls too. If you
@@ -170,20 +173,39 @@ And of the 31 nights:
 - **All of them start in a sensible position, and can be solved.** The build plays each one's
   solution by the page's own rules, and the claim is that they all end asleep.
 
+And of made nights:
+
+- **A night is judged fit exactly when it meets the rules above.** That its solution wins is checked
+  on every call. Trimming a title and counting its characters are only tested.
+- **Its fewest rolls are the true fewest:** no attempt at it wins in fewer.
+- **It starts in a sensible position,** so all that's proved above holds in it.
+- **A link's fragment reads back as exactly the title, bed and start that it was made from,** and
+  judging changes none of them, except to trim the title. Putting the fragment in an address and
+  taking it out are only tested.
+- **Different made nights have different ids,** and none has one of the month's. Keeping scores and
+  rolls under those ids is only tested.
+- **The page's commands that remove a night, its score and its rolls run only after a yes.** That
+  it's the night that was asked about is only tested.
+
+The game can only open one of the month's nights or a `FitNight`, which only the judge can make.
+
 The proofs stop short of anything that's drawn, and say nothing about a turn that panics. The one
 about the page's undo command relies on Stet's experimental model of a page, and ends where the
 animation starts. It doesn't stop other code from replacing all of a night's turns, as opening a
-night does. The claims share a few one-line helpers with the code, such as who's whose partner.
+night does. The claims share a few short helpers with the code, such as who's whose partner.
 
 ## What's only tested
 
 - **That every wrap is countable in the picture.** The tests count its bands, pleats and flat
   squares, read its tags, and get the whole position back. They do that after each roll of every
   night's solution, of six aimless rolls in every night, and on the way to the most wraps, the
-  deepest heap and the longest stripe that today's nights allow.
+  deepest heap and the longest stripe that the month allows. They also do it in made nights with six
+  wraps or six folds.
 - That tags, feet and the spring are clear, in one position for each kind of crowded column that a
-  player can reach, on a wide screen and a phone. The type size and the fit are measured on a phone
-  in every night: at its start, under its longest report, and in the morning.
+  player can reach in the month, and the fullest kinds in 600 generated nights, on a wide screen and
+  a phone. The type size and the fit are measured on a phone in each of the 31 nights: at its start,
+  under its longest report, and in the morning. They're also measured in the editor, and in the
+  widest made night under a long title.
 - That rolls are saved and read back, and when. Two tabs take turns at random, and are compared with
   a slow model. That also covers what hints, reloads and changes of night do to the offer to undo.
 - Other keyboard layouts, from the events that they'd send.
@@ -198,6 +220,12 @@ night does. The claims share a few one-line helpers with the code, such as who's
 - That no night starts with a fold under the cat, where she'd hide its pleat.
 - That the nights are read correctly from their diagrams, that each one's "fewest rolls" is the
   fewest, by search, and that hints lead to sleep.
+- The editor: that its tools can lay out each of the 31 nights and 100 generated ones, its Undo, that
+  no earlier draft's verdict shows, and that it leaves the night alone.
+- Storing, listing and removing made nights, with several tabs, damage and full storage. Links that
+  are cut short, altered or unfit. A made night's hints, and dropping one that's out of date.
+- No test times the check, which runs in a worker. Timed by hand in Chromium, the slowest night that
+  a search for one found took 1.6 to 2.5 seconds. It has 77,000 positions to try.
 - The rest of the page: what it draws and says, its buttons, keys and drags, the replay, saved
   scores and the fit on a phone. The tests run with sound on once, but nothing checks how it sounds.
 
@@ -209,12 +237,15 @@ night does. The claims share a few one-line helpers with the code, such as who's
 | laws, sense, promises | What's claimed of a turn: its stages, what it never spoils, and how it ends |
 | proofs/ | Lemmas, which a reader of the claims can skip |
 | diagram, night, nights/, calendar, solver | The nights, drawn in text, and the search for hints |
+| plan, standards, fitness, tools, code, link | A made night: its rules, its edits, and how it's written |
 | game, playback, aim, diary, sound, keys | The page's state |
+| draft, shelf, opening, checks | Its state for making, keeping and opening nights |
 | narration, commentary | Its words |
 | art/ | A brush that turns a few points into a stroke of ink, and all that's drawn with it |
 | app, and the rest | The views |
 
-It uses Stet's look, icons, dialog and shortcuts. It leaves out extra/undo, because the replay needs
-the turns themselves and undo is proved on that list. It leaves out toasts and tooltips, because
-the line under the bed says what happened without covering the picture, and the buttons show their
-names or keys.
+It uses Stet's look, icons, dialog and shortcuts, and the editor uses extra/undo. The game leaves
+that out, because the replay needs the turns themselves and undo is proved on that list. It leaves
+out toasts and tooltips, because the line under the bed says what happened without covering the
+picture, and the buttons show their names or keys. It leaves out list_keys, which moves along one
+axis where the editor's squares have two, and tabs, since the tools are radio buttons with no panels.
