@@ -220,8 +220,8 @@ night does. The claims share a few short helpers with the code, such as who's wh
 - That no night starts with a fold under the cat, where she'd hide its pleat.
 - That the nights are read correctly from their diagrams, that each one's "fewest rolls" is the
   fewest, by search, and that hints lead to sleep.
-- The editor: that its tools can lay out each of the 31 nights and 100 generated ones, its Undo, that
-  no earlier draft's verdict shows, and that it leaves the night alone.
+- The editor: that its tools can lay out each of the 31 nights and 100 generated ones, its Undo,
+  that no earlier draft's verdict shows, and that it leaves the night alone.
 - Storing, listing and removing made nights, with several tabs, damage and full storage. Links that
   are cut short, altered or unfit. A made night's hints, and dropping one that's out of date.
 - No test times the check, which runs in a worker. Timed by hand in Chromium, the slowest night that
@@ -237,7 +237,7 @@ night does. The claims share a few short helpers with the code, such as who's wh
 | laws, sense, promises | What's claimed of a turn: its stages, what it never spoils, and how it ends |
 | proofs/ | Lemmas, which a reader of the claims can skip |
 | diagram, night, nights/, calendar, solver | The nights, drawn in text, and the search for hints |
-| plan, standards, fitness, tools, code, link | A made night: its rules, its edits, and how it's written |
+| plan, standards, fitness, tools, code, link | A made night's rules, edits and link |
 | game, playback, aim, diary, sound, keys | The page's state |
 | draft, shelf, opening, checks | Its state for making, keeping and opening nights |
 | narration, commentary | Its words |
