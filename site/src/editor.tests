@@ -157,8 +157,9 @@ test "Undo takes back each edit, copy and spell of typing, until the editor is c
 
 test "an earlier draft's verdict never shows" {
   set_time_limit(120s)
-  tab = edit_night(1)
-  arrange(tab, nights[0].plan(), sleepless_night())
+  tab = open_night(1)
+  tab.store(:local, "blanket-draft", code.encode(sleepless_night()))
+  open_editor(tab)
   expect text_of(tab, ".finding") == "Checking…"
   if each(false, true) { expect verdict(tab) == "There's no sleep within 15 rolls." }
   tab.click("Copy the current night")
