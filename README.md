@@ -21,6 +21,13 @@ another alphabet acts as the key in that place on a US keyboard. Latin letters g
 It's HTML and SVG, written in Stet. Stet's pages are experimental, and this one has only been tried
 in Chromium.
 
+## An open question
+
+**Should a roll back cancel even when it leaves the bed changed?** For now it doesn't. Rolling out
+and back is often how the blanket gets moved, as in night 2. If those rolls were free, all 31 nights
+could be won in less than their "fewest rolls": night 1 in 1, and night 3 in 0. Making them free
+would need new fewest rolls for every night, and most stars that players have would go.
+
 ## The rules
 
 SPEC.md leaves the details open, so these are choices, as are shoves and the spring.
@@ -53,11 +60,26 @@ SPEC.md leaves the details open, so these are choices, as are shoves and the spr
   And after a fall nobody recoils, even from cold feet in the next square. A sleeper who's shoved,
   spun or recoils on to the spring goes past it within that stage, so nothing cancels that.
 
+## Counting rolls
+
+**No night is ever won in a count below its fewest rolls.** That must always hold.
+
+- A roll **cancels** the latest roll that still counts, if that one was by the same sleeper, the
+  other way, and everyone and all the cloth are now just as they were before it. Then neither counts,
+  and the line under the bed says so. So left, left, right, right can come to nothing.
+- A roll by the other sleeper in between stops this, unless it has been cancelled itself. A refused
+  roll, a hint or a reload makes no difference.
+- The tally, "so far" in the list, the morning, best scores and stars go by this count, in made
+  nights too. The list shows no "so far" for a count of 0. A best score is only replaced by a lower
+  one.
+- Undo takes back one roll at a time, counted or not, and the count goes back with it. Restart and
+  its offer, Hint's advice on how many to undo, and the replay go by every roll.
+
 ## What's kept
 
 - **Each night keeps its own unfinished rolls,** including a fall, through reloads and visits to
   other nights. It comes back at rest, and Undo takes them back one at a time. The list of nights
-  shows each title, and how many rolls each half-played night has.
+  shows each title, and each half-played night's count.
 - A night that was won starts afresh when next opened, and keeps its best score.
 - **Undo takes back a Restart** of an unfinished night, and the line under the bed offers this. The
   offer ends at the next roll that's played, reload or change of night. A hint, a refused roll or a
