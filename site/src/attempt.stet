@@ -109,6 +109,27 @@ pub spec fn is_undone(after: Attempt, before: Attempt) -> Bool {
     and after.position() == last.start
 }
 
+// The rolls that the player is charged for.
+pub fn Attempt.count(self) -> Int { @counted().turns.size }
+
+// The same attempt, without the rolls that cancel each other. A pair has to put the bed back as it
+// was, or the blanket could be moved for free, and a night won in less than its fewest rolls.
+pub fn Attempt.counted(self) -> Attempt {
+  var turns = List<Turn>(), rolls = List<Roll>()
+  for index, turn in @turns {
+    roll = @rolls[index]
+    if rolls.last() == roll.reversed() and turns.last()?.start == turn.end {
+      _ = turns.pop()
+      _ = rolls.pop()
+    } else {
+      turns.push(turn)
+      rolls.push(roll)
+    }
+  }
+
+  Attempt { bed: @bed, start: @start, turns, rolls }
+}
+
 // Nothing calls this. It states that undo reverses any roll exactly, whatever the roll set off.
 pub fn undo_reverses(before: Attempt, roll: Roll) -> Bool {
   claim result

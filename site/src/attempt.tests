@@ -1,6 +1,10 @@
+import random
 import ./calendar { nights }
 import ./diagram
-import ./night { parse_rolls }
+import ./helpers { slow_count }
+import ./night { parse_rolls, write_rolls }
+import ./samples { made_night }
+import ./turn { every_roll }
 
 const taut = """
   .  _  A  _  O  _  .
@@ -52,4 +56,52 @@ test "rolls that go on after a fall, win, go on after a win or disturb the cat s
   night = nights[number - 1]
   expect Attempt.resumed(night.bed, night.start, parse_rolls(rolls))
     == Attempt(night.bed, night.start)
+}
+
+// The count after each of some rolls.
+fn counts(night_number: Int, rolls: Str) -> Text {
+  night = nights[night_number - 1]
+  var attempt = Attempt(night.bed, night.start), found = List<Text>()
+  for roll in parse_rolls(rolls) {
+    _ = attempt.roll(roll)
+    found.push("{attempt.count()}")
+  }
+
+  found.join(" ")
+}
+
+test counts {
+  1, "O< O< O> O> O<" => "1 2 1 0 1"
+  1, "O< O> O< O>"    => "1 0 1 0"
+  1, "O< A> A< O>"    => "1 2 1 0"
+  1, "O< A> O> A> O<" => "1 2 3 4 5"
+  9, "A> O> A<"       => "1 1 0"
+}
+
+test "a roll back that leaves the blanket moved counts, but can itself be cancelled" {
+  expect counts(2, "A< A> O< O< O<") == "1 2 3 4 5"
+  expect counts(1, "A> A> A< A>") == "1 2 3 2"
+  expect counts(1, "A> A> A< A< O<") == "1 2 3 4 5"
+}
+
+test "no night's solution is counted as less than its fewest rolls" {
+  for index, night in nights {
+    expect counts(index + 1, write_rolls(night.solution)).ends_with(" {night.fewest_rolls()}")
+  }
+}
+
+test "aimless rolls and undos are counted as the model counts them, in made nights too" {
+  seed = each(0..60)
+  night = nights.get(seed) else made_night(seed)
+  var attempt = Attempt(night.bed, night.start), dice = random.new(seed)
+  for _ in 0..80 {
+    if attempt.status() != :restless or dice.below(8) == 0 {
+      attempt.undo()
+    } else {
+      _ = attempt.roll(every_roll[dice.below(4)])
+    }
+
+    expect attempt.count() == slow_count(night, attempt.rolls)
+    expect attempt.status() != :asleep or attempt.count() >= night.fewest_rolls()
+  }
 }

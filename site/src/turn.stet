@@ -9,6 +9,8 @@ part proofs/turn
 
 pub data Roll { who: Who, toward: Side }
 
+pub fn Roll.reversed(self) -> Roll { Roll { who: @who, toward: @toward.opposite() } }
+
 pub const every_roll = [
   Roll { who: :ada, toward: :left },
   Roll { who: :ada, toward: :right },
