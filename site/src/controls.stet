@@ -21,7 +21,10 @@ pub view Report() {
       } else if game.night_index == 0 {
         "Drag a sleeper sideways, or use the buttons or their keys."
       }
-      :rolled(turn) => "{narration.of_turn(game.night.bed, turn)}"
+      :rolled(turn, did_cancel) => {
+        "{narration.of_turn(game.night.bed, turn)}"
+        if did_cancel { " Those two rolls don't count." }
+      }
       :cat_objects => "That would disturb the cat, so nobody moves."
       :bad_link => <strong>"That link doesn't work, so no night was added."</strong>
       :looking_ahead => "Looking ahead…"
@@ -34,8 +37,6 @@ pub view Report() {
 }
 
 pub view Controls() {
-  live rolls = game.attempt.turns.size
-
   <div class="controls">
     <Pad who={:ada}/>
     <div class="tools">
@@ -47,13 +48,13 @@ pub view Controls() {
         >
           <Icon name={icons.undo_2}/>"Undo"
         </button>
-        <button disabled={@rolls == 0} on.click={game.restart()}>
+        <button disabled={game.attempt.turns.is_empty()} on.click={game.restart()}>
           <Icon name={icons.rotate_ccw}/>"Restart"
         </button>
         <button on.click={game.ask_for_hint()}><Icon name={icons.lamp}/>"Hint"</button>
       </div>
       <p class="tally">
-        "{@rolls.with_noun("roll", "rolls")} · it can be done in {game.night.fewest_rolls()}"
+        "{game.count.with_noun("roll", "rolls")} · it can be done in {game.night.fewest_rolls()}"
         if diary.has_failed_to_save(game.night) { " · not saved" }
       </p>
     </div>

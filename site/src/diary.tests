@@ -12,12 +12,12 @@ fn solve(tab: BrowserTab, rolls: Str) {
 
 test "the best score is kept, with a star only for the fewest rolls" {
   tab = open_tab("/")
-  solve(tab, "O< O> A> A> O<")
+  solve(tab, "O< A> O> A> O<")
   tab.click("Nights")
   expect tab.is_visible("Night 1: The burrito, solved in 5") and tab.count(css(".fewest")) == 0
   tab.click("Close")
   solve(tab, "A> A> O<")
-  solve(tab, "O< O> A> A> O<")
+  solve(tab, "O< A> O> A> O<")
   tab.reload()
   tab.click("Nights")
   expect text_of(tab, ".tile small") == "in 3" and tab.count(css(".fewest")) == 1

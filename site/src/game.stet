@@ -24,7 +24,14 @@ var choice = Choice.of_the_month(calendar.index_of(diary.last_opened()) else 0)
 pub var visit = Visit(diary.latest_attempt(night_of(@choice)))
 
 // What there is to tell the player about the last thing that they did.
-pub type News = nothing | rolled(Turn) | cat_objects | looking_ahead | hint(Advice) | bad_link
+pub type News =
+  | nothing
+  | rolled(turn: Turn, did_cancel: Bool)
+  | cat_objects
+  | looking_ahead
+  | hint(Advice)
+  | bad_link
+
 pub var news = News.nothing
 
 // This is none for a made night.
@@ -32,22 +39,24 @@ pub live night_index: Int? = if @choice is :of_the_month(index) { index } else {
 
 pub live night = night_of(@choice)
 pub live attempt = @visit.attempt
+pub live count = @attempt.count()
 pub live position = @attempt.position()
 pub live status = @attempt.status()
 
 pub fn roll(chosen: Roll) {
   if @status != :restless { return }
+  count_before = @count
   if @visit.roll(chosen) and @attempt.turns.last() is some(turn) {
     diary.note_attempt(@night, @attempt)
-    announce(turn)
+    announce(turn, @count < count_before)
   } else {
     @news = :cat_objects
     sound.make(:meow)
   }
 }
 
-fn announce(turn: Turn) {
-  @news = :rolled(turn)
+fn announce(turn: Turn, did_cancel: Bool) {
+  @news = :rolled(turn, did_cancel)
   match @status {
     :restless => playback.show_turn(turn)
     :on_the_floor => {
@@ -55,7 +64,7 @@ fn announce(turn: Turn) {
       sound.make(:splat)
     }
     :asleep => {
-      diary.note_solved(@night, @attempt.turns.size)
+      diary.note_solved(@night, @count)
       playback.show_winning_turn(turn, @attempt.turns)
     }
   }

@@ -4,7 +4,7 @@ import test_tabs { BoundingBox, BrowserTab, css, open_tab, wait }
 import ./attempt { Attempt }
 import ./bed { Bed, Who }
 import ./calendar { nights }
-import ./helpers { every_turn, open_night, play }
+import ./helpers { every_turn, open_night, play, slow_count }
 import ./keys
 import ./narration
 import ./night { Night, write_rolls }
@@ -84,7 +84,8 @@ fn show(tab: BrowserTab, night: Night, rolls: [Roll]) {
   tab.store(:local, "blanket-rolls/{night.id}", write_rolls(rolls))
   tab.reload()
   if not nights.has(night) { wait(50ms) }
-  expect tab.has_text(css("h2"), night.title) and tab.has_text(css(".tally"), "{rolls.size} roll")
+  expect tab.has_text(css("h2"), night.title)
+  expect tab.has_text(css(".tally"), "{slow_count(night, rolls)} roll")
 }
 
 // The same for the further kinds that a few aimless rolls bring about in some made nights.

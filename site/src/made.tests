@@ -52,8 +52,11 @@ test "Hint looks 15 rolls ahead, and says no more than it found" {
 }
 
 test "a hint that's still being looked for is dropped if the player moves on" {
-  (key, news) =
-    each(("d", "Ada rolls over."), ("z", ""), ("r", "Restarted. Undo brings back your 1 roll."))
+  (key, news) = each(
+    ("d", "Ada rolls over. Those two rolls don't count."),
+    ("z", ""),
+    ("r", "Restarted. Undo brings back your 1 roll."),
+  )
   tab = open_tab("/")
   play_draft(tab, long_night(ada_on: 6))
   for first in ["a", "h"] { tab.press(first) }

@@ -14,7 +14,7 @@ pub view Ringside() {
 }
 
 pub view Morning() {
-  live rolls = game.attempt.turns.size
+  live rolls = game.count
   live fewest = game.night.fewest_rolls()
 
   <p class="verdict" role="status">

@@ -87,7 +87,7 @@ view Tile(kind: Str, number: Int, title: Str, night: Night?, is_current: Bool, .
   live other_tabs = storage.watch(diary.rolls_prefix, on.outside_change: recount())
 
   fn recount() {
-    @rolls_so_far = diary.latest_attempt(night else return).turns.size
+    @rolls_so_far = diary.latest_attempt(night else return).count()
   }
 
   task count {

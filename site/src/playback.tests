@@ -28,7 +28,7 @@ test "a solved night replays the player's own rolls, and then they say they slep
 
 test "Enter skips the replay, and then starts the next night" {
   tab = open_tab("/")
-  play(tab, "O< O> A> A> O<")
+  play(tab, "O< A> O> A> O<")
   wait(2s)
   tab.press("enter")
   expect text_of(tab, ".verdict") == "Night 1 took 5 rolls. It can be done in 3."

@@ -9,6 +9,7 @@ import ./keys
 pub view Rulebook() {
   <p>
     "Roll one sleeper a square at a time, until both are under all three stripes of the blanket."
+    " If you roll someone straight back, and that leaves everyone and the blanket as they were, neither roll counts."
   </p>
   <ul class="rules">
     <Rule

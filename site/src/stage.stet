@@ -17,7 +17,8 @@ pub view Stage() {
   live frame = playback.current else Frame.still(game.position)
 
   // A fall that a night comes back with is at rest.
-  live has_just_fallen = game.news is :rolled(_) and @frame.nearest().status(@bed) == :on_the_floor
+  live has_just_fallen =
+    game.news is :rolled(_, _) and @frame.nearest().status(@bed) == :on_the_floor
 
   <div class="stage" class.jolted={@has_just_fallen}>
     <svg

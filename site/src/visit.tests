@@ -3,7 +3,7 @@
 import random
 import test_tabs { BrowserTab, css, open_tab }
 import ./calendar { nights }
-import ./helpers { choose_night, text_of }
+import ./helpers { choose_night, slow_count, text_of }
 import ./keys
 import ./narration
 import ./position { Position, Status }
@@ -74,7 +74,7 @@ fn expect_shown(tab: BrowserTab, seat: Seat) {
   expect tab.name_of(css(".picture"))
     == narration.of_picture(nights[seat.index].bed, seat.position())
   if seat.status() == :asleep { return }
-  expect text_of(tab, ".tally").starts_with("{seat.rolls.size} roll")
+  expect text_of(tab, ".tally").starts_with("{slow_count(nights[seat.index], seat.rolls)} roll")
   expect tab.is_disabled("Undo") == (seat.rolls.is_empty() and seat.offer.is_empty())
   (_, offered) = text_of(tab, ".news").cut_text("Undo brings back your ")
   expect (offered else "0").cut(' ').0 == "{seat.offer.size}"
