@@ -195,6 +195,38 @@ test "every night is legible on a phone without scrolling, even with its longest
   expect_fit_for_phone(tab)
 }
 
+// Some rolls that end in the cancelling one with the longest report, if a night has any.
+fn wordiest_cancelling(night: Night) -> List<Roll>? {
+  var longest: List<Roll>? = none, most_letters = 0
+  ways = ways_through(night)
+  for (roll, there) in every_turn(night) {
+    if there.end.status(night.bed) != :restless { continue }
+    back = turn.play(night.bed, there.end, roll.reversed()) else continue
+    letters = narration.of_turn(night.bed, back).size
+    if back.end != there.start or letters <= most_letters { continue }
+    way = ways.get(there.start) else panic("it can be reached")
+
+    // The first of the pair mustn't itself be a cancelling roll.
+    if slow_count(night, way + [roll]) <= way.size { continue }
+    longest = way + [roll, roll.reversed()]
+    most_letters = letters
+  }
+
+  longest
+}
+
+test "so is every night under its longest report of two rolls that don't count" {
+  set_time_limit(120s)
+  tab = open_on_phone()
+  tab.set_reduced_motion(true)
+  night = nights[each(0..nights.size)]
+  rolls = wordiest_cancelling(night) else panic("some roll can be rolled back")
+  show(tab, night, rolls[..rolls.size - 1])
+  tab.click(narration.of_roll(rolls[rolls.size - 1]))
+  expect tab.has_text(css(".news"), "Those two rolls don't count.")
+  expect_fit_for_phone(tab)
+}
+
 test "so is the widest made night, under the longest title" {
   set_time_limit(120s)
   tab = open_on_phone()
