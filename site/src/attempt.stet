@@ -110,13 +110,30 @@ pub spec fn is_undone(after: Attempt, before: Attempt) -> Bool {
 }
 
 // The rolls that the player is charged for.
-pub fn Attempt.count(self) -> Int { @counted().turns.size }
+pub fn Attempt.count(self) -> Int {
+  claim result == still_counting(self, @rolls.size).size
+
+  @counted().turns.size
+}
 
 // The same attempt, without the rolls that cancel each other. A pair has to put the bed back as it
 // was, or the blanket could be moved for free, and a night won in less than its fewest rolls.
 pub fn Attempt.counted(self) -> Attempt {
+  claim are_picked(result.turns, result.rolls, self, still_counting(self, @rolls.size))
+
+  // The rolls that count would give this very bed by themselves.
+  claim result.bed == @bed and result.start == @start and result.position() == @position()
+
   var turns = List<Turn>(), rolls = List<Roll>()
   for index, turn in @turns {
+    invariant are_picked(turns, rolls, self, still_counting(self, index))
+    invariant every place, kept in turns {
+      kept.start == if place == 0 { @start } else { turns[place - 1].end }
+    }
+
+    invariant (turns.last()?.end else @start)
+      == if index == 0 { @start } else { @turns[index - 1].end }
+
     roll = @rolls[index]
     if rolls.last() == roll.reversed() and turns.last()?.start == turn.end {
       _ = turns.pop()
@@ -128,6 +145,26 @@ pub fn Attempt.counted(self) -> Attempt {
   }
 
   Attempt { bed: @bed, start: @start, turns, rolls }
+}
+
+// The places of the rolls that still count, once this many have been played.
+spec fn still_counting(attempt: Attempt, played: Int) -> [Int] {
+  claim every place in result { 0 <= place < played }
+
+  if played <= 0 or played > attempt.rolls.size { return [] }
+  now = played - 1
+  earlier = still_counting(attempt, now)
+  latest = earlier.last() else return [now]
+  cancels = attempt.rolls[now].who == attempt.rolls[latest].who
+    and attempt.rolls[now].toward != attempt.rolls[latest].toward
+    and attempt.turns[now].end == attempt.turns[latest].start
+  if cancels { earlier[..earlier.size - 1] } else { earlier + [now] }
+}
+
+spec fn are_picked(turns: [Turn], rolls: [Roll], from: Attempt, places: [Int]) -> Bool {
+  turns.size == places.size and rolls.size == places.size and every index, place in places {
+    turns[index] == from.turns[place] and rolls[index] == from.rolls[place]
+  }
 }
 
 // Nothing calls this. It states that undo reverses any roll exactly, whatever the roll set off.

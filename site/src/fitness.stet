@@ -49,6 +49,13 @@ pub fn judge(plan: Plan) -> Verdict {
     }
   }
 
+  // Nor can cancelled rolls bring a count below them.
+  claim every won: Attempt {
+    if result is :fit(fit) and is_win(won, plan.bed, plan.start) {
+      is_win(won.counted(), plan.bed, plan.start) and fit.night.fewest_rolls() <= won.count()
+    }
+  }
+
   // No fit night is turned away.
   claim every won: Attempt {
     if is_well_made(plan) and is_win(won, plan.bed, plan.start) and won.turns.size <= 15 {
