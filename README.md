@@ -26,7 +26,7 @@ in Chromium.
 **Should a roll back cancel even when it leaves the bed changed?** For now it doesn't. Rolling out
 and back is often how the blanket gets moved, as in night 2. If those rolls were free, all 31 nights
 could be won in less than their "fewest rolls": night 1 in 1, and night 3 in 0. Making them free
-would need new fewest rolls for every night, and most stars that players have would go.
+would need new fewest rolls for every night, and today's stars would no longer be for the fewest.
 
 ## The rules
 
@@ -65,8 +65,8 @@ SPEC.md leaves the details open, so these are choices, as are shoves and the spr
 **No night is ever won in a count below its fewest rolls.** That must always hold.
 
 - A roll **cancels** the latest roll that still counts, if that one was by the same sleeper, the
-  other way, and everyone and all the cloth are now just as they were before it. Then neither counts,
-  and the line under the bed says so. So left, left, right, right can come to nothing.
+  other way, and everyone and all the cloth are now just as they were before it. Then neither
+  counts, and the line under the bed says so. So left, left, right, right can come to nothing.
 - A roll by the other sleeper in between stops this, unless it has been cancelled itself. A refused
   roll, a hint or a reload makes no difference.
 - The tally, "so far" in the list, the morning, best scores and stars go by this count, in made
@@ -171,6 +171,8 @@ In any bed and any position:
 - **An unfinished night is rebuilt exactly from its rolls,** with every turn for Undo to reverse.
   Any other list of rolls gives the night's start. Storing the rolls and reading them is only
   tested.
+- **Rolls cancel exactly when the rules above say,** and those that still count would give the same
+  bed by themselves. Showing the count and keeping it as a score are only tested.
 
 In any bed, from any *sensible* position. That's one in which Ada, any toddler and Otto lie in that
 order without overlapping, neither sleeper is in the cat's column, nothing is further out than the
@@ -199,7 +201,8 @@ And of made nights:
 
 - **A night is judged fit exactly when it meets the rules above.** That its solution wins is checked
   on every call. Trimming a title and counting its characters are only tested.
-- **Its fewest rolls are the true fewest:** no attempt at it wins in fewer.
+- **Its fewest rolls are the true fewest:** no attempt at it wins in fewer, even with its cancelled
+  rolls left out.
 - **It starts in a sensible position,** so all that's proved above holds in it.
 - **A link's fragment reads back as exactly the title, bed and start that it was made from,** and
   judging changes none of them, except to trim the title. Putting the fragment in an address and
@@ -226,10 +229,12 @@ night does. The claims share a few short helpers with the code, such as who's wh
 - That tags, feet and the spring are clear, in one position for each kind of crowded column that a
   player can reach in the month, and the fullest kinds in 600 generated nights, on a wide screen and
   a phone. The type size and the fit are measured on a phone in each of the 31 nights: at its start,
-  under its longest report, and in the morning. They're also measured in the editor, and in the
-  widest made night under a long title.
+  under its longest report, under a report of cancelled rolls, and in the morning. They're also
+  measured in the editor, and in the widest made night under a long title.
 - That rolls are saved and read back, and when. Two tabs take turns at random, and are compared with
   a slow model. That also covers what hints, reloads and changes of night do to the offer to undo.
+- That the tally, the list and the morning give the same count, also after a reload, and that no
+  best score gets worse.
 - Other keyboard layouts, from the events that they'd send.
 - That a roll's button, key or drag plays that roll once, and that an interrupted drag plays none.
 - That dialogs, hints and other tabs leave a night's rolls alone.
@@ -241,7 +246,7 @@ night does. The claims share a few short helpers with the code, such as who's wh
 - That no turn panics, in those beds or in any position that can be reached in the 31 nights.
 - That no night starts with a fold under the cat, where she'd hide its pleat.
 - That the nights are read correctly from their diagrams, that each one's "fewest rolls" is the
-  fewest, by search, and that hints lead to sleep.
+  fewest, by search, so that no count can beat it, and that hints lead to sleep.
 - The editor: that its tools can lay out each of the 31 nights and 100 generated ones, its Undo,
   that no earlier draft's verdict shows, and that it leaves the night alone.
 - Storing, listing and removing made nights, with several tabs, damage and full storage. Links that
