@@ -149,6 +149,10 @@ A night is **fit** when all of these hold, and no other night is ever played:
 
 ## What's proved
 
+The proofs are about the game's rules. Except where it says "the page" below, it's only tested that
+the page uses them rightly: that a button, key or drag does its job, on the night that you chose,
+and that the result is drawn, reported and saved.
+
 In any bed and any position:
 
 - **The blanket never gains or loses cloth.** Each stripe's flat squares, folds and wraps add up to
@@ -156,23 +160,22 @@ In any bed and any position:
 - **Wraps are counted one at a time.** A sleeper who winds a stripe from under it gains exactly one
   wrap, unless it's all wound up already. The cloth comes from the nearest folds, where they land or
   behind them, and then from the far edge. Paying out turns exactly one wrap, if there is one, into
-  a fold or a flat square. Neither changes the partner's wraps.
+  a fold or a flat square. Neither changes the partner's wraps. Just where the folds and edges lie
+  after a whole turn is only tested.
 - **Asleep means covered:** both on the mattress and under every stripe, with no toes in a wrap.
   A fall means that someone's on the floor or in the gap.
-- **A stripe counts as strained exactly when the rules above say.** Drawing its lines is only
-  tested.
+- **A stripe counts as strained exactly when the rules above say.**
 - **Each turn starts where the one before it ended.** A roll that's refused changes nothing, and
   every roll is refused once the night is won or someone has fallen.
-- **Undo reverses any roll exactly,** whatever it set off. The page's undo command does that just
-  once to the night that's being played, unless it takes back a Restart, and no other code on the
-  page calls that undo.
+- **Undo reverses any roll exactly,** whatever it set off. The page's undo command takes back just
+  one roll, or one Restart, and nothing else on the page undoes a roll. That nothing else throws
+  away all of a night's rolls is only tested.
 - **Undo after a Restart brings back an unfinished night exactly,** even after a second Restart or a
   refused roll. A roll that's played ends the offer, and restarting a won night makes none.
 - **An unfinished night is rebuilt exactly from its rolls,** with every turn for Undo to reverse.
-  Any other list of rolls gives the night's start. Storing the rolls and reading them is only
-  tested.
+  Any other list of rolls gives the night's start.
 - **Rolls cancel exactly when the rules above say,** and those that still count would give the same
-  bed by themselves. Showing the count and keeping it as a score are only tested.
+  bed by themselves.
 
 In any bed, from any *sensible* position. That's one in which Ada, any toddler and Otto lie in that
 order without overlapping, neither sleeper is in the cat's column, nothing is further out than the
@@ -182,9 +185,9 @@ floor, and whoever's wrapped in a stripe lies under it.
   wrapped sleeper stays under their stripe.
 - **The cat isn't disturbed.** Neither sleeper crosses her. A stripe that she's lying on stays under
   her, with exactly as much cloth on her square and on each side of her.
-- **Spins, shoves, bounces and recoils happen exactly when the rules above say.** The proof gives
-  the stages of a turn in order, and after each one, everyone's square and both sleepers' wraps of
-  each stripe. It compares the code with laws.stet, which states those rules separately.
+- **Spins, shoves, bounces and recoils happen exactly when the rules above say.** They come in the
+  right order, and each leaves everyone on the right square, with the right wraps. The rules are
+  written out for this proof in laws.stet, apart from the code.
 - **Nobody is spun unless a stripe was strained** before the roll.
 - **Over a whole turn,** the roller gains at most one wrap of each stripe, the partner gains none,
   and whoever's spun has none left. Unless someone has fallen, nobody's left beside cold feet, or on
@@ -195,29 +198,26 @@ floor, and whoever's wrapped in a stripe lies under it.
 And of the 31 nights:
 
 - **All of them start in a sensible position, and can be solved.** The build plays each one's
-  solution by the page's own rules, and the claim is that they all end asleep.
+  solution by the game's rules, and they all end asleep. That none can be won in less than its
+  "fewest rolls" is only tested, by search.
 
 And of made nights:
 
-- **A night is judged fit exactly when it meets the rules above.** That its solution wins is checked
-  on every call. Trimming a title and counting its characters are only tested.
-- **Its fewest rolls are the true fewest:** no attempt at it wins in fewer, even with its cancelled
-  rolls left out.
-- **It starts in a sensible position,** so all that's proved above holds in it.
-- **A link's fragment reads back as exactly the title, bed and start that it was made from,** and
-  judging changes none of them, except to trim the title. Putting the fragment in an address and
-  taking it out are only tested.
-- **Different made nights have different ids,** and none has one of the month's. Keeping scores and
-  rolls under those ids is only tested.
-- **The page's commands that remove a night, its score and its rolls run only after a yes.** That
-  it's the night that was asked about is only tested.
+- **A night is judged fit exactly when it meets the rules above.** Trimming a title and counting its
+  characters are only tested. The page can open no made night that hasn't been judged fit.
+- **It can't be won in less than its "fewest rolls",** even with cancelled rolls left out. That it
+  can be won in that many is checked each time it's judged.
+- **It starts in a sensible position,** so all that's proved of turns holds in it.
+- **The part of a link after the # gives exactly the title, bed and start that it was made from.**
+  Judging changes none of them, except to trim the title.
+- **Different made nights have different ids,** which are the names that their scores and rolls are
+  kept under. None has the id of one of the month's nights.
+- **The page's Remove takes a night, its score and its rolls only after a yes.** It's only tested
+  that it takes the night that was asked about, and that nothing else loses a night or a score.
 
-The game can only open one of the month's nights or a `FitNight`, which only the judge can make.
-
-The proofs stop short of anything that's drawn, and say nothing about a turn that panics. The one
-about the page's undo command relies on Stet's experimental model of a page, and ends where the
-animation starts. It doesn't stop other code from replacing all of a night's turns, as opening a
-night does. The claims share a few short helpers with the code, such as who's whose partner.
+The proofs say nothing about a turn that panics, which means that it stops with an internal error.
+Those about the page rely on Stet's experimental model of a page. The claims share a few short
+helpers with the code, such as who's whose partner, so a slip in one of those could go unnoticed.
 
 ## What's only tested
 
