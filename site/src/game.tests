@@ -184,3 +184,19 @@ test "restarting a won night makes no offer" {
   tab.press("r")
   expect tab.is_disabled("Undo") and text_of(tab, ".news") == ""
 }
+
+test "playing a won night again leaves another tab's rolls saved" {
+  (first, second) = (open_tab("/"), open_tab("/"))
+  play(first, "A> A> O<")
+  first.click("Skip to morning")
+  play(second, "O< O<")
+  if each(false, true) { first.press("r") } else { first.click("Play again") }
+  expect glance(first) == "0 rolls, Ada on 1, Otto on 5"
+  expect text_of(first, ".tally") == "0 rolls · it can be done in 3"
+  second.reload()
+  expect glance(second) == "2 rolls, Ada on 1, Otto on 3"
+  expect text_of(second, ".tally") == "2 rolls · it can be done in 3"
+  second.click("Nights")
+  expect second.is_visible("Night 1: The burrito, solved in 3, 2 rolls so far")
+  expect second.count(css(".fewest")) == 1
+}
