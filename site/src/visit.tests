@@ -6,6 +6,7 @@ import ./calendar { nights }
 import ./helpers { choose_night, slow_count, text_of }
 import ./keys
 import ./narration
+import ./night { parse_rolls }
 import ./position { Position, Status }
 import ./turn { Roll, every_roll }
 
@@ -44,9 +45,12 @@ fn Seat.follow(edit self, edit shelf: Shelf, step: Step) {
     :restart => {
       shelf.last_opened = @index
       if @rolls.is_empty() { return }
-      if @status() != :asleep { @offer = @rolls }
+      if @status() != :asleep {
+        @offer = @rolls
+        shelf.rolls[@index] = []
+      }
+
       @rolls = []
-      shelf.rolls[@index] = []
     }
     :hint => {}
     :reload => self = shelf.open(shelf.last_opened)
@@ -80,27 +84,60 @@ fn expect_shown(tab: BrowserTab, seat: Seat) {
   expect (offered else "0").cut(' ').0 == "{seat.offer.size}"
 }
 
+// Two tabs, and what the model makes of them.
+data Household { tabs: List<BrowserTab>, seats: List<Seat>, shelf: Shelf = Shelf {} }
+
+fn Household.new() -> Household {
+  Household { tabs: [open_tab("/"), open_tab("/")], seats: [Seat {}, Seat {}] }
+}
+
+fn Household.run(edit self, which: Int, step: Step) {
+  perform(@tabs[which], step)
+  @seats[which].follow(edit @shelf, step)
+  for index, tab in @tabs { expect_shown(tab, @seats[index]) }
+}
+
 test "two tabs keep and share rolls just as the model does" with test_tabs {
   set_time_limit(120s)
   var dice = random.new(each(1, 2))
-  tabs = [open_tab("/"), open_tab("/")]
-  var shelf = Shelf {}, seats = [Seat {}, Seat {}], statuses = Set<Status>()
+  var house = Household(), statuses = Set<Status>()
   for _ in 0..250 {
     which = dice.below(2)
 
     // Night 1 is soon won, and on night 8 the cat refuses rolls.
-    solution = nights[seats[which].index].solution
+    solution = nights[house.seats[which].index].solution
     var steps: List<Step> = [
       :undo, :undo, :restart, :restart, :hint, :reload, :choose(0), :choose(7),
     ]
     steps += every_roll.map(roll => Step.roll(roll))
-    steps.grow_by(8, :roll(solution[seats[which].rolls.size % solution.size]))
-    step = steps[dice.below(steps.size)]
-    perform(tabs[which], step)
-    seats[which].follow(edit shelf, step)
-    statuses.add(seats[which].status())
-    for index, tab in tabs { expect_shown(tab, seats[index]) }
+    steps.grow_by(8, :roll(solution[house.seats[which].rolls.size % solution.size]))
+    house.run(which, steps[dice.below(steps.size)])
+    statuses.add(house.seats[which].status())
   }
 
   expect statuses.size == Status.all.size
+}
+
+fn rolling(rolls: Str) -> List<Step> { parse_rolls(rolls).map(roll => Step.roll(roll)) }
+
+// Night 1 at its start, half played, restarted, after a fall, won, and restarted after that.
+const lead_ups: List<List<Step>> = [
+  [],
+  rolling("A>"),
+  rolling("A>") + [Step.restart],
+  rolling("O>"),
+  rolling("A> A> O<"),
+  rolling("A> A> O<") + [Step.restart],
+]
+
+const last_steps: List<Step> = rolling("A>") + [Step.undo, Step.restart, Step.hint, Step.reload]
+
+// Turns taken at random seldom reload at just the moment that would show a loss.
+test "whatever a tab does, from wherever it has got to, the other reloads what the model kept"
+    with test_tabs {
+  var house = Household()
+  for step in lead_ups[each(0..lead_ups.size)] { house.run(0, step) }
+  for step in rolling("O< O<") { house.run(1, step) }
+  house.run(0, each(last_steps))
+  house.run(1, :reload)
 }
