@@ -80,7 +80,8 @@ SPEC.md leaves the details open, so these are choices, as are shoves and the spr
 - **Each night keeps its own unfinished rolls,** including a fall, through reloads and visits to
   other nights. It comes back at rest, and Undo takes them back one at a time. The list of nights
   shows each title, and each half-played night's count.
-- A night that was won starts afresh when next opened, and keeps its best score.
+- A night that was won starts afresh when next opened, and keeps its best score. Restarting it, by
+  "Play again" or R, puts just this tab at its start, and leaves any other tab's saved rolls alone.
 - **Undo takes back a Restart** of an unfinished night, and the line under the bed offers this. The
   offer ends at the next roll that's played, reload or change of night. A hint, a refused roll or a
   second Restart leaves it standing.

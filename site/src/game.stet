@@ -117,12 +117,10 @@ task find_hint {
 pub fn report_bad_link() { @news = :bad_link }
 
 pub fn restart() {
-  // With no rolls here to drop, saving would only wipe out another tab's.
-  if not @attempt.turns.is_empty() {
-    @visit.restart()
-    diary.note_attempt(@night, @attempt)
-  }
-
+  // With no unfinished rolls here to drop, saving would only wipe out another tab's.
+  is_half_played = not @attempt.turns.is_empty() and @status != :asleep
+  @visit.restart()
+  if is_half_played { diary.note_attempt(@night, @attempt) }
   show_at_rest()
 }
 
