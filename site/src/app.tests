@@ -24,6 +24,15 @@ test "a roll moves the sleeper, pays out a wrap, and is reported" {
   expect text_of(tab, ".tally") == "2 rolls · it can be done in 3"
 }
 
+test "a screen reader is told which way to pay out a wrap" {
+  tab = open_tab("/")
+  expect tab.name_of(css(".picture"))
+    .contains("The chest stripe covers 1 to 2, with 2 wraps on Ada, paid out by rolling right.")
+  play(tab, "A>")
+  expect tab.name_of(css(".picture"))
+    .contains("The chest stripe covers 1 to 3, with 1 wrap on Ada, paid out by rolling right.")
+}
+
 test "after a fall nobody can roll, until it's undone" {
   tab = open_tab("/")
   play(tab, "O>")

@@ -54,6 +54,16 @@ test "each stripe shows its total of cloth" {
   expect text_of(tab, ".total") == "5 | 4 | 3"
 }
 
+test "a screen reader is told which way each of the draft's wraps is wound" {
+  tab = edit_night(1)
+  for _ in 0..4 { use_tool(tab, "Wrap right", 1, :chest) }
+  expect verdict(tab) == "It can be done in 4."
+  expect tab.name_of(css(".board .scene")).contains(
+    "The chest stripe covers 1 to 2, with 2 wraps on Ada, paid out by rolling left."
+      + " The knees stripe covers 1 to 2, with 2 wraps on Ada, paid out by rolling right."
+  )
+}
+
 test "each unfit draft gets its own reason" {
   (number, tool, square, reason) = each(
     (3, "Cold feet", 3, "Ada starts beside Otto's cold feet."),
