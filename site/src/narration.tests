@@ -1,7 +1,11 @@
+import random
 import ./art/frame { frames_of }
+import ./bed { Pair, Side, Square }
 import ./calendar { nights }
 import ./diagram
 import ./helpers { every_turn }
+import ./samples { any_plan }
+import ./stripe { Stripe }
 
 test "the picture's description has everything in it" {
   (bed, position) = diagram.parse("""
@@ -19,6 +23,73 @@ test "the picture's description has everything in it" {
       + " Pip is at 2 and 3. The gap is at 4. The spring is at 6."
   expect of_warmth(position, :ada) == "cold knees"
   expect of_warmth(position, :otto) == "cold chest and toes"
+}
+
+// What a listener makes of a description. If that's always right, no two beds can share one.
+fn heard(description: Str) -> (Bed, Position) {
+  var bed = Bed { width: 0 }, columns = Pair {}, stripes = List<Stripe>(), toddler: Int? = none
+  for sentence in description.split('.') {
+    match sentence.words().list() {
+      [] => {}
+      ["A", "bed", width, "squares", "wide"] => bed.width = number(width)
+      ["Pip", "is", "at", head, "and", _] => toddler = column(head)
+      [name, "is", "at", square] => columns.add(sleeper(name), column(square))
+      [name, "has", "icy", "feet"] => bed.cold_feet = sleeper(name)
+      ["The", "cat", "is", "at", square, "by", "the", row] => bed.cat = Square {
+        column: column(square),
+        row: Row.from_name(row) else panic("no row"),
+      }
+      ["The", "gap", "is", "at", square] => bed.gap = column(square)
+      ["The", "spring", "is", "at", square] => bed.spring = column(square)
+      else => stripes.push(heard_stripe(sentence, Row.all[stripes.size]))
+    }
+  }
+
+  (bed, Position { columns, stripes: [stripes[0], stripes[1], stripes[2]], toddler })
+}
+
+fn heard_stripe(sentence: Str, row: Row) -> Stripe {
+  var left = 0, right = 0, folds = List<Int>(), wraps = Pair {}
+  for clause in sentence.split_text(", with ") {
+    match clause.words().list() {
+      ["The", name, "stripe", "covers", from, "to", to] if name == row.name =>
+        (left, right) = (column(from), column(to))
+      ["a", "fold", "at", square] => folds.push(column(square))
+      [count, _, "on", name, "paid", "out", "by", "rolling", way] => {
+        paying_out = Side.from_name(way) else panic("that's no way to roll")
+        wraps.add(sleeper(name), number(count) * paying_out.opposite().step)
+      }
+      else => panic("a listener can't lay out “{clause}”")
+    }
+  }
+
+  Stripe.laid(left, right, folds, wraps) else panic("it's in pieces")
+}
+
+fn number(word: Str) -> Int {
+  word.replace(",", "").to_int() else panic("that isn't a number")
+}
+
+fn column(square: Str) -> Int { number(square) - 1 }
+
+fn sleeper(name: Str) -> Who {
+  Who.all.first_where(who => who.title == name.replace(",", "")) else panic("that's no sleeper")
+}
+
+test "a description gives back the whole bed and position, in any draft" {
+  var dice = random.new(1)
+  for _ in 0..5000 {
+    plan = any_plan(edit dice)
+    expect heard(of_picture(plan.bed, plan.start)) == (plan.bed, plan.start)
+  }
+}
+
+test "so it does wherever a player can get to in the month" {
+  set_time_limit(120s)
+  night = nights[each(0..nights.size)]
+  for position in Set.of(every_turn(night).map(((_, turn)) => turn.end)) {
+    expect heard(of_picture(night.bed, position)) == (night.bed, position)
+  }
 }
 
 test "in every turn of every night, a partner is named and drawn thrown exactly if they're moved" {

@@ -20,7 +20,8 @@ pub fn made_night(seed: Int) -> Night {
   }
 }
 
-fn any_plan(edit dice: random.Rng) -> Plan {
+// Like a draft, it's seldom fit.
+pub fn any_plan(edit dice: random.Rng) -> Plan {
   width = 5 + dice.below(5)
   row = Row.all[dice.below(3)]
   bed = Bed {
