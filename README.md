@@ -147,6 +147,8 @@ A night is **fit** when all of these hold, and no other night is ever played:
   covers another, and the page doesn't scroll.
 - No tag covers shivering feet, and the spring is clear of any folds on its square.
 - "Close" and "Make a night" stay in view as the list of nights scrolls.
+- A screen reader gets the bed in words, in the editor too. After each count of wraps comes the way
+  to roll to pay them out. **Two different beds or positions never have the same description.**
 
 ## What's proved
 
@@ -227,6 +229,8 @@ helpers with the code, such as who's whose partner, so a slip in one of those co
   night's solution, of six aimless rolls in every night, and on the way to the most wraps, the
   deepest heap and the longest stripe that the month allows. They also do it in made nights with six
   wraps or six folds.
+- That no two beds or positions share a description. The tests get both back from its words, for
+  every position that a player can reach in the month, and for 5,000 generated drafts.
 - That tags, feet and the spring are clear, in one position for each kind of crowded column that a
   player can reach in the month, and the fullest kinds in 600 generated nights, on a wide screen and
   a phone. The type size and the fit are measured on a phone in each of the 31 nights: at its start,

@@ -1,6 +1,6 @@
 // Says in words what the picture shows.
 import ./art/frame { Frame, frames_of }
-import ./bed { Bed, Row, Who }
+import ./bed { Bed, Row, Side, Who }
 import ./fitness { Verdict, most_rolls }
 import ./plan { Flaw, Thing, least_cloth, least_width, longest_title, most_cloth, most_width }
 import ./position { Position }
@@ -125,9 +125,10 @@ fn of_stripe(position: Position, row: Row) -> Text {
   for fold in stripe.folds { text += ", with a fold at {fold + 1}" }
   for who in Who.all {
     wraps = stripe.wraps_on(who)
-    if wraps > 0 {
-      text += ", with {wraps.with_noun("wrap", "wraps")} on {who.title}"
-    }
+    if wraps == 0 { continue }
+    unwinding: Side = if stripe.wraps.get(who) > 0 { :left } else { :right }
+    text += ", with {wraps.with_noun("wrap", "wraps")} on {who.title}"
+    text += ", paid out by rolling {unwinding.name}"
   }
 
   text + "."
