@@ -18,6 +18,9 @@ import ./stage { Stage }
 claim never uses attempt.Attempt.undo except [game.undo]
 claim never uses attempt.Attempt.roll except [game.roll, attempt.Attempt.resumed]
 
+// Only opening a night sets the one that a reload opens.
+claim never uses diary.note_opened except [game.open_night]
+
 // A made night, its score and its rolls are removed only once the player has agreed.
 claim before shelf.remove(_) { dialog.confirm returned true }
 claim before diary.forget(id) { shelf.remove(id) returned true }

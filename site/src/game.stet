@@ -44,6 +44,8 @@ pub live position = @attempt.position()
 pub live status = @attempt.status()
 
 pub fn roll(chosen: Roll) {
+  claim never uses diary.note_opened
+
   if @status != :restless { return }
   count_before = @count
   if @visit.roll(chosen) and @attempt.turns.last() is some(turn) {
@@ -74,6 +76,7 @@ pub fn undo() {
   claim take_back.calls.size == 1
   claim never uses Attempt.undo except [take_back]
   claim never uses open_night
+  claim never uses diary.note_opened
   claim never uses Visit.restart
   claim before playback.rewind(shown) {
     any take_back() returned taken { taken == shown }
@@ -117,6 +120,8 @@ task find_hint {
 pub fn report_bad_link() { @news = :bad_link }
 
 pub fn restart() {
+  claim never uses diary.note_opened
+
   // With no unfinished rolls here to drop, saving would only wipe out another tab's.
   is_half_played = not @attempt.turns.is_empty() and @status != :asleep
   @visit.restart()
@@ -125,6 +130,9 @@ pub fn restart() {
 }
 
 pub fn open_night(chosen: Choice) {
+  claim diary.note_opened.calls.size == 1
+  claim before diary.note_opened(noted) { noted.id == night_of(chosen).id }
+
   latest = diary.latest_attempt(night_of(chosen))
 
   // Choosing the night that's being played just goes back to it, unless it has moved on.

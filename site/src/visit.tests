@@ -43,7 +43,6 @@ fn Seat.follow(edit self, edit shelf: Shelf, step: Step) {
       shelf.rolls[@index] = @rolls
     }
     :restart => {
-      shelf.last_opened = @index
       if @rolls.is_empty() { return }
       if @status() != :asleep {
         @offer = @rolls
@@ -54,8 +53,8 @@ fn Seat.follow(edit self, edit shelf: Shelf, step: Step) {
     }
     :hint => {}
     :reload => self = shelf.open(shelf.last_opened)
-    :choose(index) => if index != @index or shelf.open(index).rolls != @rolls {
-      self = shelf.open(index)
+    :choose(index) => {
+      if index != @index or shelf.open(index).rolls != @rolls { self = shelf.open(index) }
       shelf.last_opened = index
     }
   }
@@ -94,6 +93,9 @@ fn Household.new() -> Household {
 fn Household.run(edit self, which: Int, step: Step) {
   perform(@tabs[which], step)
   @seats[which].follow(edit @shelf, step)
+}
+
+fn Household.expect_shown(self) {
   for index, tab in @tabs { expect_shown(tab, @seats[index]) }
 }
 
@@ -112,6 +114,7 @@ test "two tabs keep and share rolls just as the model does" with test_tabs {
     steps += every_roll.map(roll => Step.roll(roll))
     steps.grow_by(8, :roll(solution[house.seats[which].rolls.size % solution.size]))
     house.run(which, steps[dice.below(steps.size)])
+    house.expect_shown()
     statuses.add(house.seats[which].status())
   }
 
@@ -130,14 +133,18 @@ const lead_ups: List<List<Step>> = [
   rolling("A> A> O<") + [Step.restart],
 ]
 
-const last_steps: List<Step> = rolling("A>") + [Step.undo, Step.restart, Step.hint, Step.reload]
+const last_steps: List<Step> =
+  rolling("A>") + [Step.undo, Step.restart, Step.hint, Step.reload, Step.choose(0)]
 
 // Turns taken at random seldom reload at just the moment that would show a loss.
 test "whatever a tab does, from wherever it has got to, the other reloads what the model kept"
     with test_tabs {
   var house = Household()
   for step in lead_ups[each(0..lead_ups.size)] { house.run(0, step) }
-  for step in rolling("O< O<") { house.run(1, step) }
+  for step in rolling("O< O<") + [Step.choose(7)] { house.run(1, step) }
   house.run(0, each(last_steps))
-  house.run(1, :reload)
+  for step in [Step.reload, Step.choose(0)] {
+    house.run(1, step)
+    house.expect_shown()
+  }
 }
