@@ -88,11 +88,13 @@ SPEC.md leaves the details open, so these are choices, as are shoves and the spr
 - If a night's saved rolls can't all be played, or end asleep, that night starts afresh and no score
   changes.
 - **Another tab never changes the bed that you're looking at.** Opening a night, or reloading, gives
-  the rolls from its latest roll, Undo or Restart in any tab. A reload opens the night that was last
-  opened in any tab.
-- Choosing the night that you're on counts as opening it, so it brings in another tab's later rolls.
-  If there are none, it changes nothing. Z or R with nothing to undo or restart saves nothing, so
-  it can't wipe out another tab's rolls.
+  the rolls that were last saved for it, by a roll, Undo or Restart in any tab. Z or R with nothing
+  to undo or restart saves nothing, so it can't wipe out another tab's rolls.
+- **A reload opens the night that was last opened in any tab,** or night 1 if that's gone or unfit.
+  You open one by the list, "Next night", the editor's Play or a good link, or by removing the night
+  that you're on. A roll, Undo, Restart, "Play again", a reload or a bad link never counts.
+- Choosing the night that you're on counts as opening it, and brings in another tab's later rolls.
+  If there are none, the bed and any offer to undo a Restart stay as they are.
 - If the browser won't store a night's rolls, the tally says "not saved". They then last until a
   reload.
 

@@ -133,9 +133,15 @@ pub fn open_night(chosen: Choice) {
   claim diary.note_opened.calls.size == 1
   claim before diary.note_opened(noted) { noted.id == night_of(chosen).id }
 
+  diary.note_opened(night_of(chosen))
+  return_to(chosen)
+}
+
+// Shows a night with its latest rolls. By itself, this doesn't count as opening it.
+pub fn return_to(chosen: Choice) {
   latest = diary.latest_attempt(night_of(chosen))
 
-  // Choosing the night that's being played just goes back to it, unless it has moved on.
+  // The night that's being played stays as it is, unless it has moved on.
   if chosen == @choice and latest == @attempt { return }
   @choice = chosen
   @visit = Visit(latest)
@@ -144,6 +150,5 @@ pub fn open_night(chosen: Choice) {
 
 fn show_at_rest() {
   @news = :nothing
-  diary.note_opened(@night)
   playback.skip_to(:night)
 }

@@ -14,6 +14,7 @@ pub type Wish =
   | shelved(id: Text)
   | drafted(FitNight)
   | linked(fragment: Text)
+  | last_opened
 
 // Meanwhile, no night is shown or played.
 pub live is_waiting = open.running
@@ -26,15 +27,18 @@ pub action open(wish: Wish) {
     :shelved(id) => await named(id)
     :drafted(fit) => shelve(fit)
     :linked(fragment) => await linked(fragment)
+    :last_opened => none
   }
 
-  chosen = found else await named(diary.last_opened())
-  game.open_night(chosen)
-  if found is none { game.report_bad_link() }
-  drop_link()
+  if found is some(chosen) {
+    game.open_night(chosen)
+  } else {
+    // Opening it again could overrule a night that another tab opens while this one is judged.
+    game.return_to(await named(diary.last_opened()))
+    if wish is :linked(_) { game.report_bad_link() }
+  }
 
-  // The game doesn't note a night that it was on already, such as night 1 while a made one resumes.
-  if chosen is :made(_) or was_on_made_night() { diary.note_opened(game.night) }
+  drop_link()
 }
 
 fn shelve(fit: FitNight) -> Choice {
@@ -70,7 +74,7 @@ pub fn remove(id: Str) {
 fn was_on_made_night() -> Bool { shelf.find(diary.last_opened()) is not none }
 
 task resume {
-  if router.fragment().is_empty() and was_on_made_night() { open(:shelved(diary.last_opened())) }
+  if router.fragment().is_empty() and was_on_made_night() { open(:last_opened) }
 }
 
 // A link that's pasted into an open tab changes only the fragment.
