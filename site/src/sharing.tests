@@ -109,3 +109,27 @@ test "tabs that follow links at the same time keep every night, once" {
     expect tab.texts(css(".made-night .title")).sorted() == ["The burrito", "The long way"]
   }
 }
+
+const complaint = "That link doesn't work, so no night was added."
+
+test "the whole link ends the complaint about one that was cut short" {
+  tab = open_tab("/")
+  open_editor(tab)
+  wait(1s)
+  for button in ["Play", "Roll Ada right", "Copy link"] { tab.click(button) }
+  path = "/#" + (tab.value("Link").cut('#').1 else panic("it has no fragment"))
+  follow(tab, path[..path.size - 1])
+  expect text_of(tab, ".news") == complaint
+  follow(tab, path)
+  expect text_of(tab, ".news") == ""
+  expect text_of(tab, ".tally") == "1 roll · it can be done in 3"
+  expect your_nights(tab) == "1 The burrito 1 roll so far"
+}
+
+test "so does choosing the night that you're on" {
+  tab = open_night(4)
+  follow(tab, "/#night=scribble")
+  expect text_of(tab, ".news") == complaint
+  choose_night(tab, 4)
+  expect text_of(tab, ".news") == ""
+}
