@@ -133,3 +133,24 @@ test "so does choosing the night that you're on" {
   choose_night(tab, 4)
   expect text_of(tab, ".news") == ""
 }
+
+type Way = by_link | by_list | by_editor
+
+test "so does any way of opening any night, and it costs no offer to undo a Restart" {
+  plans = [short_night(), short_night(otto_on: 3)]
+  tab = open_tab("/")
+  for plan in plans { follow(tab, link_to(plan)) }
+  for key in ["d", "r"] { tab.press(key) }
+  follow(tab, "/#night=scribble")
+  expect text_of(tab, ".news") == "{complaint} Undo brings back your 1 roll."
+  (index, news) = each((0, ""), (1, "Restarted. Undo brings back your 1 roll."))
+  match each(Way.all) {
+    :by_link => follow(tab, link_to(plans[index]))
+    :by_list => for button in ["Nights", "Your night {index + 1}: The burrito"] {
+      tab.click(button)
+    }
+    :by_editor => play_draft(tab, plans[index])
+  }
+
+  expect text_of(tab, ".news") == news
+}
