@@ -141,7 +141,8 @@ A night is **fit** when all of these hold, and no other night is ever played:
 
 - Opening it does what Play does, and leaves your draft alone. The link then leaves the address, so
   a reload opens the night last opened.
-- A link that's cut short, altered or unfit says so, adds nothing, and opens the night last opened.
+- A link that's cut short, altered or unfit says so, adds nothing, and goes back to the night last
+  opened. The complaint goes once you open any night, even the one that you're on.
 
 ## What's plain to see
 

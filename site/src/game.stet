@@ -134,6 +134,7 @@ pub fn open_night(chosen: Choice) {
   claim before diary.note_opened(noted) { noted.id == night_of(chosen).id }
 
   diary.note_opened(night_of(chosen))
+  if @news == :bad_link { @news = :nothing }
   return_to(chosen)
 }
 
