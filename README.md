@@ -107,7 +107,9 @@ and Z undoes. After each edit the editor gives the fewest rolls, or names one th
 A night is **fit** when all of these hold, and no other night is ever played:
 
 - Its title, trimmed, has 1 to 40 characters. A letter with its marks, or an emoji, counts as one
-  for every 32 code points or fewer.
+  for every 32 code points or fewer. A title with nothing but white space, control characters and
+  Unicode's default ignorable characters counts as empty, even in a link or a night that's already
+  kept. Other characters that look blank, such as U+2800 (a braille blank), may pass.
 - The bed is 5 to 9 squares wide.
 - The stripes have equal cloth, 3 to 7 squares each, and reach at most one square off the bed.
 - Ada, any Pip and Otto lie in that order without overlapping, and whoever's wrapped lies under that
@@ -209,8 +211,9 @@ And of the 31 nights:
 
 And of made nights:
 
-- **A night is judged fit exactly when it meets the rules above.** Trimming a title and counting its
-  characters are only tested. The page can open no made night that hasn't been judged fit.
+- **A night is judged fit exactly when it meets the rules above.** Trimming a title, counting its
+  characters and telling whether it's invisible are only tested. The page can open no made night
+  that hasn't been judged fit.
 - **It can't be won in less than its "fewest rolls",** even with cancelled rolls left out. That it
   can be won in that many is checked each time it's judged.
 - **It starts in a sensible position,** so all that's proved of turns holds in it.

@@ -104,9 +104,15 @@ pub fn Plan.flaw(self) -> Flaw? {
   if @start.status(@bed) == :asleep { :already_won } else { none }
 }
 
+// Invisible characters aren't trimmed, since that would change the ids of nights that are kept.
 pub fn title_length(title: Str) -> Int {
+  if title.chars.all(is_invisible) { return 0 }
   characters = unicode.graphemes(unicode.trim(title)).list()
   characters.sum(character => character.char_count().ceil_div(most_codes_in_a_character))
+}
+
+fn is_invisible(code: Char) -> Bool {
+  code.is_space() or unicode.category(code) == :control or unicode.is_default_ignorable(code)
 }
 
 fn Plan.flaw_in_places(self) -> Flaw? {
