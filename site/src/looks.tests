@@ -8,9 +8,12 @@ import ./helpers { every_turn, open_night, play, slow_count }
 import ./keys
 import ./narration
 import ./night { Night, write_rolls }
+import ./plan { Plan }
 import ./position { Position }
 import ./samples { made_night }
 import ./turn { Roll, every_roll }
+import ./link
+import ./code
 
 with test_tabs
 
@@ -171,7 +174,7 @@ test "the counts can be read on a phone" {
 fn expect_fit_for_phone(tab: BrowserTab) {
   expect_legible(tab)
   expect_nothing_covered(tab)
-  expect tab.bounding_box(css(".game")).height <= 640.0
+  expect tab.bounding_box(css("html")).height <= 640.0
     and not tab.overflows_horizontally(css("html"))
 }
 
@@ -239,5 +242,35 @@ test "so is the widest made night, under the longest title" {
   expect_fit_for_phone(tab)
   play(tab, "A< A< A< A< A< A> A> A< A< O< O< O< O< O< O<")
   tab.click("Skip to morning")
+  expect_fit_for_phone(tab)
+}
+
+fn follow_link(tab: BrowserTab, plan: Plan) {
+  tab.visit("/#" + link.fragment_for(plan))
+  wait(1s)
+}
+
+test "a title's line breaks are shown as spaces, and are still in its link" {
+  plan = Plan { ..nights[0].plan(), title: "a" + "\n".repeat(38) + "b" }
+  tab = open_on_phone()
+  follow_link(tab, plan)
+  expect_fit_for_phone(tab)
+  expect tab.bounding_box(css("h2")).height < 30.0
+  tab.click("Copy link")
+  expect tab.value("Link").ends_with("/#" + link.fragment_for(plan))
+  for button in ["Close", "Nights"] { tab.click(button) }
+  expect tab.bounding_box(css(".made-night .title")).height < 30.0
+  for button in ["Make a night", "Copy the current night"] { tab.click(button) }
+  expect tab.value("Title") == "a" + " ".repeat(38) + "b"
+  expect tab.stored(:local, "blanket-draft") == code.encode(plan)
+}
+
+test "a long title fits on a phone once another tab has removed its night" {
+  plan = Plan { ..nights[0].plan(), title: each("W", "😀").repeat(40) }
+  (tab, other) = (open_on_phone(), open_tab("/"))
+  follow_link(tab, plan)
+  other.click("Nights")
+  for button in [css(".remove"), "Remove"] { other.click(button) }
+  expect tab.is_visible("Another tab removed this, so nothing is saved.")
   expect_fit_for_phone(tab)
 }
