@@ -4,7 +4,7 @@ import test_tabs { BoundingBox, BrowserTab, css, open_tab, wait }
 import ./attempt { Attempt }
 import ./bed { Bed, Who }
 import ./calendar { nights }
-import ./helpers { every_turn, open_night, play, slow_count }
+import ./helpers { every_turn, open_night, play, slow_count, text_of }
 import ./keys
 import ./narration
 import ./night { Night, write_rolls }
@@ -14,6 +14,8 @@ import ./samples { made_night }
 import ./turn { Roll, every_roll }
 import ./link
 import ./code
+import ./diagram
+import ./fitness
 
 with test_tabs
 
@@ -273,4 +275,51 @@ test "a long title fits on a phone once another tab has removed its night" {
   for button in [css(".remove"), "Remove"] { other.click(button) }
   expect tab.is_visible("Another tab removed this, so nothing is saved.")
   expect_fit_for_phone(tab)
+}
+
+// Its first roll to the right has the longest report that a search of made nights found.
+fn wordiest_night(title: Str) -> Plan {
+  (bed, start) = diagram.parse("""
+    .  _  _  _  _  A* @  O  _  _  .
+    .  .  .  #  #  >1 .  .  .  .  .
+    .  .  .  #  #  >1 .  .  .  .  .
+    .  .  .  #  #  >1 .  .  .  .  .
+    """)
+  Plan { title, bed, start }
+}
+
+// Wide characters, words that waste half a line, each kind of gap, and the longest single letters.
+const bulky_titles: List<Text> = [
+  "W".repeat(40),
+  "😀".repeat(40),
+  "\u{1f469}\u{200d}\u{1f4a9}\u{200d}\u{1f680}".repeat(40),
+  "ǄǄǄǄǄǄǄǄǄ ".repeat(4),
+  "W\nW\rW\r\nW\u{b}W\u{c}W\u{85}W\u{2028}W\u{2029}W\tW\u{3000}".repeat(2),
+  "W\t".repeat(20),
+  "\u{1100}".repeat(1280),
+  "W" + "\u{301}".repeat(1279),
+]
+
+type Notice = no_notice | removed | not_saved
+
+test "no fit title makes a phone scroll, under any notice and the longest reports" {
+  set_time_limit(120s)
+  (plan, notice) = (wordiest_night(each(bulky_titles)), each(Notice.all))
+  tab = open_on_phone()
+  tab.set_reduced_motion(true)
+  tab.set_storage_full(notice == :not_saved)
+  follow_link(tab, plan)
+  if notice == :removed { tab.store(:local, fitness.id_of(plan), none) }
+  expect tab.count(css(".unsaved")) == if notice == :no_notice { 0 } else { 1 }
+  tab.press("d")
+  expect text_of(tab, ".news")
+    == "Ada winds the blanket on. Ada bounces off the spring. Otto is shoved along."
+      + " Otto recoils from those feet. Otto is on the floor!"
+  expect_fit_for_phone(tab)
+  for box in boxes(tab, ".marquee > *") { expect 0.0 <= box.x and box.x + box.width <= 360.0 }
+  for key in ["r", "h"] { tab.press(key) }
+  wait(1s)
+  expect_fit_for_phone(tab)
+  tab.click("Nights")
+  expect not tab.overflows_horizontally(css("dialog"))
 }
