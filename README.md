@@ -149,7 +149,10 @@ A night is **fit** when all of these hold, and no other night is ever played:
 ## What's plain to see
 
 - On a 360 by 640 phone, the counts of wraps and folds are in type of at least 11 pixels, no tag
-  covers another, and the page doesn't scroll.
+  covers another, and the page doesn't scroll, under any fit title, notice or report. The notice
+  that the browser wouldn't save lies over the buttons until it's dismissed.
+- A title's line breaks are shown as spaces. Above the bed, it ends in an ellipsis after three
+  lines, or after two when it shares a short phone with a notice. It's kept and linked whole.
 - No tag covers shivering feet, and the spring is clear of any folds on its square.
 - "Close" and "Make a night" stay in view as the list of nights scrolls.
 - A screen reader gets the bed in words, in the editor too. After each count of wraps comes the way
@@ -241,7 +244,9 @@ helpers with the code, such as who's whose partner, so a slip in one of those co
   player can reach in the month, and the fullest kinds in 600 generated nights, on a wide screen and
   a phone. The type size and the fit are measured on a phone in each of the 31 nights: at its start,
   under its longest report, under a report of cancelled rolls, and in the morning. They're also
-  measured in the editor, and in the widest made night under a long title.
+  measured in the editor, in the widest made night under a long title, and under eight bulky titles
+  with each notice and the longest report that a search of made nights found. All of that is in the
+  test machine's fonts.
 - That rolls are saved and read back, and when. Two tabs take turns at random, and are compared with
   a slow model. That also covers what hints, reloads and changes of night do to the offer to undo.
 - That the tally, the list and the morning give the same count, also after a reload, and that no

@@ -64,6 +64,9 @@ button.ghost { border-color: transparent; background: none; color: inherit; }
 .marquee .copy-link { justify-self: center; min-height: 2rem; margin-top: 0.25rem; padding-block: 0; font-size: 1rem; }
 .marquee > p { max-width: 40rem; line-height: 1.3; text-wrap: balance; }
 
+/* A title that would push the bed down ends in an ellipsis. The padding leaves room for accents. */
+.marquee .made { display: -webkit-box; -webkit-box-orient: vertical; -webkit-line-clamp: 3; overflow: hidden; margin-top: -0.3em; padding-top: 0.3em; }
+
 .waiting { grid-area: 2 / 1 / -1 / -1; place-self: center; font-style: italic; }
 .stage { display: grid; place-items: center; container-type: size; }
 
@@ -106,7 +109,11 @@ button.ghost { border-color: transparent; background: none; color: inherit; }
 @media (width < 32rem) and (height < 44rem) {
   .game { padding-block: 0.3rem; }
   .marquee { min-height: 6.2rem; }
+  .marquee:has(.unsaved) .made { -webkit-line-clamp: 2; }
   .stage { margin-inline: -0.5rem; }
+
+  /* Stet would lengthen the page by the height of its own notice, which can be dismissed. */
+  body { padding-bottom: 0; }
 }
 
 /* On a phone that's held sideways, the bed goes between the two pads. */

@@ -5,6 +5,7 @@ import ./draft
 import ./fitness { FitNight }
 import ./keys
 import ./narration
+import ./plan { shown_title }
 import ./tools { Tool }
 
 pub view Editor(on.play: FitNight) {
@@ -64,7 +65,7 @@ view TitleAndWidth() {
       <input
         dir="auto"
         autocomplete="off"
-        value={draft.current.title}
+        value={shown_title(draft.current.title)}
         on.input={draft.apply(:retitle(value))}
         on.blur={draft.stop_typing()}
       />

@@ -321,5 +321,6 @@ test "no fit title makes a phone scroll, under any notice and the longest report
   wait(1s)
   expect_fit_for_phone(tab)
   tab.click("Nights")
+  if notice == :no_notice { tab.click(css(".remove")) }
   expect not tab.overflows_horizontally(css("dialog"))
 }

@@ -1,5 +1,6 @@
 // The words above the bed.
 import ./game
+import ./plan { shown_title }
 import ./playback
 import ./sharing { CopyLink }
 import ./shelf
@@ -11,7 +12,7 @@ pub view Marquee() {
         <h2><span>"Night {index + 1} "</span>{game.night.title}</h2>
         <p>{game.night.note}</p>
       } else {
-        <h2 class="made" dir="auto">{game.night.title}</h2>
+        <h2 class="made" dir="auto">{shown_title(game.night.title)}</h2>
         if shelf.has_failed_to_save(game.night.id) {
           <p class="unsaved" role="status">"This night isn't saved, and lasts until a reload."</p>
         } else if shelf.find(game.night.id) is none {

@@ -5,6 +5,7 @@ import ./calendar { chapters, nights }
 import ./diary
 import ./night { Night }
 import ./opening { Wish }
+import ./plan { shown_title }
 import ./shelf
 
 pub view NightPicker(current_id: Str, on.pick: Wish) {
@@ -46,11 +47,12 @@ view YourNights(current_id: Str, on.pick: Wish) {
     <h3>"Your nights"</h3>
     <div class="tiles">
       for index, entry in @listed {
+        title = shown_title(entry.plan.title)
         <div class="made-night">
           <Tile
             kind="Your night"
             number={index + 1}
-            title={entry.plan.title}
+            title={title}
             night={if shelf.verdicts.get(entry.id) is some(:fit(fit)) { fit.night } else { none }}
             is_current={entry.id == current_id}
             on.click={on.pick(:shelved(entry.id))}
@@ -58,7 +60,7 @@ view YourNights(current_id: Str, on.pick: Wish) {
           if shelf.has_failed_to_save(entry.id) { <small>"not saved"</small> }
           <button
             class="ghost remove"
-            aria-label="Remove your night {index + 1}: {entry.plan.title}"
+            aria-label="Remove your night {index + 1}: {title}"
             on.click={ask_to_remove(entry)}
           >
             <Icon name={icons.trash_2}/>
@@ -73,7 +75,7 @@ action ask_to_remove(entry: shelf.Entry) {
   skip if running
 
   is_sure = await dialog.confirm(
-    "Remove “{entry.plan.title}”?",
+    "Remove “{shown_title(entry.plan.title)}”?",
     detail: "Its score and rolls go with it.",
     accept: "Remove",
     is_destructive: true,

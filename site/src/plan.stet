@@ -115,6 +115,24 @@ fn is_invisible(code: Char) -> Bool {
   code.is_space() or unicode.category(code) == :control or unicode.is_default_ignorable(code)
 }
 
+const line_breaks: List<Text> = [
+  "\r\n",
+  "\n",
+  "\r",
+  "\u{b}",
+  "\u{c}",
+  "\u{85}",
+  "\u{2028}",
+  "\u{2029}",
+]
+
+// A title is kept and linked with its line breaks, but they're shown as spaces.
+pub fn shown_title(title: Str) -> Text {
+  var shown: Text = title
+  for line_break in line_breaks { shown = shown.replace(line_break, " ") }
+  shown
+}
+
 fn Plan.flaw_in_places(self) -> Flaw? {
   Pair { ada, otto } = @start.columns
   if ada >= otto { return :out_of_order }
