@@ -21,13 +21,6 @@ another alphabet acts as the key in that place on a US keyboard. Latin letters g
 It's HTML and SVG, written in Stet. Stet's pages are experimental, and this one has only been tried
 in Chromium.
 
-## An open question
-
-**Should a roll back cancel even when it leaves the bed changed?** For now it doesn't. Rolling out
-and back is often how the blanket gets moved, as in night 2. If those rolls were free, all 31 nights
-could be won in less than their "fewest rolls": night 1 in 1, and night 3 in 0. Making them free
-would need new fewest rolls for every night, and today's stars would no longer be for the fewest.
-
 ## The rules
 
 SPEC.md leaves the details open, so these are choices, as are shoves and the spring.
@@ -67,6 +60,8 @@ SPEC.md leaves the details open, so these are choices, as are shoves and the spr
 - A roll **cancels** the latest roll that still counts, if that one was by the same sleeper, the
   other way, and everyone and all the cloth are now just as they were before it. Then neither
   counts, and the line under the bed says so. So left, left, right, right can come to nothing.
+- A roll back that leaves the bed changed still counts, since the fewest rolls must stay true.
+  Rolling out and back is often how the blanket gets moved, as in night 2.
 - A roll by the other sleeper in between stops this, unless it has been cancelled itself. A refused
   roll, a hint or a reload makes no difference.
 - The tally, "so far" in the list, the morning, best scores and stars go by this count, in made
@@ -119,10 +114,18 @@ A night is **fit** when all of these hold, and no other night is ever played:
 - No fold is under the cat, and neither sleeper starts beside cold feet. Pip may.
 - It isn't already won, and can be won within 15 rolls.
 
-**The draft** begins as a copy of the current night, and is saved at each edit.
+**The draft** begins as a copy of the current night, and is saved at each edit. There's one draft.
+The latest edit in any tab replaces it, and so does "Copy the current night".
 
-- An edit is refused, with the reason, if no fit night could have what it puts down. So a bed isn't
-  narrowed from under anything. Moving a stripe's edge inward drops any folds that it passes.
+- An edit is refused, with the reason, only if it would:
+  - make the bed less than 5 or more than 9 squares wide;
+  - leave Ada, Otto, any of Pip, the cat, the gap or the spring off the bed, the gap in the first or
+    last column, or a stripe more than one square off the bed, whether by moving it or by narrowing;
+  - put a seventh fold on one square of a stripe, or a seventh wrap of one stripe on a sleeper;
+  - put the cat or cloth on the pillows, fold where there's no cloth, give wraps or cold feet where
+    no sleeper lies, or take off a fold or a wrap that isn't there.
+- Any other edit is made, even one that no fit night could have, such as Otto on square 1. The
+  editor then names a flaw. Moving a stripe's edge inward drops any folds that it passes.
 - Until you close the editor, Undo takes back each edit or copy. A spell of typing is one edit.
 - Editing changes no night, rolls or score. Another tab's edits show when the editor is next opened.
 
