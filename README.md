@@ -190,6 +190,9 @@ In any bed and any position:
   Any other list of rolls gives the night's start.
 - **Rolls cancel exactly when the rules above say,** and those that still count would give the same
   bed by themselves.
+- **The page notes a night for the next reload whenever it runs its command to open one,** and at no
+  other time. Its roll, undo and restart commands never do. Which night it notes, which controls
+  open one, that nothing else overwrites the note, and that a reload goes there are only tested.
 
 In any bed, from any *sensible* position. That's one in which Ada, any toddler and Otto lie in that
 order without overlapping, neither sleeper is in the cat's column, nothing is further out than the
@@ -252,6 +255,7 @@ helpers with the code, such as who's whose partner, so a slip in one of those co
   test machine's fonts.
 - That rolls are saved and read back, and when. Two tabs take turns at random, and are compared with
   a slow model. That also covers what hints, reloads and changes of night do to the offer to undo.
+  One tab also takes each kind of step from each stage of a night, before the other reloads.
 - That the tally, the list and the morning give the same count, also after a reload, and that no
   best score gets worse.
 - Other keyboard layouts, from the events that they'd send.
@@ -269,7 +273,8 @@ helpers with the code, such as who's whose partner, so a slip in one of those co
 - The editor: that its tools can lay out each of the 31 nights and 100 generated ones, its Undo,
   that no earlier draft's verdict shows, and that it leaves the night alone.
 - Storing, listing and removing made nights, with several tabs, damage and full storage. Links that
-  are cut short, altered or unfit. A made night's hints, and dropping one that's out of date.
+  are cut short, altered or unfit, and that opening a night ends the complaint. A made night's
+  hints, and dropping one that's out of date. Which titles are empty, for every single character.
 - No test times the check, which runs in a worker. Timed by hand in Chromium, the slowest night that
   a search for one found took 1.6 to 2.5 seconds. It has 77,000 positions to try.
 - The rest of the page: what it draws and says, its buttons, keys and drags, the replay, saved
