@@ -96,6 +96,25 @@ test "a refused edit says why, and leaves the draft and its verdict" {
   expect text_of(tab, "output, .guidance") == "8 wide | Choose a square for Ada."
 }
 
+test "a sixth wrap is wound on, and a seventh is refused" {
+  tab = edit_night(1)
+  for _ in 0..4 { use_tool(tab, "Wrap left", 1, :chest) }
+  expect text_of(tab, ".total") == "8 | 4 | 4"
+  use_tool(tab, "Wrap left", 1, :chest)
+  expect text_of(tab, ".guidance")
+    == "Not changed. The chest stripe can have at most 7 squares of cloth."
+  expect tab.name_of(css(".board .scene"))
+    .contains("with 6 wraps on Ada, paid out by rolling right")
+}
+
+test "an edit that no fit night could have is still made, and the editor names the flaw" {
+  tab = edit_night(1)
+  use_tool(tab, "Otto", 1)
+  expect tab.name_of(css(".board .scene")).contains("Ada is at 1. Otto is at 1.")
+  expect verdict(tab) == "Ada, any Pip and Otto must lie in that order, without overlapping."
+  expect tab.is_disabled("Play")
+}
+
 test "the tools lay out whole nights" {
   set_time_limit(120s)
   tab = edit_night(1)

@@ -200,3 +200,12 @@ test "playing a won night again leaves another tab's rolls saved" {
   expect second.is_visible("Night 1: The burrito, solved in 3, 2 rolls so far")
   expect second.count(css(".fewest")) == 1
 }
+
+test "a fall down the gap is reported with its roll, and by itself after a reload" {
+  tab = helpers.open_night(22)
+  play(tab, "O<")
+  expect text_of(tab, ".news") == "Otto rolls over. Otto is down the gap!"
+  expect text_of(tab, ".pad.otto .warmth") == "Otto: out of bed"
+  tab.reload()
+  expect text_of(tab, ".news, .tally") == "Otto is down the gap! | 1 roll · it can be done in 5"
+}

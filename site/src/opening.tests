@@ -92,3 +92,27 @@ test "so do Next night, and removing the night that you're on" {
   for button in ["Nights", "Remove your night 1: The burrito", "Remove"] { first.click(button) }
   expect after_reload(second) == night_1
 }
+
+test "Next night opens that night with the rolls that were left in it" {
+  tab = helpers.open_night(2)
+  play(tab, "A<")
+  choose_night(tab, 1)
+  for key in ["d", "d", "left"] { tab.press(key) }
+  tab.click("Skip to morning")
+  expect text_of(tab, ".verdict") == "Night 1 took 3 rolls. It can't be done in fewer."
+  tab.click("Next night")
+  expect text_of(tab, "h2, .tally") == "Night 2 Overboard | 1 roll · it can be done in 5"
+  expect tab.is_enabled("Undo")
+}
+
+test "a bad link goes to the night that another tab last opened, and costs no rolls" {
+  (first, second) = (open_tab("/"), open_tab("/"))
+  play(first, "A>")
+  choose_night(second, 5)
+  first.visit("/#night=scribble")
+  wait(1s)
+  expect text_of(first, "h2, .news")
+    == "Night 5 On the bias | That link doesn't work, so no night was added."
+  choose_night(first, 1)
+  expect text_of(first, ".tally") == "1 roll · it can be done in 3"
+}

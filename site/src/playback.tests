@@ -67,3 +67,13 @@ test "a recoil starts from where the roll before it ended" {
   wait(1s)
   expect x_of(tab, ".sleeper.ada") == 150.0
 }
+
+test "the last night's morning leads to the list, and doesn't claim the whole month" {
+  tab = open_night(31)
+  play(tab, "O< O< O> A> A> A< A> O< O<")
+  tab.click("Skip to morning")
+  expect text_of(tab, ".verdict") == "Night 31 took 9 rolls. It can't be done in fewer."
+  expect not tab.is_visible("Next night")
+  tab.click("See the month")
+  expect text_of(tab, ".progress").starts_with("1 of 31 slept through.")
+}

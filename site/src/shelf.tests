@@ -1,4 +1,5 @@
 import test_tabs { BrowserTab, css, open_blank_tab, open_tab, wait }
+import ./calendar { nights }
 import ./helpers { long_night, play, play_draft, short_night, text_of, your_nights }
 
 with test_tabs
@@ -161,4 +162,27 @@ test "a tab that's still on a removed night brings back neither it, a score nor 
   expect your_nights(second) == ""
   play_draft(second, short_night())
   expect your_nights(second) == "1 The burrito"
+}
+
+test "while the bed is being made, the list says checking and no night can be made" {
+  tab = open_tab("/")
+  play_draft(tab, nights[0].plan())
+  tab.reload()
+  expect tab.is_visible("Making the bed…")
+  tab.click("Nights")
+  expect text_of(tab, ".made-night small") == "checking…" and tab.is_disabled("Make a night")
+  wait(1s)
+  expect text_of(tab, ".made-night") == "1 The burrito" and tab.is_enabled("Make a night")
+}
+
+test "Remove names the night and what goes with it, and Escape keeps it" {
+  tab = open_tab("/")
+  play_draft(tab, nights[0].plan())
+  play(tab, "A>")
+  for button in ["Nights", "Remove your night 1: The burrito"] { tab.click(button) }
+  expect tab.is_visible("Remove “The burrito”?")
+  expect tab.is_visible("Its score and rolls go with it.")
+  tab.press("escape")
+  expect not tab.is_visible("Its score and rolls go with it.")
+  expect text_of(tab, ".made-night") == "1 The burrito 1 roll so far"
 }
