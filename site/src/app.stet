@@ -18,8 +18,11 @@ import ./stage { Stage }
 claim never uses attempt.Attempt.undo except [game.undo]
 claim never uses attempt.Attempt.roll except [game.roll, attempt.Attempt.resumed]
 
+// Only a wish for a night, or removing the one that's being played, changes the night.
+claim never uses game.switch_to except [opening.open, opening.remove]
+
 // Only opening a night sets the one that a reload opens.
-claim never uses diary.note_opened except [game.open_night]
+claim never uses diary.note_opened except [opening.open_night]
 
 // A made night, its score and its rolls are removed only once the player has agreed.
 claim before shelf.remove(_) { dialog.confirm returned true }

@@ -1,10 +1,12 @@
-// The night that's being played, and everything that a player can do to it.
+// The night that's being played, and everything that a player can do to it. opening.stet decides
+// which night that is.
 import ./attempt { Attempt }
 import ./calendar { nights }
 import ./checks
 import ./diary
 import ./fitness { FitNight }
 import ./night { Night }
+import ./opening
 import ./playback
 import ./solver { Advice }
 import ./sound
@@ -13,15 +15,15 @@ import ./visit { Visit, is_taken_back }
 
 pub type Choice = of_the_month(index: Int) | made(FitNight)
 
-fn night_of(chosen: Choice) -> Night {
-  match chosen {
+pub fn Choice.night(self) -> Night {
+  match self {
     :of_the_month(index) => nights[index]
     :made(fit) => fit.night
   }
 }
 
-var choice = Choice.of_the_month(calendar.index_of(diary.last_opened()) else 0)
-pub var visit = Visit(diary.latest_attempt(night_of(@choice)))
+var choice = opening.first_choice()
+pub var visit = Visit(diary.latest_attempt(@choice.night()))
 
 // What there is to tell the player about the last thing that they did.
 pub type News =
@@ -37,13 +39,14 @@ pub var news = News.nothing
 // This is none for a made night.
 pub live night_index: Int? = if @choice is :of_the_month(index) { index } else { none }
 
-pub live night = night_of(@choice)
+pub live night = @choice.night()
 pub live attempt = @visit.attempt
 pub live count = @attempt.count()
 pub live position = @attempt.position()
 pub live status = @attempt.status()
 
 pub fn roll(chosen: Roll) {
+  claim never uses switch_to
   claim never uses diary.note_opened
 
   if @status != :restless { return }
@@ -75,7 +78,7 @@ fn announce(turn: Turn, did_cancel: Bool) {
 pub fn undo() {
   claim take_back.calls.size == 1
   claim never uses Attempt.undo except [take_back]
-  claim never uses open_night
+  claim never uses switch_to
   claim never uses diary.note_opened
   claim never uses Visit.restart
   claim before playback.rewind(shown) {
@@ -119,7 +122,12 @@ task find_hint {
 
 pub fn report_bad_link() { @news = :bad_link }
 
+pub fn forget_bad_link() {
+  if @news == :bad_link { @news = :nothing }
+}
+
 pub fn restart() {
+  claim never uses switch_to
   claim never uses diary.note_opened
 
   // With no unfinished rolls here to drop, saving would only wipe out another tab's.
@@ -129,17 +137,10 @@ pub fn restart() {
   show_at_rest()
 }
 
-pub fn open_night(chosen: Choice) {
-  claim diary.note_opened called
-
-  diary.note_opened(night_of(chosen))
-  if @news == :bad_link { @news = :nothing }
-  return_to(chosen)
-}
-
-// Shows a night with its latest rolls. By itself, this doesn't count as opening it.
-pub fn return_to(chosen: Choice) {
-  latest = diary.latest_attempt(night_of(chosen))
+// Shows a night with its latest rolls. This has to stay the only code that sets `choice`, since the
+// claims that rule out a change of night do so by naming it.
+pub fn switch_to(chosen: Choice) {
+  latest = diary.latest_attempt(chosen.night())
 
   // The night that's being played stays as it is, unless it has moved on.
   if chosen == @choice and latest == @attempt { return }

@@ -4,6 +4,7 @@ import ./calendar { nights }
 import ./dialogs
 import ./diary
 import ./game
+import ./opening
 import ./playback
 import ./sharing { CopyLink }
 
@@ -30,7 +31,7 @@ pub view Morning() {
     <button on.click={game.restart()}>"Play again"</button>
     if game.night_index is none { <CopyLink/> }
     if game.night_index is some(index) and index + 1 < nights.size {
-      <button class="primary" autofocus on.click={game.open_night(:of_the_month(index + 1))}>
+      <button class="primary" autofocus on.click={opening.open(:of_the_month(index + 1))}>
         "Next night" <Icon name={icons.moon}/>
       </button>
     } else {

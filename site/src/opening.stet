@@ -1,4 +1,5 @@
-// The ways to open a night. A made night has to be judged first, and a later choice overtakes it.
+// Decides which night is played. To open a night is to show it and make it the one that a reload
+// opens. A reload or a bad link only goes back to that one.
 import router
 import ./calendar
 import ./checks
@@ -19,36 +20,48 @@ pub type Wish =
 // Meanwhile, no night is shown or played.
 pub live is_waiting = open.running
 
+// A made night has to be judged first, and a later wish overtakes it.
 pub action open(wish: Wish) {
   restart if running
 
-  found: Choice? = match wish {
-    :of_the_month(index) => :of_the_month(index)
-    :shelved(id) => await named(id)
-    :drafted(fit) => shelve(fit)
-    :linked(fragment) => await linked(fragment)
-    :last_opened => none
-  }
-
-  if found is some(chosen) {
-    game.open_night(chosen)
-  } else {
-    // Opening it again could overrule a night that another tab opens while this one is judged.
-    game.return_to(await named(diary.last_opened()))
-    if wish is :linked(_) { game.report_bad_link() }
+  match wish {
+    :of_the_month(index) => open_night(:of_the_month(index))
+    :shelved(id) => open_night(await named(id))
+    :drafted(fit) => shelve_and_open(fit)
+    :linked(fragment) => await open_link(fragment)
+    :last_opened => await go_back()
   }
 
   drop_link()
 }
 
-fn shelve(fit: FitNight) -> Choice {
-  shelf.add(fit)
-  :made(fit)
+fn open_night(chosen: Choice) {
+  claim diary.note_opened called
+
+  diary.note_opened(chosen.night())
+  game.forget_bad_link()
+  game.switch_to(chosen)
 }
 
-fn linked(fragment: Str) -> Choice? {
-  plan = try link.plan_in(fragment)
-  if await checks.verdict_on(plan) is :fit(fit) { shelve(fit) } else { none }
+fn shelve_and_open(fit: FitNight) {
+  shelf.add(fit)
+  open_night(:made(fit))
+}
+
+fn open_link(fragment: Str) {
+  if link.plan_in(fragment) is some(plan) and await checks.verdict_on(plan) is :fit(fit) {
+    shelve_and_open(fit)
+  } else {
+    await go_back()
+    game.report_bad_link()
+  }
+}
+
+// Opening the night again could overrule one that another tab opens while this one is judged.
+fn go_back() {
+  claim never uses diary.note_opened
+
+  game.switch_to(await named(diary.last_opened()))
 }
 
 // Otherwise a reload would follow it again.
@@ -57,24 +70,33 @@ fn drop_link() {
   router.replace(Href.on_this_site(path) else "/")
 }
 
-// Night 1 stands in for a night that's unfit or gone.
-fn named(id: Str) -> Choice {
-  entry = shelf.find(id) else return :of_the_month(calendar.index_of(id) else 0)
-  if await shelf.verdict_on(entry) is :fit(fit) and shelf.find(id) is not none { return :made(fit) }
-
-  :of_the_month(0)
-}
-
+// This goes around `open`, so that it doesn't overtake a night that's being judged.
 pub fn remove(id: Str) {
   if not shelf.remove(id) { return }
   diary.forget(id)
-  if game.night.id == id { game.open_night(:of_the_month(0)) }
+  if game.night.id == id { open_night(:of_the_month(0)) }
 }
 
-fn was_on_made_night() -> Bool { shelf.find(diary.last_opened()) is not none }
+// Night 1 stands in for any other night, such as a made one that's unfit or gone.
+fn named_in_the_month(id: Str) -> Choice { :of_the_month(calendar.index_of(id) else 0) }
 
-task resume {
-  if router.fragment().is_empty() and was_on_made_night() { open(:last_opened) }
+// Another tab may remove a made night while it's being judged.
+fn named(id: Str) -> Choice {
+  if shelf.find(id) is some(entry)
+      and await shelf.verdict_on(entry) is :fit(fit)
+      and shelf.find(id) is not none {
+    return :made(fit)
+  }
+
+  named_in_the_month(id)
+}
+
+// The page starts on this, since a first value can't wait for a made night to be judged.
+pub fn first_choice() -> Choice { named_in_the_month(diary.last_opened()) }
+
+task resume_made_night {
+  is_made = shelf.find(diary.last_opened()) is not none
+  if is_made and router.fragment().is_empty() { open(:last_opened) }
 }
 
 // A link that's pasted into an open tab changes only the fragment.

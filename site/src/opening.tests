@@ -116,3 +116,13 @@ test "a bad link goes to the night that another tab last opened, and costs no ro
   choose_night(first, 1)
   expect text_of(first, ".tally") == "1 roll · it can be done in 3"
 }
+
+test "removing the night that you're on doesn't overtake a link that's being judged" {
+  tab = open_tab("/")
+  play_draft(tab, short_night())
+  tab.visit("/#" + link.fragment_for(helpers.long_night(ada_on: 6)))
+  for button in ["Nights", "Remove your night 1: The burrito", "Remove"] { tab.click(button) }
+  expect tab.is_visible("Making the bed…")
+  wait(1s)
+  expect text_of(tab, ".marquee h2") == "The long way"
+}
