@@ -1,5 +1,5 @@
 import test_tabs { BrowserTab, css, open_blank_tab, open_tab, wait }
-import ./helpers { open_night, text_of, x_of }
+import ./testing/driving { open_night, text_of, x_of }
 
 with test_tabs
 

@@ -1,9 +1,9 @@
 import random
 import ./calendar { nights }
 import ./diagram
-import ./helpers { slow_count }
+import ./models/counting { slow_count }
 import ./night { parse_rolls, write_rolls }
-import ./samples { made_night }
+import ./testing/dice { made_night }
 import ./turn { every_roll }
 
 const taut = """

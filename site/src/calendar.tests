@@ -1,7 +1,7 @@
 import ./bed { Bed, Row, Who }
-import ./helpers { every_turn }
 import ./position { Position, toddler_length }
 import ./solver { shortest_solution }
+import ./testing/reach { every_turn }
 
 expect nights.size == 31
 expect Set.of(nights.map(night => night.title)).size == nights.size

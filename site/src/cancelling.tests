@@ -1,6 +1,7 @@
 // A roll that's rolled straight back isn't counted.
 import test_tabs { BrowserTab, css, open_blank_tab, open_tab, wait }
-import ./helpers { choose_night, open_night, play, play_draft, short_night, text_of, x_of }
+import ./testing/driving { open_night, play, play_draft, text_of, x_of }
+import ./testing/plans { short_night }
 
 with test_tabs
 

@@ -1,5 +1,5 @@
 import test_tabs { BrowserTab, css, wait }
-import ./helpers { open_night, play, text_of, x_of }
+import ./testing/driving { open_night, play, text_of, x_of }
 
 with test_tabs
 

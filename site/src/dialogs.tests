@@ -1,6 +1,6 @@
 import test_tabs { BrowserTab, css }
 import ./calendar { nights }
-import ./helpers { choose_night, open_night, play, text_of }
+import ./testing/driving { choose_night, open_night, play, text_of }
 
 with test_tabs
 

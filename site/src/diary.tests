@@ -1,6 +1,6 @@
 import test_tabs { BrowserTab, css, open_tab }
-import ./helpers { open_night, play, text_of }
 import ./narration
+import ./testing/driving { open_night, play, text_of }
 
 with test_tabs
 

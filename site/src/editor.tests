@@ -1,13 +1,13 @@
 import random
 import test_tabs { BrowserTab, css, open_blank_tab, open_tab, wait }
+import ./bed { Row }
 import ./calendar { nights }
 import ./code
-import ./helpers {
-  arrange, choose_night, long_night, open_editor, open_night, play, sleepless_night, text_of,
-  use_tool, verdict,
-}
 import ./plan { Plan }
-import ./bed { Row }
+import ./testing/driving {
+  arrange, choose_night, open_editor, open_night, play, text_of, use_tool, verdict,
+}
+import ./testing/plans { long_night, sleepless_night }
 
 with test_tabs
 
@@ -227,7 +227,7 @@ test "a night can be arranged by keyboard alone" {
 
 test "no key in the editor changes the night, even once Undo has been used up" {
   tab = open_night(4)
-  helpers.play(tab, "O<")
+  play(tab, "O<")
   open_editor(tab)
   tab.type("Title", "hard zzz")
   use_tool(tab, "Ada", 3)

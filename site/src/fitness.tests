@@ -1,9 +1,9 @@
 import unicode
 import ./bed { Bed, Pair, Square }
 import ./calendar { nights }
-import ./helpers { long_night, sleepless_night }
 import ./narration
 import ./stripe { Stripe }
+import ./testing/plans { long_night, sleepless_night }
 
 fn said_of(plan: Plan) -> Text { narration.of_verdict(judge(plan)) }
 

@@ -1,6 +1,6 @@
 // A half-played night is kept.
 import test_tabs { BrowserTab, css, open_blank_tab, open_tab, wait }
-import ./helpers { choose_night, play, text_of, x_of }
+import ./testing/driving { choose_night, open_night, play, text_of, x_of }
 
 with test_tabs
 
@@ -17,7 +17,7 @@ fn at_rest(tab: BrowserTab) -> Text {
 }
 
 test "a reload brings the rolls back at rest, and Undo takes them back one at a time" {
-  tab = helpers.open_night(4)
+  tab = open_night(4)
   play(tab, "O< A<")
   tab.reload()
   expect glance(tab) == "2 rolls, Ada on 3, Otto on 7"
@@ -136,7 +136,7 @@ test "with the storage full, the page says so, and holds the rolls until it can 
 }
 
 test "Undo takes back a restart, even after a second one and a hint" {
-  tab = helpers.open_night(4)
+  tab = open_night(4)
   play(tab, "O< A<")
   for key in ["r", "r"] { tab.press(key) }
   expect text_of(tab, ".news") == "Restarted. Undo brings back your 2 rolls."
@@ -153,7 +153,7 @@ test "Undo takes back a restart, even after a second one and a hint" {
 }
 
 test "a refused roll, and choosing the same night, leave the offer standing" {
-  tab = helpers.open_night(8)
+  tab = open_night(8)
   play(tab, "A<")
   tab.click("Restart")
   play(tab, "A>")
@@ -165,7 +165,7 @@ test "a refused roll, and choosing the same night, leave the offer standing" {
 }
 
 test "a roll, a reload or a change of night ends the offer" {
-  tab = helpers.open_night(4)
+  tab = open_night(4)
   play(tab, "O< A<")
   tab.click("Restart")
   match each("roll", "reload", "go and return") {
@@ -179,7 +179,7 @@ test "a roll, a reload or a change of night ends the offer" {
 }
 
 test "restarting a won night makes no offer" {
-  tab = helpers.open_night(4)
+  tab = open_night(4)
   play(tab, "O< A< A>")
   tab.press("r")
   expect tab.is_disabled("Undo") and text_of(tab, ".news") == ""
@@ -202,7 +202,7 @@ test "playing a won night again leaves another tab's rolls saved" {
 }
 
 test "a fall down the gap is reported with its roll, and by itself after a reload" {
-  tab = helpers.open_night(22)
+  tab = open_night(22)
   play(tab, "O<")
   expect text_of(tab, ".news") == "Otto rolls over. Otto is down the gap!"
   expect text_of(tab, ".pad.otto .warmth") == "Otto: out of bed"

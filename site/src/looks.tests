@@ -4,18 +4,21 @@ import test_tabs { BoundingBox, BrowserTab, css, open_tab, wait }
 import ./attempt { Attempt }
 import ./bed { Bed, Who }
 import ./calendar { nights }
-import ./helpers { every_turn, open_night, play, slow_count, text_of }
+import ./code
+import ./diagram
+import ./fitness
 import ./keys
+import ./link
+import ./models/counting { slow_count }
 import ./narration
 import ./night { Night, write_rolls }
 import ./plan { Plan }
 import ./position { Position }
-import ./samples { made_night }
+import ./testing/dice { made_night }
+import ./testing/driving { open_night, play, play_draft, text_of }
+import ./testing/plans { long_night }
+import ./testing/reach { every_turn, ways_through }
 import ./turn { Roll, every_roll }
-import ./link
-import ./code
-import ./diagram
-import ./fitness
 
 with test_tabs
 
@@ -34,18 +37,6 @@ test "the toes' fold tag is clear of Otto's shivering feet" {
   wait(1s)
   expect tab.count(css(".fold-tag")) == 3 and tab.count(css(".sleeper.otto .foot")) == 2
   expect are_apart(tab, ".fold-tag", ".foot")
-}
-
-// Every position that a player can reach, with some rolls that lead there.
-fn ways_through(night: Night) -> Map<Position, List<Roll>> {
-  var ways = Map<Position, List<Roll>>()
-  ways[night.start] = []
-  for (roll, turn) in every_turn(night) {
-    if ways.has(turn.end) or turn.end.status(night.bed) == :asleep { continue }
-    ways[turn.end] = (ways.get(turn.start) else panic("it was reached first")) + [roll]
-  }
-
-  ways
 }
 
 // What shares a column with some folds. The lists have an entry for each stripe.
@@ -236,9 +227,9 @@ test "so is the widest made night, under the longest title" {
   set_time_limit(120s)
   tab = open_on_phone()
   tab.set_reduced_motion(true)
-  var plan = helpers.long_night(ada_on: 6)
+  var plan = long_night(ada_on: 6)
   plan.title = each("W", "猫").repeat(40)
-  helpers.play_draft(tab, plan)
+  play_draft(tab, plan)
   for key in ["a", "r", "h"] { tab.press(key) }
   wait(1s)
   expect_fit_for_phone(tab)

@@ -1,6 +1,7 @@
 // Playing a made night.
 import test_tabs { css, open_tab, wait }
-import ./helpers { choose_night, long_night, play, play_draft, short_night, text_of }
+import ./testing/driving { choose_night, play, play_draft, text_of }
+import ./testing/plans { long_night, short_night }
 
 with test_tabs
 

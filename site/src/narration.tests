@@ -3,9 +3,9 @@ import ./art/frame { frames_of }
 import ./bed { Pair, Side, Square }
 import ./calendar { nights }
 import ./diagram
-import ./helpers { every_turn }
-import ./samples { any_plan }
 import ./stripe { Stripe }
+import ./testing/dice { any_plan }
+import ./testing/reach { every_turn }
 
 test "the picture's description has everything in it" {
   (bed, position) = diagram.parse("""

@@ -1,6 +1,7 @@
 // Which night a reload opens.
 import test_tabs { BrowserTab, css, open_tab, wait }
-import ./helpers { choose_night, play, play_draft, short_night, text_of }
+import ./testing/driving { choose_night, play, play_draft, text_of }
+import ./testing/plans { long_night, short_night }
 
 with test_tabs
 
@@ -75,14 +76,14 @@ test "choosing the night that you're on does, and keeps the offer to undo a Rest
 }
 
 test "so does choosing it in a tab that hasn't heard of the other's choice" {
-  tab = helpers.open_night(5)
+  tab = driving.open_night(5)
   tab.store(:local, "blanket-diary", `{"last_opened":"Overboard"}`, is_heard: false)
   choose_night(tab, 5)
   expect after_reload(tab) == night_5
 }
 
 test "so do Next night, and removing the night that you're on" {
-  (first, second) = (helpers.open_night(4), open_tab("/"))
+  (first, second) = (driving.open_night(4), open_tab("/"))
   play(first, "O< A< A>")
   choose_night(second, 2)
   for button in ["Skip to morning", "Next night"] { first.click(button) }
@@ -94,7 +95,7 @@ test "so do Next night, and removing the night that you're on" {
 }
 
 test "Next night opens that night with the rolls that were left in it" {
-  tab = helpers.open_night(2)
+  tab = driving.open_night(2)
   play(tab, "A<")
   choose_night(tab, 1)
   for key in ["d", "d", "left"] { tab.press(key) }
@@ -120,7 +121,7 @@ test "a bad link goes to the night that another tab last opened, and costs no ro
 test "removing the night that you're on doesn't overtake a link that's being judged" {
   tab = open_tab("/")
   play_draft(tab, short_night())
-  tab.visit("/#" + link.fragment_for(helpers.long_night(ada_on: 6)))
+  tab.visit("/#" + link.fragment_for(long_night(ada_on: 6)))
   for button in ["Nights", "Remove your night 1: The burrito", "Remove"] { tab.click(button) }
   expect tab.is_visible("Making the bed…")
   wait(1s)

@@ -4,11 +4,11 @@ import random
 import ./attempt { Attempt }
 import ./bed { Pair, Row, Square, Who }
 import ./calendar { nights }
-import ./helpers { every_turn }
-import ./model { Model }
+import ./models/turns { Model }
 import ./position { toddler_length }
 import ./sense { is_sensible }
 import ./stripe { Stripe }
+import ./testing/reach { every_turn }
 import ./turn { Stunt, every_roll }
 
 type Dice { source: random.Rng }

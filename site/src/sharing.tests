@@ -1,9 +1,9 @@
 import test_tabs { BrowserTab, css, open_tab, wait }
-import ./helpers {
-  choose_night, long_night, open_editor, open_night, play, play_draft, short_night, text_of,
-  your_nights,
-}
 import ./plan { Plan }
+import ./testing/driving {
+  choose_night, open_editor, open_night, play, play_draft, text_of, use_tool, x_of, your_nights,
+}
+import ./testing/plans { long_night, short_night }
 
 with test_tabs
 
@@ -19,7 +19,7 @@ fn follow(tab: BrowserTab, path: Str) {
 test "a link gives a friend just the night, once, and lets go of it" {
   mine = open_tab("/")
   open_editor(mine)
-  helpers.use_tool(mine, "Otto", 4)
+  use_tool(mine, "Otto", 4)
   mine.type("Title", odd_title)
   wait(1s)
   for button in ["Play", "Roll Ada right", "Copy link"] { mine.click(button) }
@@ -31,7 +31,7 @@ test "a link gives a friend just the night, once, and lets go of it" {
   theirs = open_tab(path, browser: "friend")
   wait(1s)
   expect text_of(theirs, "h2, .tally") == "{odd_title} | 0 rolls · it can be done in 2"
-  expect helpers.x_of(theirs, ".sleeper.otto") == 350.0
+  expect x_of(theirs, ".sleeper.otto") == 350.0
   play(theirs, "A>")
   follow(theirs, path)
   expect your_nights(theirs) == "1 {odd_title} 1 roll so far"

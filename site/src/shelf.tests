@@ -1,6 +1,9 @@
 import test_tabs { BrowserTab, css, open_blank_tab, open_tab, wait }
 import ./calendar { nights }
-import ./helpers { long_night, play, play_draft, short_night, text_of, your_nights }
+import ./testing/driving {
+  choose_night, open_editor, open_night, play, play_draft, text_of, use_tool, your_nights,
+}
+import ./testing/plans { long_night, short_night }
 
 with test_tabs
 
@@ -54,7 +57,7 @@ test "two tabs keep each other's nights, and their own beds" {
 test "so does a tab that hasn't heard of the other's" {
   tab = open_tab("/")
   play_draft(tab, short_night())
-  helpers.open_editor(tab)
+  open_editor(tab)
   tab.type("Title", "Later")
   wait(1s)
   tab.store(:local, id_of(long_night(ada_on: 6)), "2", is_heard: false)
@@ -83,7 +86,7 @@ test "choosing a night overtakes one that's still being judged" {
   play_draft(tab, short_night())
   tab.reload()
   expect tab.is_visible("Making the bed…")
-  helpers.choose_night(tab, each(1, 4))
+  choose_night(tab, each(1, 4))
   chosen = text_of(tab, "h2")
   wait(1s)
   expect text_of(tab, "h2") == chosen
@@ -93,14 +96,14 @@ test "choosing a night overtakes one that's still being judged" {
 
 test "a night that can't be saved says so, and lasts with its score until a reload" {
   tab = open_tab("/")
-  helpers.open_editor(tab)
-  helpers.use_tool(tab, "Otto", 4)
+  open_editor(tab)
+  use_tool(tab, "Otto", 4)
   wait(1s)
   tab.set_storage_full(true)
   tab.click("Play")
   expect tab.is_visible("This night isn't saved, and lasts until a reload.")
   play(tab, "A> A>")
-  helpers.choose_night(tab, 4)
+  choose_night(tab, 4)
   expect your_nights(tab) == "1 The burrito in 2 not saved"
   for button in ["Nights", "Your night 1: The burrito, solved in 2"] { tab.click(button) }
   expect text_of(tab, "h2") == "The burrito"
@@ -134,7 +137,7 @@ test "removing a night asks first, and takes its score and rolls but no other's"
 }
 
 test "removing the night that's being played opens night 1, even with the storage full" {
-  tab = helpers.open_night(4)
+  tab = open_night(4)
   play_draft(tab, short_night())
   tab.set_storage_full(each(false, true))
   remove_first(tab)
@@ -146,7 +149,7 @@ test "removing the night that's being played opens night 1, even with the storag
 test "no key rolls anyone behind the list, once the focused night has gone from it" {
   tab = open_tab("/")
   play_draft(tab, short_night())
-  helpers.choose_night(tab, 1)
+  choose_night(tab, 1)
   for button in ["Nights", "Remove your night 1: The burrito", "Remove"] { tab.click(button) }
   for key in ["d", "escape"] { tab.press(key) }
   expect text_of(tab, "h2, .tally") == "Night 1 The burrito | 0 rolls · it can be done in 3"

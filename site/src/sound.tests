@@ -1,5 +1,5 @@
 import test_tabs { open_tab, wait }
-import ./helpers { play }
+import ./testing/driving { play }
 
 test "sound is off at first, and stays on once it's chosen" with test_tabs {
   set_time_limit(120s)

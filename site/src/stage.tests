@@ -5,11 +5,11 @@ import test_tabs { BrowserTab, css, open_tab, wait }
 import ./attempt { Attempt }
 import ./bed { Pair, Row }
 import ./calendar { nights }
-import ./helpers { open_night, text_of, x_of }
 import ./night { Night, parse_rolls }
 import ./position { Position }
-import ./samples { made_night }
 import ./stripe { Stripe }
+import ./testing/dice { made_night }
+import ./testing/driving { open_night, play_draft, text_of, x_of }
 import ./turn { Roll, every_roll }
 
 with test_tabs
@@ -138,7 +138,7 @@ test "so can made nights, up to six wraps on a sleeper and six folds in a heap" 
   while not made_night(seed).start.stripes.any(stripe => has_six(stripe, wants_wraps)) { seed += 1 }
   night = made_night(seed)
   tab = open_tab("/")
-  helpers.play_draft(tab, night.plan())
+  play_draft(tab, night.plan())
   expect_countable_in(tab, night, night.solution)
 }
 
@@ -163,7 +163,7 @@ test "no tag covers another, where a sleeper has both wraps and folds, in bed or
   set_time_limit(120s)
   (number, rolls, count) = each((4, "O<", 6), (4, "A> O> O> A> O< A> A>", 6), (18, "A< O< O<", 9))
   tab = open_night(number)
-  helpers.play(tab, rolls)
+  driving.play(tab, rolls)
   wait(1s)
   tags = tab.bounding_boxes(css(".picture .tag rect"))
   expect tags.size == count

@@ -1,7 +1,7 @@
 // Which stripes the page draws with strain lines.
 import test_tabs { BrowserTab, css, wait }
 import ./bed { Row }
-import ./helpers { open_night, play, text_of }
+import ./testing/driving { open_night, play, text_of }
 
 with test_tabs
 

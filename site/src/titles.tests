@@ -2,9 +2,9 @@
 import test_tabs { css, open_blank_tab, open_tab, wait }
 import ./calendar { nights }
 import ./fitness { id_of }
-import ./helpers { open_editor, text_of, verdict, your_nights }
 import ./link
 import ./plan { Plan }
+import ./testing/driving { open_editor, text_of, verdict, your_nights }
 
 with test_tabs
 

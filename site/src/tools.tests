@@ -1,7 +1,8 @@
 import ./calendar { nights }
-import ./helpers { edits_between, long_night, sleepless_night }
 import ./narration
-import ./samples { made_night }
+import ./testing/dice { made_night }
+import ./testing/edits { edits_between }
+import ./testing/plans { long_night, sleepless_night }
 
 // Squares count from 1.
 fn use_on(tool: Tool, square: Int, row: Row? = none) -> Edit {

@@ -3,11 +3,12 @@
 import random
 import test_tabs { BrowserTab, css, open_tab }
 import ./calendar { nights }
-import ./helpers { choose_night, slow_count, text_of }
 import ./keys
+import ./models/counting { slow_count }
 import ./narration
 import ./night { parse_rolls }
 import ./position { Position, Status }
+import ./testing/driving { choose_night, text_of }
 import ./turn { Roll, every_roll }
 
 type Step = roll(Roll) | undo | restart | hint | reload | choose(Int)

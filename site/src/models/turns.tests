@@ -1,8 +1,8 @@
 // A slow model of a turn, written from the rules in README.md. It has no edges or lists of folds,
 // and just counts the layers of cloth on each square. Keep it apart from the code that it checks.
-import ./bed { Bed, Pair, Who }
-import ./position { Position }
-import ./turn { Roll }
+import ../bed { Bed, Pair, Who }
+import ../position { Position }
+import ../turn { Roll }
 
 // The first layers and the last are on the floor.
 data Cloth { layers: List<Int>, wraps: Pair }

@@ -1,12 +1,12 @@
 // Made nights that nobody chose, with any mix of hazards and the deepest piles of cloth.
 import random
-import ./bed { Bed, Pair, Row, Square, Who }
-import ./fitness { judge }
-import ./night { Night }
-import ./plan { Plan }
-import ./position { Position }
-import ./solver { shortest_solution }
-import ./stripe { Stripe }
+import ../bed { Bed, Pair, Row, Square, Who }
+import ../fitness { judge }
+import ../night { Night }
+import ../plan { Plan }
+import ../position { Position }
+import ../solver { shortest_solution }
+import ../stripe { Stripe }
 
 // It can be won within six rolls, which keeps the search short.
 pub fn made_night(seed: Int) -> Night {
