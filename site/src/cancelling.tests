@@ -1,6 +1,6 @@
 // A roll that's rolled straight back isn't counted.
 import test_tabs { BrowserTab, css, open_blank_tab, open_tab, wait }
-import ./testing/driving { open_night, play, play_draft, text_of, x_of }
+import ./testing/driving { open_night, play, play_draft, store_diary, text_of, x_of }
 import ./testing/plans { short_night }
 
 with test_tabs
@@ -127,7 +127,7 @@ test "a roll back that leaves the blanket moved counts, so night 2 still takes i
 test "rolls and scores that were saved before cancelling come back, and no score gets worse" {
   (best, before, after) = each((3, "★in 3", "★in 3"), (4, "in 4", "in 4"), (7, "in 7", "in 5"))
   tab = open_blank_tab()
-  tab.store(:local, "blanket-diary", "\{\"best_rolls\":\{\"The burrito\":{best}}}")
+  store_diary(tab, best: ("The burrito", best))
   tab.store(:local, "blanket-rolls/The burrito", "O< O< O> A> O>")
   tab.visit("/")
   expect tally(tab) == "3" and ottos_square(tab) == 5.0

@@ -1,6 +1,6 @@
 import test_tabs { BrowserTab, css, open_tab }
 import ./narration
-import ./testing/driving { open_night, play, text_of }
+import ./testing/driving { diary_key, open_night, play, store_diary, text_of }
 
 with test_tabs
 
@@ -45,11 +45,12 @@ test "two tabs keep their own games, and share their scores" {
 
 test "a diary that makes no sense starts at the first night" {
   tab = open_tab("/")
-  tab.store(
-    :local,
-    "blanket-diary",
-    each("scribble", `{"best_rolls":{"Gone":2},"last_opened":"Gone"}`),
-  )
+  if each(false, true) {
+    store_diary(tab, best: ("Gone", 2), last_opened: "Gone")
+  } else {
+    tab.store(:local, diary_key, "scribble")
+  }
+
   tab.reload()
   expect text_of(tab, "h2") == "Night 1 The burrito"
   tab.click("Nights")

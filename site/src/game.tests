@@ -1,6 +1,6 @@
 // A half-played night is kept.
 import test_tabs { BrowserTab, css, open_blank_tab, open_tab, wait }
-import ./testing/driving { choose_night, open_night, play, text_of, x_of }
+import ./testing/driving { choose_night, open_night, play, store_diary, text_of, x_of }
 
 with test_tabs
 
@@ -62,11 +62,7 @@ test "saved rolls that can't be played, or that win, cost no score and no other 
   rolls = each("O> O>", "A> A> O<", "A> scribble")
   best = each(3, 5)
   tab = open_blank_tab()
-  tab.store(
-    :local,
-    "blanket-diary",
-    `{"best_rolls":{"The burrito":` + "{best}" + `},"last_opened":"The burrito"}`,
-  )
+  store_diary(tab, best: ("The burrito", best), last_opened: "The burrito")
   tab.store(:local, "blanket-rolls/The burrito", rolls)
   tab.store(:local, "blanket-rolls/Spin cycle", "O< A<")
   tab.visit("/")
@@ -79,7 +75,7 @@ test "saved rolls that can't be played, or that win, cost no score and no other 
 
 test "scores survive from before rolls were saved" {
   tab = open_blank_tab()
-  tab.store(:local, "blanket-diary", `{"best_rolls":{"The burrito":3},"last_opened":"Overboard"}`)
+  store_diary(tab, best: ("The burrito", 3), last_opened: "Overboard")
   tab.visit("/")
   play(tab, "A<")
   tab.reload()

@@ -8,14 +8,15 @@ import ./code
 import ./diagram
 import ./fitness
 import ./keys
-import ./link
 import ./models/counting { slow_count }
 import ./narration
 import ./night { Night, write_rolls }
 import ./plan { Plan }
 import ./position { Position }
 import ./testing/dice { made_night }
-import ./testing/driving { open_night, play, play_draft, text_of }
+import ./testing/driving {
+  follow, link_to, open_night, play, play_draft, remove_first, store_diary, text_of,
+}
 import ./testing/plans { long_night }
 import ./testing/reach { every_turn, ways_through }
 import ./turn { Roll, every_roll }
@@ -76,7 +77,7 @@ fn every_crowd() -> List<(Night, List<Roll>)> {
 
 fn show(tab: BrowserTab, night: Night, rolls: [Roll]) {
   if not nights.has(night) { tab.store(:local, night.id, "1") }
-  tab.store(:local, "blanket-diary", "\{\"last_opened\":\"{night.id}\"}")
+  store_diary(tab, last_opened: night.id)
   tab.store(:local, "blanket-rolls/{night.id}", write_rolls(rolls))
   tab.reload()
   if not nights.has(night) { wait(50ms) }
@@ -238,19 +239,14 @@ test "so is the widest made night, under the longest title" {
   expect_fit_for_phone(tab)
 }
 
-fn follow_link(tab: BrowserTab, plan: Plan) {
-  tab.visit("/#" + link.fragment_for(plan))
-  wait(1s)
-}
-
 test "a title's line breaks are shown as spaces, and are still in its link" {
   plan = Plan { ..nights[0].plan(), title: "a" + "\n".repeat(38) + "b" }
   tab = open_on_phone()
-  follow_link(tab, plan)
+  follow(tab, link_to(plan))
   expect_fit_for_phone(tab)
   expect tab.bounding_box(css("h2")).height < 30.0
   tab.click("Copy link")
-  expect tab.value("Link").ends_with("/#" + link.fragment_for(plan))
+  expect tab.value("Link").ends_with(link_to(plan))
   for button in ["Close", "Nights"] { tab.click(button) }
   expect tab.bounding_box(css(".made-night .title")).height < 30.0
   for button in ["Make a night", "Copy the current night"] { tab.click(button) }
@@ -261,9 +257,8 @@ test "a title's line breaks are shown as spaces, and are still in its link" {
 test "a long title fits on a phone once another tab has removed its night" {
   plan = Plan { ..nights[0].plan(), title: each("W", "😀").repeat(40) }
   (tab, other) = (open_on_phone(), open_tab("/"))
-  follow_link(tab, plan)
-  other.click("Nights")
-  for button in [css(".remove"), "Remove"] { other.click(button) }
+  follow(tab, link_to(plan))
+  remove_first(other, plan.title)
   expect tab.is_visible("Another tab removed this, so nothing is saved.")
   expect_fit_for_phone(tab)
 }
@@ -299,7 +294,7 @@ test "no fit title makes a phone scroll, under any notice and the longest report
   tab = open_on_phone()
   tab.set_reduced_motion(true)
   tab.set_storage_full(notice == :not_saved)
-  follow_link(tab, plan)
+  follow(tab, link_to(plan))
   if notice == :removed { tab.store(:local, fitness.id_of(plan), none) }
   expect tab.count(css(".unsaved")) == if notice == :no_notice { 0 } else { 1 }
   tab.press("d")

@@ -1,6 +1,8 @@
 // Which night a reload opens.
 import test_tabs { BrowserTab, css, open_tab, wait }
-import ./testing/driving { choose_night, play, play_draft, text_of }
+import ./testing/driving {
+  choose_night, follow, link_to, play, play_draft, remove_first, store_diary, text_of,
+}
 import ./testing/plans { long_night, short_night }
 
 with test_tabs
@@ -27,10 +29,7 @@ test "nor does winning and playing again, even in a made night that another tab 
   (first, second) = (open_tab("/"), open_tab("/"))
   play_draft(first, short_night())
   choose_night(second, 5)
-  if each(false, true) {
-    for button in ["Nights", "Remove your night 1: The burrito", "Remove"] { second.click(button) }
-  }
-
+  if each(false, true) { remove_first(second) }
   play(first, "A> A>")
   for button in ["Skip to morning", "Play again"] { first.click(button) }
   expect after_reload(second) == night_5
@@ -50,7 +49,7 @@ test "nor does a reload that's still making the bed when another tab chooses a n
 test "nor does a bad link, in a tab that hasn't heard of the night that was last opened" {
   tab = open_tab("/")
   play_draft(tab, short_night())
-  tab.store(:local, "blanket-diary", `{"last_opened":"On the bias"}`, is_heard: false)
+  store_diary(tab, last_opened: "On the bias", is_heard: false)
   tab.visit("/#night=scribble")
   expect after_reload(tab) == night_5
 }
@@ -77,7 +76,7 @@ test "choosing the night that you're on does, and keeps the offer to undo a Rest
 
 test "so does choosing it in a tab that hasn't heard of the other's choice" {
   tab = driving.open_night(5)
-  tab.store(:local, "blanket-diary", `{"last_opened":"Overboard"}`, is_heard: false)
+  store_diary(tab, last_opened: "Overboard", is_heard: false)
   choose_night(tab, 5)
   expect after_reload(tab) == night_5
 }
@@ -90,7 +89,7 @@ test "so do Next night, and removing the night that you're on" {
   expect after_reload(second) == night_5
   play_draft(first, short_night())
   choose_night(second, 2)
-  for button in ["Nights", "Remove your night 1: The burrito", "Remove"] { first.click(button) }
+  remove_first(first)
   expect after_reload(second) == night_1
 }
 
@@ -110,8 +109,7 @@ test "a bad link goes to the night that another tab last opened, and costs no ro
   (first, second) = (open_tab("/"), open_tab("/"))
   play(first, "A>")
   choose_night(second, 5)
-  first.visit("/#night=scribble")
-  wait(1s)
+  follow(first, "/#night=scribble")
   expect text_of(first, "h2, .news")
     == "Night 5 On the bias | That link doesn't work, so no night was added."
   choose_night(first, 1)
@@ -121,8 +119,8 @@ test "a bad link goes to the night that another tab last opened, and costs no ro
 test "removing the night that you're on doesn't overtake a link that's being judged" {
   tab = open_tab("/")
   play_draft(tab, short_night())
-  tab.visit("/#" + link.fragment_for(long_night(ada_on: 6)))
-  for button in ["Nights", "Remove your night 1: The burrito", "Remove"] { tab.click(button) }
+  tab.visit(link_to(long_night(ada_on: 6)))
+  remove_first(tab)
   expect tab.is_visible("Making the bed…")
   wait(1s)
   expect text_of(tab, ".marquee h2") == "The long way"

@@ -1,20 +1,14 @@
 import test_tabs { BrowserTab, css, open_tab, wait }
 import ./plan { Plan }
 import ./testing/driving {
-  choose_night, open_editor, open_night, play, play_draft, text_of, use_tool, x_of, your_nights,
+  choose_night, follow, link_to, open_editor, open_night, play, play_draft, text_of, use_tool, x_of,
+  your_nights,
 }
 import ./testing/plans { long_night, short_night }
 
 with test_tabs
 
 const odd_title = "Zoë & <b>кот</b> #1? 100%"
-
-fn link_to(plan: Plan) -> Text { "/#" + link.fragment_for(plan) }
-
-fn follow(tab: BrowserTab, path: Str) {
-  tab.visit(path)
-  wait(1s)
-}
 
 test "a link gives a friend just the night, once, and lets go of it" {
   mine = open_tab("/")

@@ -1,7 +1,8 @@
 import test_tabs { BrowserTab, css, open_blank_tab, open_tab, wait }
 import ./calendar { nights }
 import ./testing/driving {
-  choose_night, open_editor, open_night, play, play_draft, text_of, use_tool, your_nights,
+  ask_to_remove_first, choose_night, open_editor, open_night, play, play_draft, remove_first,
+  store_diary, text_of, use_tool, your_nights,
 }
 import ./testing/plans { long_night, short_night }
 
@@ -73,7 +74,7 @@ test "a stored night that's damaged or unfit is never played, and costs no other
   tab = open_blank_tab()
   tab.store(:local, bad, "1")
   tab.store(:local, whole, each("2", "scribble", "9223372036854775807"))
-  tab.store(:local, "blanket-diary", "\{\"last_opened\":\"{bad}\"}")
+  store_diary(tab, last_opened: bad)
   tab.visit("/")
   expect your_nights(tab) == "1 The burrito"
   expect text_of(tab, "h2") == "Night 1 The burrito"
@@ -111,12 +112,6 @@ test "a night that can't be saved says so, and lasts with its score until a relo
   expect your_nights(tab) == ""
 }
 
-fn remove_first(tab: BrowserTab, answer: Str = "Remove") {
-  for button in ["Nights", "Remove your night 1: The burrito", answer, "Close"] {
-    tab.click(button)
-  }
-}
-
 test "removing a night asks first, and takes its score and rolls but no other's" {
   tab = open_tab("/")
   for otto_on in [4, 3] {
@@ -150,7 +145,8 @@ test "no key rolls anyone behind the list, once the focused night has gone from 
   tab = open_tab("/")
   play_draft(tab, short_night())
   choose_night(tab, 1)
-  for button in ["Nights", "Remove your night 1: The burrito", "Remove"] { tab.click(button) }
+  ask_to_remove_first(tab)
+  tab.click("Remove")
   for key in ["d", "escape"] { tab.press(key) }
   expect text_of(tab, "h2, .tally") == "Night 1 The burrito | 0 rolls · it can be done in 3"
 }
@@ -182,7 +178,7 @@ test "Remove names the night and what goes with it, and Escape keeps it" {
   tab = open_tab("/")
   play_draft(tab, nights[0].plan())
   play(tab, "A>")
-  for button in ["Nights", "Remove your night 1: The burrito"] { tab.click(button) }
+  ask_to_remove_first(tab)
   expect tab.is_visible("Remove “The burrito”?")
   expect tab.is_visible("Its score and rolls go with it.")
   tab.press("escape")

@@ -2,9 +2,8 @@
 import test_tabs { css, open_blank_tab, open_tab, wait }
 import ./calendar { nights }
 import ./fitness { id_of }
-import ./link
 import ./plan { Plan }
-import ./testing/driving { open_editor, text_of, verdict, your_nights }
+import ./testing/driving { link_to, open_editor, store_diary, text_of, verdict, your_nights }
 
 with test_tabs
 
@@ -25,7 +24,7 @@ test "the editor calls an invisible title empty, but not an emoji that has a joi
 }
 
 test "a link with an invisible title doesn't work, and adds nothing" {
-  tab = open_tab("/#" + link.fragment_for(titled(each(invisible, "\u{200b}", "\u{7}"))))
+  tab = open_tab(link_to(titled(each(invisible, "\u{200b}", "\u{7}"))))
   wait(1s)
   expect text_of(tab, "h2, .news")
     == "Night 1 The burrito | That link doesn't work, so no night was added."
@@ -37,11 +36,7 @@ test "a night that's already kept under an invisible title is unfit, and costs n
   tab = open_blank_tab()
   tab.store(:local, blank, "1")
   tab.store(:local, named, "2")
-  tab.store(
-    :local,
-    "blanket-diary",
-    "\{\"best_rolls\":\{\"{named}\":3},\"last_opened\":\"{blank}\"}",
-  )
+  store_diary(tab, best: (named, 3), last_opened: blank)
   tab.visit("/")
   wait(1s)
   expect text_of(tab, "h2") == "Night 1 The burrito"

@@ -3,6 +3,7 @@ import test_tabs { BrowserTab, becomes_true, css, open_tab, wait }
 import ../bed { Row }
 import ../calendar { nights }
 import ../code
+import ../link
 import ../narration
 import ../night { parse_rolls }
 import ../plan { Plan }
@@ -57,6 +58,40 @@ pub fn your_nights(tab: BrowserTab) -> Text {
   listed = text_of(tab, ".made-night")
   tab.click("Close")
   listed
+}
+
+// This leaves the question open, over the list.
+pub fn ask_to_remove_first(tab: BrowserTab, title: Str = "The burrito") {
+  for button in ["Nights", "Remove your night 1: {title}"] { tab.click(button) }
+}
+
+pub fn remove_first(tab: BrowserTab, title: Str = "The burrito", answer: Str = "Remove") {
+  ask_to_remove_first(tab, title)
+  for button in [answer, "Close"] { tab.click(button) }
+}
+
+pub fn link_to(plan: Plan) -> Text { "/#" + link.fragment_for(plan) }
+
+// Waits for the link to be judged.
+pub fn follow(tab: BrowserTab, path: Str) {
+  tab.visit(path)
+  wait(1s)
+}
+
+pub const diary_key = "blanket-diary"
+
+// This spells out the JSON that players have saved, so that a change to diary.stet can't change it
+// too. It leaves out any field that isn't given.
+pub fn store_diary(
+  tab: BrowserTab,
+  best: (Str, Int)? = none,
+  last_opened: Str? = none,
+  is_heard: Bool = true,
+) {
+  var fields = List<Text>()
+  if best is some((id, rolls)) { fields.push("\"best_rolls\":\{\"{id}\":{rolls}}") }
+  if last_opened is some(id) { fields.push("\"last_opened\":\"{id}\"") }
+  tab.store(:local, diary_key, "\{{fields.join(",")}}", is_heard)
 }
 
 // Presses the buttons for rolls such as "A> O<".
