@@ -1,4 +1,5 @@
 import ./calendar { nights }
+import ./testing/plans { laid }
 
 test "each night comes back from its code, whatever its title" (title: Text) {
   for night in nights {
@@ -11,7 +12,7 @@ test "a code that has been sent to someone still gives its night" {
   var plan = nights[30].plan()
   plan.bed.cold_feet = :otto
   plan.bed.gap = 6
-  plan.start.stripes[2] = Stripe.laid(5, 8, [5, 8], Pair { otto: -1 }) else panic("it's in pieces")
+  plan.start.stripes[2] = laid(5, 8, [5, 8], Pair { otto: -1 })
   sent = "E4pWhXsidGl0bGUiOiJUaGUgYW5uaXZlcnNhcnkiLCJiZWQiOnsid2lkdGgiOjgsImNhdCI6"
     + "eyJjb2x1bW4iOjMsInJvdyI6ImtuZWVzIn0sImNvbGRfZmVldCI6Im90dG8iLCJnYXAiOjYs"
     + "InNwcmluZyI6NX0sImNvbHVtbnMiOnsiYWRhIjoxLCJvdHRvIjo3fSwidG9kZGxlciI6Mywi"

@@ -3,7 +3,7 @@ import ./bed { Bed, Pair, Square }
 import ./calendar { nights }
 import ./narration
 import ./stripe { Stripe }
-import ./testing/plans { long_night, sleepless_night }
+import ./testing/plans { laid, long_night, sleepless_night }
 
 fn said_of(plan: Plan) -> Text { narration.of_verdict(judge(plan)) }
 
@@ -11,10 +11,6 @@ fn said_after(number: Int, change: fn(edit Plan)) -> Text {
   var plan = nights[number - 1].plan()
   change(edit plan)
   said_of(plan)
-}
-
-fn laid(left: Int, right: Int, folds: [Int] = [], wraps: Pair = Pair {}) -> Stripe {
-  Stripe.laid(left, right, folds, wraps) else panic("it's in pieces")
 }
 
 fn said_of_blanket(stripe: Stripe) -> Text {

@@ -14,9 +14,7 @@ import ./night { Night, write_rolls }
 import ./plan { Plan }
 import ./position { Position }
 import ./testing/dice { made_night }
-import ./testing/driving {
-  follow, link_to, open_night, play, play_draft, remove_first, store_diary, text_of,
-}
+import ./testing/driving { follow, link_to, open_night, play, play_draft, remove_first, store_diary, text_of }
 import ./testing/plans { long_night }
 import ./testing/reach { every_turn, ways_through }
 import ./turn { Roll, every_roll }

@@ -5,6 +5,7 @@ import ./calendar { nights }
 import ./diagram
 import ./stripe { Stripe }
 import ./testing/dice { any_plan }
+import ./testing/plans { laid }
 import ./testing/reach { every_turn }
 
 test "the picture's description has everything in it" {
@@ -63,7 +64,7 @@ fn heard_stripe(sentence: Str, row: Row) -> Stripe {
     }
   }
 
-  Stripe.laid(left, right, folds, wraps) else panic("it's in pieces")
+  laid(left, right, folds, wraps)
 }
 
 fn number(word: Str) -> Int {

@@ -1,8 +1,6 @@
 // Which night a reload opens.
 import test_tabs { BrowserTab, css, open_tab, wait }
-import ./testing/driving {
-  choose_night, follow, link_to, play, play_draft, remove_first, store_diary, text_of,
-}
+import ./testing/driving { choose_night, follow, link_to, play, play_draft, remove_first, store_diary, text_of }
 import ./testing/plans { long_night, short_night }
 
 with test_tabs

@@ -8,6 +8,7 @@ import ./models/turns { Model }
 import ./position { toddler_length }
 import ./sense { is_sensible }
 import ./stripe { Stripe }
+import ./testing/plans { laid }
 import ./testing/reach { every_turn }
 import ./turn { Stunt, every_roll }
 
@@ -47,7 +48,7 @@ fn Dice.stripe(edit self, width: Int, sleepers: Pair) -> Stripe {
     if left <= sleepers.get(who) <= right { wraps.add(who, @between(-3, 3)) }
   }
 
-  Stripe.laid(left, right, folds, wraps) else panic("the stripe is in pieces")
+  laid(left, right, folds, wraps)
 }
 
 // Left and right change places, and so do Ada and Otto.
@@ -74,7 +75,7 @@ fn reflection(bed: Bed, position: Position) -> (Bed, Position) {
 fn reflected(stripe: Stripe, last: Int) -> Stripe {
   folds = stripe.folds.map(fold => last - fold)
   wraps = Pair { ada: -stripe.wraps.otto, otto: -stripe.wraps.ada }
-  Stripe.laid(last - stripe.right, last - stripe.left, folds, wraps) else panic("it's in pieces")
+  laid(last - stripe.right, last - stripe.left, folds, wraps)
 }
 
 test "any bed plays just as its reflection does, down to each fold" (seed: u32) {

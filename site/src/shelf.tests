@@ -1,9 +1,6 @@
 import test_tabs { BrowserTab, css, open_blank_tab, open_tab, wait }
 import ./calendar { nights }
-import ./testing/driving {
-  ask_to_remove_first, choose_night, open_editor, open_night, play, play_draft, remove_first,
-  store_diary, text_of, use_tool, your_nights,
-}
+import ./testing/driving { ask_to_remove_first, choose_night, open_editor, open_night, play, play_draft, remove_first, store_diary, text_of, use_tool, your_nights }
 import ./testing/plans { long_night, short_night }
 
 with test_tabs

@@ -10,6 +10,7 @@ import ./position { Position }
 import ./stripe { Stripe }
 import ./testing/dice { made_night }
 import ./testing/driving { open_night, play_draft, text_of, x_of }
+import ./testing/plans { laid }
 import ./turn { Roll, every_roll }
 
 with test_tabs
@@ -33,7 +34,7 @@ fn in_squares(x: F64) -> Int {
 fn read_stripe(tab: BrowserTab, row: Row) -> Stripe {
   (left, right) = read_flat_squares(tab, ".stripe.{row.name}")
   wraps = Pair { ada: read_wraps(tab, :ada, row), otto: read_wraps(tab, :otto, row) }
-  Stripe.laid(left, right, read_folds(tab, row, left, right), wraps) else panic("it's in pieces")
+  laid(left, right, read_folds(tab, row, left, right), wraps)
 }
 
 // The squares have to lie side by side and fill the cloth, with a stitch between each two.

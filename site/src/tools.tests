@@ -1,13 +1,8 @@
 import ./calendar { nights }
 import ./narration
 import ./testing/dice { made_night }
-import ./testing/edits { edits_between }
+import ./testing/edits { edits_between, use_at }
 import ./testing/plans { long_night, sleepless_night }
-
-// Squares count from 1.
-fn use_on(tool: Tool, square: Int, row: Row? = none) -> Edit {
-  :use(tool, Spot { column: square - 1, row })
-}
 
 fn after(number: Int, edits: [Edit]) -> Plan {
   var plan = nights[number - 1].plan()
@@ -34,33 +29,33 @@ test "so can any fit night" {
 
 test "a hazard moves to a new square, and is removed from its own" {
   tool = each(Tool.pip, Tool.cat, Tool.gap, Tool.spring)
-  (here, there) = (use_on(tool, 2, :toes), use_on(tool, 3, :toes))
+  (here, there) = (use_at(tool, 1, :toes), use_at(tool, 2, :toes))
   expect after(1, [here, there]) == after(1, [there]) and after(1, [there]) != after(1, [])
   expect after(1, [here, here]) == after(1, [])
 }
 
 test "an edge drops the folds that it passes, and pushes the other edge along" {
-  knees = after(28, [use_on(:left_edge, 4, :knees)]).start.stripes[1]
+  knees = after(28, [use_at(:left_edge, 3, :knees)]).start.stripes[1]
   expect (knees.left, knees.right, knees.folds) == (3, 4, [3])
-  for (tool, square) in [(Tool.left_edge, 5), (Tool.left_edge, 7), (Tool.right_edge, 0)] {
-    expect after(28, [use_on(tool, square, :knees)]).start.stripes[1].total() == 1
+  for (tool, column) in [(Tool.left_edge, 4), (Tool.left_edge, 6), (Tool.right_edge, -1)] {
+    expect after(28, [use_at(tool, column, :knees)]).start.stripes[1].total() == 1
   }
 }
 
 test "winding against a wrap takes it off" {
-  expect after(1, [use_on(:wrap_right, 1, :toes)]) == after(1, [use_on(:unwrap, 1, :toes)])
+  expect after(1, [use_at(:wrap_right, 0, :toes)]) == after(1, [use_at(:unwrap, 0, :toes)])
 }
 
 test "an impossible edit is refused, with the reason" {
   (change, reason) = each(
     (Edit.widen(-1), "A bed is 5 to 9 squares wide."),
-    (use_on(:ada, 0), "Ada has to be on the bed."),
-    (use_on(:gap, 1), "The gap can't be in the first or last column."),
-    (use_on(:cat, 3), "Choose a square below the pillows."),
-    (use_on(:fold, 3, :chest), "There's no cloth there to fold."),
-    (use_on(:unfold, 2, :chest), "There's no fold there."),
-    (use_on(:wrap_left, 2, :chest), "Neither sleeper lies there."),
-    (use_on(:unwrap, 5, :chest), "There's no wrap there."),
+    (use_at(:ada, -1), "Ada has to be on the bed."),
+    (use_at(:gap, 0), "The gap can't be in the first or last column."),
+    (use_at(:cat, 2), "Choose a square below the pillows."),
+    (use_at(:fold, 2, :chest), "There's no cloth there to fold."),
+    (use_at(:unfold, 1, :chest), "There's no fold there."),
+    (use_at(:wrap_left, 1, :chest), "Neither sleeper lies there."),
+    (use_at(:unwrap, 4, :chest), "There's no wrap there."),
   )
   _ = after(1, [change]) catch refusal {
     expect narration.of_refusal(refusal) == reason

@@ -7,6 +7,7 @@ import ../plan { Plan }
 import ../position { Position }
 import ../solver { shortest_solution }
 import ../stripe { Stripe }
+import ./plans { laid }
 
 // It can be won within six rolls, which keeps the search short.
 pub fn made_night(seed: Int) -> Night {
@@ -60,5 +61,5 @@ fn any_stripe(edit dice: random.Rng, width: Int, sleepers: Pair, cloth: Int) -> 
   }
 
   folds = List.filled_by(spare, _ => left + dice.below(flat))
-  Stripe.laid(left, left + flat - 1, folds, wraps) else panic("it's in pieces")
+  laid(left, left + flat - 1, folds, wraps)
 }

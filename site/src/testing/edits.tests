@@ -3,6 +3,9 @@ import ../bed { Row, Who }
 import ../plan { Plan }
 import ../tools { Edit, Spot, Tool }
 
+// Columns count from 0, as they do in a Plan.
+pub fn use_at(tool: Tool, column: Int, row: Row? = none) -> Edit { :use(tool, Spot { column, row }) }
+
 // One way to turn a plan into another: clear the bed, and lay out the goal.
 pub fn edits_between(plan: Plan, goal: Plan) -> List<Edit> {
   var edits = List.filled(9 - plan.bed.width, Edit.widen(1))
@@ -17,8 +20,6 @@ pub fn edits_between(plan: Plan, goal: Plan) -> List<Edit> {
   edits.grow_by(9 - goal.bed.width, :widen(-1))
   edits + [Edit.retitle(goal.title)]
 }
-
-fn use_at(tool: Tool, column: Int, row: Row? = none) -> Edit { :use(tool, Spot { column, row }) }
 
 fn hazard_edits(plan: Plan) -> List<Edit> {
   var edits = List<Edit>()

@@ -1,7 +1,13 @@
-// Made nights that were laid out by hand.
+// Stripes and made nights that are laid out by hand.
+import ../bed { Pair }
 import ../calendar { nights }
 import ../diagram
 import ../plan { Plan }
+import ../stripe { Stripe }
+
+pub fn laid(left: Int, right: Int, folds: [Int] = [], wraps: Pair = Pair {}) -> Stripe {
+  Stripe.laid(left, right, folds, wraps) else panic("it's in pieces")
+}
 
 // Night 1, with Otto nearer.
 pub fn short_night(otto_on: Int = 4) -> Plan {
