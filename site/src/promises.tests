@@ -2,54 +2,16 @@
 // this compares turns with a slow model and with their reflections, even in beds that no night has.
 import random
 import ./attempt { Attempt }
-import ./bed { Pair, Row, Square, Who }
+import ./bed { Pair, Square }
 import ./calendar { nights }
 import ./models/turns { Model }
 import ./position { toddler_length }
 import ./sense { is_sensible }
 import ./stripe { Stripe }
+import ./testing/dice { any_layout }
 import ./testing/plans { laid }
 import ./testing/reach { every_turn }
 import ./turn { Stunt, every_roll }
-
-type Dice { source: random.Rng }
-
-fn Dice.between(edit self, low: Int, high: Int) -> Int { low + @source.below(high - low + 1) }
-
-fn Dice.perhaps_below(edit self, limit: Int) -> Int? {
-  if @between(0, 2) == 0 { @between(0, limit - 1) } else { none }
-}
-
-fn Dice.bed(edit self) -> Bed {
-  width = @between(3, 9)
-  row = Row.all[@between(0, 2)]
-  Bed {
-    width,
-    cat: @perhaps_below(width).map(column => Square { column, row }),
-    cold_feet: @perhaps_below(2).map(index => Who.all[index]),
-    gap: @perhaps_below(width),
-    spring: @perhaps_below(width),
-  }
-}
-
-fn Dice.position(edit self, width: Int) -> Position {
-  ada = @between(0, width - 2)
-  columns = Pair { ada, otto: @between(ada + 1, width - 1) }
-  stripes = [@stripe(width, columns), @stripe(width, columns), @stripe(width, columns)]
-  Position { columns, stripes, toddler: @perhaps_below(width) }
-}
-
-fn Dice.stripe(edit self, width: Int, sleepers: Pair) -> Stripe {
-  left = @between(-1, width)
-  right = @between(left, width)
-  folds = List.filled_by(@between(0, 3), _ => @between(left, right))
-  var wraps = Pair {}
-  for who in Who.all {
-    if left <= sleepers.get(who) <= right { wraps.add(who, @between(-3, 3)) }
-  }
-
-  laid(left, right, folds, wraps)
-}
 
 // Left and right change places, and so do Ada and Otto.
 fn reflection(bed: Bed, position: Position) -> (Bed, Position) {
@@ -79,15 +41,14 @@ fn reflected(stripe: Stripe, last: Int) -> Stripe {
 }
 
 test "any bed plays just as its reflection does, down to each fold" (seed: u32) {
-  var dice = Dice { source: random.new(seed) }, stunts = Set<Stunt>()
+  var dice = random.new(seed), stunts = Set<Stunt>()
   for _ in 0..1000 {
-    bed = dice.bed()
-    start = dice.position(bed.width)
+    (bed, start) = any_layout(edit dice)
     if not is_sensible(bed, start) { continue }
     (mirrored_bed, mirrored_start) = reflection(bed, start)
     var attempt = Attempt(bed, start), mirror = Attempt(mirrored_bed, mirrored_start)
     for _ in 0..6 {
-      roll = every_roll[dice.between(0, 3)]
+      roll = every_roll[dice.below(every_roll.size)]
       mirrored_roll = Roll { who: roll.who.partner(), toward: roll.toward.opposite() }
       expect attempt.roll(roll) == mirror.roll(mirrored_roll)
       expect reflection(bed, attempt.position()).1 == mirror.position()
@@ -117,10 +78,9 @@ test "every roll that a player can make leaves each layer of cloth where the mod
 
 test "so does any roll in any bed" (seed: u32) {
   set_time_limit(120s)
-  var dice = Dice { source: random.new(seed) }
+  var dice = random.new(seed)
   for _ in 0..300 {
-    bed = dice.bed()
-    position = dice.position(bed.width)
+    (bed, position) = any_layout(edit dice)
     if is_sensible(bed, position) { expect_modeled(bed, position) }
   }
 }

@@ -1,4 +1,5 @@
-// Made nights that nobody chose, with any mix of hazards and the deepest piles of cloth.
+// Beds and nights that nobody chose, with any mix of hazards.
+import arrays
 import random
 import ../bed { Bed, Pair, Row, Square, Who }
 import ../fitness { judge }
@@ -21,45 +22,67 @@ pub fn made_night(seed: Int) -> Night {
   }
 }
 
-// Like a draft, it's seldom fit.
+// Like a draft, it's seldom fit. Its stripes have equal cloth, in piles as deep as a fit night's.
 pub fn any_plan(edit dice: random.Rng) -> Plan {
-  width = 5 + dice.below(5)
-  row = Row.all[dice.below(3)]
-  bed = Bed {
-    width,
-    cat: perhaps_below(edit dice, width).map(column => Square { column, row }),
-    cold_feet: perhaps_below(edit dice, 2).map(index => Who.all[index]),
-    gap: perhaps_below(edit dice, width),
-    spring: perhaps_below(edit dice, width),
-  }
-
-  columns = Pair { ada: dice.below(width), otto: dice.below(width) }
+  bed = any_bed(edit dice, narrowest: 5, hazard_one_in: 2)
+  columns = Pair { ada: dice.below(bed.width), otto: dice.below(bed.width) }
   cloth = min(3 + dice.below(8), 7)
-  chest = any_stripe(edit dice, width, columns, cloth)
-  knees = any_stripe(edit dice, width, columns, cloth)
-  toes = any_stripe(edit dice, width, columns, cloth)
-  toddler = perhaps_below(edit dice, width)
-  Plan {
-    title: "Pot luck",
-    bed,
-    start: Position { columns, stripes: [chest, knees, toes], toddler },
+  stripes = arrays.map(Row.all, _ => stripe_with(edit dice, cloth, bed.width, columns))
+  toddler = perhaps_below(edit dice, bed.width, one_in: 2)
+  Plan { title: "Pot luck", bed, start: Position { columns, stripes, toddler } }
+}
+
+// This goes where no night can, with beds as narrow as 3 and stripes of any length. It isn't always
+// sensible.
+pub fn any_layout(edit dice: random.Rng) -> (Bed, Position) {
+  bed = any_bed(edit dice, narrowest: 3, hazard_one_in: 3)
+  ada = between(edit dice, 0, bed.width - 2)
+  columns = Pair { ada, otto: between(edit dice, ada + 1, bed.width - 1) }
+  stripes = arrays.map(Row.all, _ => any_stripe(edit dice, bed.width, columns))
+  toddler = perhaps_below(edit dice, bed.width, one_in: 3)
+  (bed, Position { columns, stripes, toddler })
+}
+
+fn any_bed(edit dice: random.Rng, narrowest: Int, hazard_one_in: Int) -> Bed {
+  width = between(edit dice, narrowest, 9)
+  row = Row.all[dice.below(3)]
+  Bed {
+    width,
+    cat: perhaps_below(edit dice, width, hazard_one_in).map(column => Square { column, row }),
+    cold_feet: perhaps_below(edit dice, 2, hazard_one_in).map(index => Who.all[index]),
+    gap: perhaps_below(edit dice, width, hazard_one_in),
+    spring: perhaps_below(edit dice, width, hazard_one_in),
   }
 }
 
-fn perhaps_below(edit dice: random.Rng, limit: Int) -> Int? {
-  if dice.below(2) == 0 { dice.below(limit) } else { none }
-}
-
-fn any_stripe(edit dice: random.Rng, width: Int, sleepers: Pair, cloth: Int) -> Stripe {
-  flat = 1 + dice.below(cloth)
-  left = dice.below(width + 3 - flat) - 1
+fn stripe_with(edit dice: random.Rng, cloth: Int, width: Int, sleepers: Pair) -> Stripe {
+  flat = between(edit dice, 1, cloth)
+  left = between(edit dice, -1, width + 1 - flat)
   var spare = cloth - flat, wraps = Pair {}
   for who in Who.all {
     if not (left <= sleepers.get(who) < left + flat) { continue }
-    wraps.add(who, dice.below(2 * spare + 1) - spare)
+    wraps.add(who, between(edit dice, -spare, spare))
     spare -= wraps.get(who).abs()
   }
 
   folds = List.filled_by(spare, _ => left + dice.below(flat))
   laid(left, left + flat - 1, folds, wraps)
+}
+
+fn any_stripe(edit dice: random.Rng, width: Int, sleepers: Pair) -> Stripe {
+  left = between(edit dice, -1, width)
+  right = between(edit dice, left, width)
+  folds = List.filled_by(between(edit dice, 0, 3), _ => between(edit dice, left, right))
+  var wraps = Pair {}
+  for who in Who.all {
+    if left <= sleepers.get(who) <= right { wraps.add(who, between(edit dice, -3, 3)) }
+  }
+
+  laid(left, right, folds, wraps)
+}
+
+fn between(edit dice: random.Rng, low: Int, high: Int) -> Int { low + dice.below(high - low + 1) }
+
+fn perhaps_below(edit dice: random.Rng, limit: Int, one_in: Int) -> Int? {
+  if dice.below(one_in) == 0 { dice.below(limit) } else { none }
 }
