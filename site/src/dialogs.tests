@@ -1,6 +1,5 @@
 import test_tabs { BrowserTab, css }
-import ./calendar { nights }
-import ./testing/driving { choose_night, open_night, play, text_of }
+import ./testing/driving { open_night, play, text_of }
 
 with test_tabs
 
@@ -49,43 +48,4 @@ test "choosing a night that has just been won starts it again" {
   play(tab, "A> A> O<")
   run(tab, :choose_this_night)
   expect text_of(tab, ".tally") == "0 rolls · it can be done in 3"
-}
-
-test "the list has every title, and the rolls of each half-played night beside any score" {
-  tab = open_night(1)
-  play(tab, "O>")
-  choose_night(tab, 2)
-  play(tab, "A<")
-  choose_night(tab, 4)
-  play(tab, "O< A< A>")
-  tab.press("z")
-  tab.click("Nights")
-  expect tab.texts(css(".tile .title")) == nights.map(night => night.title)
-  expect text_of(tab, ".tile:has(.so-far) .title") == "The burrito | Overboard | Spin cycle"
-  expect text_of(tab, ".tile small") == "1 roll so far | 1 roll so far | in 3 | 2 rolls so far"
-  expect tab.is_visible("Night 4: Spin cycle, solved in 3, 2 rolls so far")
-}
-
-test "the list follows other tabs, and counts only rolls that would come back" {
-  tab = open_night(2)
-  tab.click("Nights")
-  for (rolls, shown) in [("O>", "1 roll so far"), ("O> O>", ""), ("A> A> O<", "")] {
-    tab.store(:local, "blanket-rolls/The burrito", rolls)
-    expect text_of(tab, ".tile small") == shown
-  }
-}
-
-test "the list's buttons stay in view as it scrolls, and don't hide the night that has the focus" {
-  (width, height) = each((360, 640), (1280, 600))
-  tab = open_night(28)
-  tab.resize(width, height)
-  tab.click("Nights")
-  for _ in 0..28 {
-    for button in ["Close", "Make a night"] {
-      box = tab.bounding_box(button)
-      expect 0.0 <= box.y and box.y + box.height <= tab.bounding_box(css(".tile:focus")).y
-    }
-
-    tab.press("shift+tab")
-  }
 }

@@ -1,6 +1,9 @@
 import test_tabs { BrowserTab, css, open_blank_tab, open_tab, wait }
 import ./calendar { nights }
-import ./testing/driving { ask_to_remove_first, choose_night, open_editor, open_night, play, play_draft, remove_first, store_diary, text_of, use_tool, your_nights }
+import ./testing/driving {
+  ask_to_remove_first, choose_night, open_editor, open_night, play, play_draft, remove_first,
+  store_diary, text_of, use_tool, your_nights,
+}
 import ./testing/plans { long_night, short_night }
 
 with test_tabs
@@ -158,17 +161,6 @@ test "a tab that's still on a removed night brings back neither it, a score nor 
   expect your_nights(second) == ""
   play_draft(second, short_night())
   expect your_nights(second) == "1 The burrito"
-}
-
-test "while the bed is being made, the list says checking and no night can be made" {
-  tab = open_tab("/")
-  play_draft(tab, nights[0].plan())
-  tab.reload()
-  expect tab.is_visible("Making the bed…")
-  tab.click("Nights")
-  expect text_of(tab, ".made-night small") == "checking…" and tab.is_disabled("Make a night")
-  wait(1s)
-  expect text_of(tab, ".made-night") == "1 The burrito" and tab.is_enabled("Make a night")
 }
 
 test "Remove names the night and what goes with it, and Escape keeps it" {

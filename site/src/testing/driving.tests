@@ -107,3 +107,15 @@ pub fn x_of(tab: BrowserTab, selector: Str) -> F64 {
   (x, _) = (transform.strip_prefix("translate(") else "").cut(' ')
   x.to_float() else panic("its transform has another form")
 }
+
+// The count of rolls, and the square that each sleeper is drawn on just now, counting from 1.
+pub fn glance(tab: BrowserTab) -> Text {
+  tally = text_of(tab, ".tally")
+  (ada, otto) = (x_of(tab, ".sleeper.ada") / 100.0 + 0.5, x_of(tab, ".sleeper.otto") / 100.0 + 0.5)
+  "{tally.cut_text(" ·").0}, Ada on {ada}, Otto on {otto}"
+}
+
+pub fn at_rest(tab: BrowserTab) -> Text {
+  wait(2s)
+  glance(tab)
+}

@@ -1,20 +1,8 @@
-// A half-played night is kept.
+// A half-played night's rolls are kept, through reloads, other nights and other tabs.
 import test_tabs { BrowserTab, css, open_blank_tab, open_tab, wait }
-import ./testing/driving { choose_night, open_night, play, store_diary, text_of, x_of }
+import ./testing/driving { at_rest, choose_night, glance, open_night, play, store_diary, text_of }
 
 with test_tabs
-
-// The count of rolls, and the square that each sleeper is drawn on just now, counting from 1.
-fn glance(tab: BrowserTab) -> Text {
-  tally = text_of(tab, ".tally")
-  (ada, otto) = (x_of(tab, ".sleeper.ada") / 100.0 + 0.5, x_of(tab, ".sleeper.otto") / 100.0 + 0.5)
-  "{tally.cut_text(" ·").0}, Ada on {ada}, Otto on {otto}"
-}
-
-fn at_rest(tab: BrowserTab) -> Text {
-  wait(2s)
-  glance(tab)
-}
 
 test "a reload brings the rolls back at rest, and Undo takes them back one at a time" {
   tab = open_night(4)
@@ -129,56 +117,6 @@ test "with the storage full, the page says so, and holds the rolls until it can 
   expect text_of(tab, ".tally") == "3 rolls · it can be done in 3"
   tab.reload()
   expect glance(tab) == "3 rolls, Ada on 2, Otto on 5"
-}
-
-test "Undo takes back a restart, even after a second one and a hint" {
-  tab = open_night(4)
-  play(tab, "O< A<")
-  for key in ["r", "r"] { tab.press(key) }
-  expect text_of(tab, ".news") == "Restarted. Undo brings back your 2 rolls."
-  tab.press("h")
-  expect text_of(tab, ".news")
-    == "Roll Otto left. Sleep is 3 rolls away. Undo brings back your 2 rolls."
-  tab.press("z")
-  expect glance(tab) == "2 rolls, Ada on 3, Otto on 7" and text_of(tab, ".news") == ""
-  play(tab, "A>")
-  tab.reload()
-  expect glance(tab) == "0 rolls, Ada on 4, Otto on 6" and tab.is_disabled("Undo")
-  tab.click("Nights")
-  expect tab.is_visible("Night 4: Spin cycle, solved in 3") and tab.count(css(".fewest")) == 1
-}
-
-test "a refused roll, and choosing the same night, leave the offer standing" {
-  tab = open_night(8)
-  play(tab, "A<")
-  tab.click("Restart")
-  play(tab, "A>")
-  choose_night(tab, 8)
-  expect text_of(tab, ".news")
-    == "That would disturb the cat, so nobody moves. Undo brings back your 1 roll."
-  tab.click("Undo")
-  expect glance(tab) == "1 roll, Ada on 1, Otto on 5"
-}
-
-test "a roll, a reload or a change of night ends the offer" {
-  tab = open_night(4)
-  play(tab, "O< A<")
-  tab.click("Restart")
-  match each("roll", "reload", "go and return") {
-    "roll" => for button in ["Roll Otto left", "Undo"] { tab.click(button) }
-    "reload" => tab.reload()
-    else => for number in [2, 4] { choose_night(tab, number) }
-  }
-
-  expect at_rest(tab) == "0 rolls, Ada on 4, Otto on 6"
-  expect tab.is_disabled("Undo") and text_of(tab, ".news") == ""
-}
-
-test "restarting a won night makes no offer" {
-  tab = open_night(4)
-  play(tab, "O< A< A>")
-  tab.press("r")
-  expect tab.is_disabled("Undo") and text_of(tab, ".news") == ""
 }
 
 test "playing a won night again leaves another tab's rolls saved" {

@@ -2,16 +2,16 @@
 // this compares turns with a slow model and with their reflections, even in beds that no night has.
 import random
 import ./attempt { Attempt }
-import ./bed { Pair, Square }
+import ./bed { Bed, Pair, Square }
 import ./calendar { nights }
 import ./models/turns { Model }
-import ./position { toddler_length }
+import ./position { Position, toddler_length }
 import ./sense { is_sensible }
 import ./stripe { Stripe }
 import ./testing/dice { any_layout }
 import ./testing/plans { laid }
 import ./testing/reach { every_turn }
-import ./turn { Stunt, every_roll }
+import ./turn { Roll, Stunt, every_roll, play }
 
 // Left and right change places, and so do Ada and Otto.
 fn reflection(bed: Bed, position: Position) -> (Bed, Position) {

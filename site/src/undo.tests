@@ -1,5 +1,6 @@
+// Undo takes back a roll, whatever it set off, or a Restart.
 import test_tabs { BrowserTab, css, wait }
-import ./testing/driving { open_night, play, text_of, x_of }
+import ./testing/driving { at_rest, choose_night, glance, open_night, play, text_of, x_of }
 
 with test_tabs
 
@@ -84,4 +85,54 @@ test "undo is drawn as a move from where a pileup ended to where it began" {
   expect x_of(tab, ".sleeper.otto") == 650.0
   wait(200ms)
   expect 450.0 < x_of(tab, ".sleeper.otto") < 550.0
+}
+
+test "Undo takes back a restart, even after a second one and a hint" {
+  tab = open_night(4)
+  play(tab, "O< A<")
+  for key in ["r", "r"] { tab.press(key) }
+  expect text_of(tab, ".news") == "Restarted. Undo brings back your 2 rolls."
+  tab.press("h")
+  expect text_of(tab, ".news")
+    == "Roll Otto left. Sleep is 3 rolls away. Undo brings back your 2 rolls."
+  tab.press("z")
+  expect glance(tab) == "2 rolls, Ada on 3, Otto on 7" and text_of(tab, ".news") == ""
+  play(tab, "A>")
+  tab.reload()
+  expect glance(tab) == "0 rolls, Ada on 4, Otto on 6" and tab.is_disabled("Undo")
+  tab.click("Nights")
+  expect tab.is_visible("Night 4: Spin cycle, solved in 3") and tab.count(css(".fewest")) == 1
+}
+
+test "a refused roll, and choosing the same night, leave the offer standing" {
+  tab = open_night(8)
+  play(tab, "A<")
+  tab.click("Restart")
+  play(tab, "A>")
+  choose_night(tab, 8)
+  expect text_of(tab, ".news")
+    == "That would disturb the cat, so nobody moves. Undo brings back your 1 roll."
+  tab.click("Undo")
+  expect glance(tab) == "1 roll, Ada on 1, Otto on 5"
+}
+
+test "a roll, a reload or a change of night ends the offer" {
+  tab = open_night(4)
+  play(tab, "O< A<")
+  tab.click("Restart")
+  match each("roll", "reload", "go and return") {
+    "roll" => for button in ["Roll Otto left", "Undo"] { tab.click(button) }
+    "reload" => tab.reload()
+    else => for number in [2, 4] { choose_night(tab, number) }
+  }
+
+  expect at_rest(tab) == "0 rolls, Ada on 4, Otto on 6"
+  expect tab.is_disabled("Undo") and text_of(tab, ".news") == ""
+}
+
+test "restarting a won night makes no offer" {
+  tab = open_night(4)
+  play(tab, "O< A< A>")
+  tab.press("r")
+  expect tab.is_disabled("Undo") and text_of(tab, ".news") == ""
 }

@@ -1,67 +1,15 @@
-// Two tabs take turns at random, and are compared with a slow model of what's kept. It's written
-// from the rules in README.md, and knows only lists of rolls. Keep it apart from the code.
+// Two tabs take turns, and are compared with a slow model of what's kept.
 import random
 import test_tabs { BrowserTab, css, open_tab }
 import ./calendar { nights }
 import ./keys
 import ./models/counting { slow_count }
+import ./models/tabs { Seat, Shelf, Step }
 import ./narration
 import ./night { parse_rolls }
-import ./position { Position, Status }
+import ./position { Status }
 import ./testing/driving { choose_night, text_of }
-import ./turn { Roll, every_roll }
-
-type Step = roll(Roll) | undo | restart | hint | reload | choose(Int)
-
-data Shelf { rolls: Map<Int, List<Roll>> = Map(), last_opened: Int = 0 }
-data Seat { index: Int = 0, rolls: List<Roll> = [], offer: List<Roll> = [] }
-
-fn Seat.position(self) -> Position {
-  var position = nights[@index].start
-  for roll in @rolls {
-    position = turn.play(nights[@index].bed, position, roll)?.end else panic("it was played before")
-  }
-
-  position
-}
-
-fn Seat.status(self) -> Status { @position().status(nights[@index].bed) }
-
-fn Seat.follow(edit self, edit shelf: Shelf, step: Step) {
-  match step {
-    :roll(roll) => {
-      if @status() != :restless or turn.play(nights[@index].bed, @position(), roll) is none {
-        return
-      }
-
-      @rolls.push(roll)
-      @offer = []
-      shelf.rolls[@index] = if @status() == :asleep { [] } else { @rolls }
-    }
-    :undo => {
-      if @rolls.is_empty() and @offer.is_empty() { return }
-      if @rolls.pop() is none { @rolls = replace(edit @offer, []) }
-      shelf.rolls[@index] = @rolls
-    }
-    :restart => {
-      if @rolls.is_empty() { return }
-      if @status() != :asleep {
-        @offer = @rolls
-        shelf.rolls[@index] = []
-      }
-
-      @rolls = []
-    }
-    :hint => {}
-    :reload => self = shelf.open(shelf.last_opened)
-    :choose(index) => {
-      if index != @index or shelf.open(index).rolls != @rolls { self = shelf.open(index) }
-      shelf.last_opened = index
-    }
-  }
-}
-
-fn Shelf.open(self, index: Int) -> Seat { Seat { index, rolls: @rolls.get(index) else [] } }
+import ./turn { every_roll }
 
 fn perform(tab: BrowserTab, step: Step) {
   match step {
