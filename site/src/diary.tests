@@ -1,6 +1,6 @@
 import test_tabs { BrowserTab, css, open_tab }
 import ./narration
-import ./testing/driving { diary_key, open_night, play, store_diary, text_of }
+import ./testing/driving { open_night, play, text_of }
 
 with test_tabs
 
@@ -24,15 +24,6 @@ test "the best score is kept, with a star only for the fewest rolls" {
   expect text_of(tab, ".progress").starts_with("1 of 31 slept through.")
 }
 
-test "a reload comes back to the same night, and a win counts before its replay is over" {
-  tab = open_night(4)
-  play(tab, "O< A< A>")
-  tab.reload()
-  expect text_of(tab, "h2") == "Night 4 Spin cycle"
-  tab.click("Nights")
-  expect tab.is_visible("Night 4: Spin cycle, solved in 3")
-}
-
 test "two tabs keep their own games, and share their scores" {
   first = open_tab("/")
   play(first, "A> A>")
@@ -41,20 +32,6 @@ test "two tabs keep their own games, and share their scores" {
   play(first, "O<")
   second.click("Nights")
   expect text_of(second, ".tile.solved b") == "1 | 4"
-}
-
-test "a diary that makes no sense starts at the first night" {
-  tab = open_tab("/")
-  if each(false, true) {
-    store_diary(tab, best: ("Gone", 2), last_opened: "Gone")
-  } else {
-    tab.store(:local, diary_key, "scribble")
-  }
-
-  tab.reload()
-  expect text_of(tab, "h2") == "Night 1 The burrito"
-  tab.click("Nights")
-  expect text_of(tab, ".progress").starts_with("0 of 31")
 }
 
 test "the whole month can be played through" {

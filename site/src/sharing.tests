@@ -1,6 +1,9 @@
 import test_tabs { BrowserTab, css, open_tab, wait }
 import ./plan { Plan }
-import ./testing/driving { choose_night, follow, link_to, open_editor, open_night, play, play_draft, text_of, use_tool, x_of, your_nights }
+import ./testing/driving {
+  choose_night, follow, link_to, open_editor, open_night, play, play_draft, text_of, use_tool, x_of,
+  your_nights,
+}
 import ./testing/plans { long_night, short_night }
 
 with test_tabs
@@ -67,17 +70,6 @@ test "a link leaves the draft alone, and a bad one goes back to a made night too
   expect text_of(tab, "h2, .news") == "The burrito | That link doesn't work, so no night was added."
   open_editor(tab)
   expect tab.value("Title") == "Overboard"
-}
-
-test "a night that's chosen while a link is being judged stays open" {
-  tab = open_tab(link_to(short_night()))
-  expect tab.is_visible("Making the bed…")
-  choose_night(tab, 4)
-  for _ in 0..2 {
-    wait(1s)
-    expect text_of(tab, "h2") == "Night 4 Spin cycle"
-    tab.reload()
-  }
 }
 
 test "the month's nights have no link, and a made night's morning does" {

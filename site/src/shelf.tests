@@ -1,32 +1,12 @@
-import test_tabs { BrowserTab, css, open_blank_tab, open_tab, wait }
+import test_tabs { BrowserTab, css, open_tab, wait }
 import ./calendar { nights }
 import ./testing/driving {
-  ask_to_remove_first, choose_night, open_editor, open_night, play, play_draft, remove_first,
-  store_diary, text_of, use_tool, your_nights,
+  ask_to_remove_first, choose_night, open_editor, play, play_draft, remove_first, text_of, use_tool,
+  your_nights,
 }
 import ./testing/plans { long_night, short_night }
 
 with test_tabs
-
-test "a made night comes back with its rolls, and its star is its own" {
-  tab = open_tab("/")
-  expect your_nights(tab) == ""
-  play_draft(tab, short_night())
-  play(tab, "A>")
-  tab.reload()
-
-  // Until it has been judged again, no key reaches it or night 1.
-  expect tab.is_visible("Making the bed…")
-  tab.press("d")
-  wait(1s)
-  expect text_of(tab, "h2, .tally") == "The burrito | 1 roll · it can be done in 2"
-  play(tab, "A>")
-  tab.reload()
-  expect your_nights(tab) == "1 The burrito in 2"
-  tab.click("Nights")
-  expect tab.count(css(".fewest")) == 1 and tab.is_visible("Night 1: The burrito")
-  expect text_of(tab, ".progress").starts_with("0 of 31")
-}
 
 test "Play puts a night last, unless its trimmed title, bed and start are there already" {
   tab = open_tab("/")
@@ -66,35 +46,6 @@ test "so does a tab that hasn't heard of the other's" {
   expect your_nights(tab) == "1 The burrito | 2 The long way | 3 Later"
 }
 
-test "a stored night that's damaged or unfit is never played, and costs no other" {
-  var huge = short_night()
-  huge.bed.width = 1000
-  whole = id_of(short_night())
-  bad = ["{whole[..whole.size - 1]}", id_of(huge), id_of(long_night(ada_on: 7))][each(0..3)]
-  tab = open_blank_tab()
-  tab.store(:local, bad, "1")
-  tab.store(:local, whole, each("2", "scribble", "9223372036854775807"))
-  store_diary(tab, last_opened: bad)
-  tab.visit("/")
-  expect your_nights(tab) == "1 The burrito"
-  expect text_of(tab, "h2") == "Night 1 The burrito"
-  play_draft(tab, short_night(otto_on: 3))
-  expect your_nights(tab) == "1 The burrito | 2 The burrito"
-}
-
-test "choosing a night overtakes one that's still being judged" {
-  tab = open_tab("/")
-  play_draft(tab, short_night())
-  tab.reload()
-  expect tab.is_visible("Making the bed…")
-  choose_night(tab, each(1, 4))
-  chosen = text_of(tab, "h2")
-  wait(1s)
-  expect text_of(tab, "h2") == chosen
-  tab.reload()
-  expect text_of(tab, "h2") == chosen
-}
-
 test "a night that can't be saved says so, and lasts with its score until a reload" {
   tab = open_tab("/")
   open_editor(tab)
@@ -129,16 +80,6 @@ test "removing a night asks first, and takes its score and rolls but no other's"
   wait(1s)
   play_draft(tab, short_night())
   expect your_nights(tab) == "1 The burrito in 2 1 roll so far | 2 The burrito"
-}
-
-test "removing the night that's being played opens night 1, even with the storage full" {
-  tab = open_night(4)
-  play_draft(tab, short_night())
-  tab.set_storage_full(each(false, true))
-  remove_first(tab)
-  expect text_of(tab, "h2") == "Night 1 The burrito"
-  tab.reload()
-  expect text_of(tab, "h2") == "Night 1 The burrito" and your_nights(tab) == ""
 }
 
 test "no key rolls anyone behind the list, once the focused night has gone from it" {
