@@ -1,4 +1,3 @@
-import unicode
 import ./bed { Bed, Pair, Square }
 import ./calendar { nights }
 import ./narration
@@ -30,53 +29,6 @@ test "15 rolls are allowed, and 16 aren't" {
   expect shortest_solution(longer.bed, longer.start)?.size == 16
   expect said_of(longer) == "There's no sleep within 15 rolls."
   expect judge(sleepless_night()) == :unfit(:no_sleep)
-}
-
-test "a title has 1 to 40 characters in any alphabet, once it's trimmed" {
-  character = each("x", "я", "猫", "𐐷", "e\u{301}", "कि", "👩‍👩‍👧")
-  plan = Plan { ..nights[0].plan(), title: " \u{a0}{character.repeat(40)}\u{3000}" }
-  expect judge(plan) is :fit(fit) and fit.night.title == character.repeat(40)
-  expect said_of(Plan { ..plan, title: character }) == "It can be done in 3."
-  expect said_of(Plan { ..plan, title: character.repeat(41) })
-    == "The title has more than 40 characters."
-}
-
-expect said_after(1, it => it.title = each("", "   ", "\u{3000}")) == "The title is empty."
-
-// These come from Unicode's lists, and not from the tests of a character that the code uses.
-fn invisible_codes() -> Set<Int> {
-  var codes = Set<Int>()
-  for property in ["White_Space", "Cc", "Default_Ignorable_Code_Point"] {
-    ranges = unicode.property_ranges(property) else panic("Unicode has that property")
-    for range in ranges.chunks(2) {
-      for code in range[0]..=range[1] { codes.add(code) }
-    }
-  }
-
-  codes
-}
-
-test "of all the characters that there are, just the invisible ones make an empty title" {
-  set_time_limit(120s)
-  invisible = invisible_codes()
-  var plan = nights[0].plan()
-  for code in 0..=0x10ffff {
-    plan.title = "{Char.of(code) else continue}"
-    expect (code, plan.flaw()) == (code, if invisible.has(code) { Flaw.empty_title } else { none })
-  }
-}
-
-test "any mix of those is empty, and is kept whole beside a letter" (picks: List<u16>) {
-  codes = invisible_codes().keys()
-  blank = picks.map(pick => "{Char(codes[Int(pick) % codes.size])}").join("")
-  expect said_after(1, it => it.title = blank.repeat(50)) == "The title is empty."
-  title = "x{unicode.first_graphemes(blank, 1)}\u{200b}"
-  expect judge(Plan { ..nights[0].plan(), title }) is :fit(fit) and fit.night.title == title
-}
-
-test "a title can't be made endless with marks" {
-  expect said_after(1, it => it.title = "x" + "\u{301}".repeat(100_000))
-    == "The title has more than 40 characters."
 }
 
 test "the bed is 5 to 9 squares wide" {

@@ -1,34 +1,23 @@
 // What has to be plain to see, measured on the screen.
 import random
-import test_tabs { BoundingBox, BrowserTab, css, open_tab, wait }
+import test_tabs { BrowserTab, css, open_tab, wait }
 import ./attempt { Attempt }
 import ./bed { Bed, Who }
 import ./calendar { nights }
-import ./code
-import ./diagram
-import ./fitness
 import ./keys
 import ./models/counting { slow_count }
 import ./narration
 import ./night { Night, write_rolls }
-import ./plan { Plan }
 import ./position { Position }
 import ./testing/dice { made_night }
-import ./testing/driving { follow, link_to, open_night, play, play_draft, remove_first, store_diary, text_of }
-import ./testing/plans { long_night }
+import ./testing/driving { open_night, play, store_diary }
+import ./testing/measuring {
+  are_apart, expect_fit_for_phone, expect_legible, expect_nothing_covered, open_on_phone,
+}
 import ./testing/reach { every_turn, ways_through }
 import ./turn { Roll, every_roll }
 
 with test_tabs
-
-fn boxes(tab: BrowserTab, selector: Str) -> List<BoundingBox> {
-  if tab.count(css(selector)) == 0 { [] } else { tab.bounding_boxes(css(selector)) }
-}
-
-fn are_apart(tab: BrowserTab, some_marks: Str, other_marks: Str) -> Bool {
-  others = boxes(tab, other_marks)
-  boxes(tab, some_marks).all(box => not others.any(other => other.overlaps(box)))
-}
 
 test "the toes' fold tag is clear of Otto's shivering feet" {
   tab = open_night(4)
@@ -113,13 +102,6 @@ fn is_fuller(crowd: Crowd, other: Crowd) -> Bool {
     and every index in 0..tags.size { tags[index] or not other_tags[index] }
 }
 
-fn expect_nothing_covered(tab: BrowserTab) {
-  tags = boxes(tab, ".tag rect")
-  for index, tag in tags { expect not tags[..index].any(other => other.overlaps(tag)) }
-  expect are_apart(tab, ".fold-tag rect", ".foot, .toes .shiver, .snowflake")
-  expect are_apart(tab, ".spring", ".fold, .fold-tag rect")
-}
-
 test "whatever shares a column with some folds, the tags, the feet and the spring are clear" {
   set_time_limit(300s)
   tab = if each(false, true) { open_on_phone() } else { open_tab("/") }
@@ -144,30 +126,11 @@ test "at night 28's start, the spring is clear of the fold on its square" {
   expect are_apart(tab, ".spring", ".fold, .tag rect")
 }
 
-fn open_on_phone() -> BrowserTab {
-  tab = open_tab("/")
-  tab.resize(360, 640)
-  tab
-}
-
-// A test can't ask for a type size, so it goes by the tag, which is 1.1 em tall.
-fn expect_legible(tab: BrowserTab) {
-  for tag in boxes(tab, ".tag rect") { expect tag.height / 1.1 >= 11.0 }
-  expect tab.count(css(`.tag rect[height="1.1em"]`)) == tab.count(css(".tag"))
-}
-
 test "the counts can be read on a phone" {
   tab = open_on_phone()
   show(tab, nights[each(2, 23, 31) - 1], [])
   expect tab.count(css(".tag")) > 0
   expect_legible(tab)
-}
-
-fn expect_fit_for_phone(tab: BrowserTab) {
-  expect_legible(tab)
-  expect_nothing_covered(tab)
-  expect tab.bounding_box(css("html")).height <= 640.0
-    and not tab.overflows_horizontally(css("html"))
 }
 
 test "every night is legible on a phone without scrolling, even with its longest words showing" {
@@ -220,91 +183,4 @@ test "so is every night under its longest report of two rolls that don't count" 
   tab.click(narration.of_roll(rolls[rolls.size - 1]))
   expect tab.has_text(css(".news"), "Those two rolls don't count.")
   expect_fit_for_phone(tab)
-}
-
-test "so is the widest made night, under the longest title" {
-  set_time_limit(120s)
-  tab = open_on_phone()
-  tab.set_reduced_motion(true)
-  var plan = long_night(ada_on: 6)
-  plan.title = each("W", "猫").repeat(40)
-  play_draft(tab, plan)
-  for key in ["a", "r", "h"] { tab.press(key) }
-  wait(1s)
-  expect_fit_for_phone(tab)
-  play(tab, "A< A< A< A< A< A> A> A< A< O< O< O< O< O< O<")
-  tab.click("Skip to morning")
-  expect_fit_for_phone(tab)
-}
-
-test "a title's line breaks are shown as spaces, and are still in its link" {
-  plan = Plan { ..nights[0].plan(), title: "a" + "\n".repeat(38) + "b" }
-  tab = open_on_phone()
-  follow(tab, link_to(plan))
-  expect_fit_for_phone(tab)
-  expect tab.bounding_box(css("h2")).height < 30.0
-  tab.click("Copy link")
-  expect tab.value("Link").ends_with(link_to(plan))
-  for button in ["Close", "Nights"] { tab.click(button) }
-  expect tab.bounding_box(css(".made-night .title")).height < 30.0
-  for button in ["Make a night", "Copy the current night"] { tab.click(button) }
-  expect tab.value("Title") == "a" + " ".repeat(38) + "b"
-  expect tab.stored(:local, "blanket-draft") == code.encode(plan)
-}
-
-test "a long title fits on a phone once another tab has removed its night" {
-  plan = Plan { ..nights[0].plan(), title: each("W", "😀").repeat(40) }
-  (tab, other) = (open_on_phone(), open_tab("/"))
-  follow(tab, link_to(plan))
-  remove_first(other, plan.title)
-  expect tab.is_visible("Another tab removed this, so nothing is saved.")
-  expect_fit_for_phone(tab)
-}
-
-// Its first roll to the right has the longest report that a search of made nights found.
-fn wordiest_night(title: Str) -> Plan {
-  (bed, start) = diagram.parse("""
-    .  _  _  _  _  A* @  O  _  _  .
-    .  .  .  #  #  >1 .  .  .  .  .
-    .  .  .  #  #  >1 .  .  .  .  .
-    .  .  .  #  #  >1 .  .  .  .  .
-    """)
-  Plan { title, bed, start }
-}
-
-// Wide characters, words that waste half a line, each kind of gap, and the longest single letters.
-const bulky_titles: List<Text> = [
-  "W".repeat(40),
-  "😀".repeat(40),
-  "\u{1f469}\u{200d}\u{1f4a9}\u{200d}\u{1f680}".repeat(40),
-  "ǄǄǄǄǄǄǄǄǄ ".repeat(4),
-  "W\nW\rW\r\nW\u{b}W\u{c}W\u{85}W\u{2028}W\u{2029}W\tW\u{3000}".repeat(2),
-  "W\t".repeat(20),
-  "\u{1100}".repeat(1280),
-  "W" + "\u{301}".repeat(1279),
-]
-
-type Notice = no_notice | removed | not_saved
-
-test "no fit title makes a phone scroll, under any notice and the longest reports" {
-  set_time_limit(120s)
-  (plan, notice) = (wordiest_night(each(bulky_titles)), each(Notice.all))
-  tab = open_on_phone()
-  tab.set_reduced_motion(true)
-  tab.set_storage_full(notice == :not_saved)
-  follow(tab, link_to(plan))
-  if notice == :removed { tab.store(:local, fitness.id_of(plan), none) }
-  expect tab.count(css(".unsaved")) == if notice == :no_notice { 0 } else { 1 }
-  tab.press("d")
-  expect text_of(tab, ".news")
-    == "Ada winds the blanket on. Ada bounces off the spring. Otto is shoved along."
-      + " Otto recoils from those feet. Otto is on the floor!"
-  expect_fit_for_phone(tab)
-  for box in boxes(tab, ".marquee > *") { expect 0.0 <= box.x and box.x + box.width <= 360.0 }
-  for key in ["r", "h"] { tab.press(key) }
-  wait(1s)
-  expect_fit_for_phone(tab)
-  tab.click("Nights")
-  if notice == :no_notice { tab.click(css(".remove")) }
-  expect not tab.overflows_horizontally(css("dialog"))
 }

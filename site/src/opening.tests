@@ -1,10 +1,7 @@
 // Which night a reload or a bad link opens, and what counts as opening one.
 import test_tabs { BrowserTab, css, open_blank_tab, open_tab, wait }
 import ./fitness { id_of }
-import ./testing/driving {
-  choose_night, diary_key, follow, link_to, play, play_draft, remove_first, store_diary, text_of,
-  your_nights,
-}
+import ./testing/driving { choose_night, diary_key, follow, link_to, play, play_draft, remove_first, store_diary, text_of, your_nights }
 import ./testing/plans { long_night, short_night }
 
 with test_tabs

@@ -1,9 +1,6 @@
 import test_tabs { BrowserTab, css, open_tab, wait }
 import ./plan { Plan }
-import ./testing/driving {
-  choose_night, follow, link_to, open_editor, open_night, play, play_draft, text_of, use_tool, x_of,
-  your_nights,
-}
+import ./testing/driving { choose_night, follow, link_to, open_editor, open_night, play, play_draft, text_of, use_tool, x_of, your_nights }
 import ./testing/plans { long_night, short_night }
 
 with test_tabs

@@ -1,9 +1,6 @@
 import test_tabs { BrowserTab, css, open_tab, wait }
 import ./calendar { nights }
-import ./testing/driving {
-  ask_to_remove_first, choose_night, open_editor, play, play_draft, remove_first, text_of, use_tool,
-  your_nights,
-}
+import ./testing/driving { ask_to_remove_first, choose_night, open_editor, play, play_draft, remove_first, text_of, use_tool, your_nights }
 import ./testing/plans { long_night, short_night }
 
 with test_tabs
