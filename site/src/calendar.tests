@@ -84,6 +84,6 @@ test "a solution that stops short, or goes on too long, doesn't count" {
   }
 }
 
-test "nor does one that ends on the floor" {
+test "a solution that ends on the floor doesn't count" {
   expect not Night { ..nights[0], solution: night.parse_rolls("O>") }.is_solvable()
 }

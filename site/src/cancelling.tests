@@ -72,7 +72,7 @@ test "the other sleeper's roll in between keeps a roll from being cancelled" {
   expect listed(tab) == "in 5"
 }
 
-test "a hint and a reload in between make no difference" {
+test "a hint and a reload in between don't keep a roll from being cancelled" {
   tab = open_tab("/")
   play(tab, "O< O<")
   tab.click("Hint")
@@ -100,14 +100,14 @@ test "Undo and Restart go by every roll" {
   expect ottos_square(tab) == 4.0 and tally(tab) == "1"
 }
 
-test "a roll that the cat refuses makes no difference" {
+test "a roll that the cat refuses doesn't keep another from being cancelled" {
   tab = open_night(9)
   expect tallies(tab, "A> O>") == "1 1"
   expect text_of(tab, ".news") == "That would disturb the cat, so nobody moves."
   expect tallies(tab, "A<") == "0"
 }
 
-test "a made night is counted in the same way" {
+test "rolls cancel in a made night too" {
   tab = open_tab("/")
   play_draft(tab, short_night())
   expect tallies(tab, "O> O< A>") == "1 0 1" and listed(tab) == "1 roll so far"

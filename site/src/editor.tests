@@ -4,7 +4,9 @@ import ./bed { Row }
 import ./calendar { nights }
 import ./code
 import ./plan { Plan }
-import ./testing/driving { arrange, choose_night, open_editor, open_night, play, text_of, use_tool, verdict }
+import ./testing/driving {
+  arrange, choose_night, open_editor, open_night, play, text_of, use_tool, verdict,
+}
 import ./testing/plans { long_night, sleepless_night }
 
 with test_tabs

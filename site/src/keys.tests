@@ -39,12 +39,12 @@ test "a letter of any other alphabet acts as the US key in its place, whatever's
   }
 }
 
-test "so do the vowel signs of Hindi and the tone marks of Thai" {
+test "a Hindi vowel sign or a Thai tone mark acts as the US key in its place" {
   expect action_of(KeyEvent { key: "\u{0946}", code: "KeyZ" }) == :undo
   expect action_of(KeyEvent { key: "\u{0e49}", code: "KeyH" }) == :hint
 }
 
-test "any other key goes by what it types, wherever it is" {
+test "a Latin letter, a digit, a sign or a named key goes by what it types, wherever it is" {
   for key in "a d z r h w A é ß ı ł đ 1 ٣ ; ، № Dead Enter ArrowLeft".words() {
     for place in places.chars {
       expect action_of(KeyEvent { key, code: "Key{place}" }) == action_of(KeyEvent { key })

@@ -111,7 +111,7 @@ test "whatever shares a column with some folds, the tags, the feet and the sprin
   }
 }
 
-test "so they are in made nights" {
+test "the tags, the feet and the spring are clear in the fullest columns of made nights" {
   set_time_limit(300s)
   tab = if each(false, true) { open_on_phone() } else { open_tab("/") }
   for (night, rolls) in crowds_in_made_nights() {
@@ -173,7 +173,7 @@ fn wordiest_cancelling(night: Night) -> List<Roll>? {
   longest
 }
 
-test "so is every night under its longest report of two rolls that don't count" {
+test "every night fits a phone under its longest report of two rolls that don't count" {
   set_time_limit(120s)
   tab = open_on_phone()
   tab.set_reduced_motion(true)

@@ -85,7 +85,7 @@ test "a description gives back the whole bed and position, in any draft" {
   }
 }
 
-test "so it does wherever a player can get to in the month" {
+test "a description gives back the whole bed and position, wherever a player gets to in the month" {
   set_time_limit(120s)
   night = nights[each(0..nights.size)]
   for position in Set.of(every_turn(night).map(((_, turn)) => turn.end)) {

@@ -1,7 +1,10 @@
 // Which night a reload or a bad link opens, and what counts as opening one.
 import test_tabs { BrowserTab, css, open_blank_tab, open_tab, wait }
 import ./fitness { id_of }
-import ./testing/driving { choose_night, diary_key, follow, link_to, play, play_draft, remove_first, store_diary, text_of, your_nights }
+import ./testing/driving {
+  choose_night, diary_key, follow, link_to, play, play_draft, remove_first, store_diary, text_of,
+  your_nights,
+}
 import ./testing/plans { long_night, short_night }
 
 with test_tabs
@@ -94,7 +97,7 @@ test "Restart doesn't change which night a reload opens" {
   expect after_reload(second) == "Night 5 On the bias | 1 roll · it can be done in 6"
 }
 
-test "nor does winning and playing again, even in a made night that another tab has removed" {
+test "a win and Play again don't change which night a reload opens, even in a removed night" {
   (first, second) = (open_tab("/"), open_tab("/"))
   play_draft(first, short_night())
   choose_night(second, 5)
@@ -104,7 +107,7 @@ test "nor does winning and playing again, even in a made night that another tab 
   expect after_reload(second) == night_5
 }
 
-test "nor does a reload that's still making the bed when another tab chooses a night" {
+test "a reload that's still making the bed doesn't overrule a night that another tab chooses" {
   (first, second) = (open_tab("/"), open_tab("/"))
   play_draft(first, short_night())
   first.reload()
@@ -115,7 +118,7 @@ test "nor does a reload that's still making the bed when another tab chooses a n
   expect after_reload(second) == night_5
 }
 
-test "nor does a bad link, in a tab that hasn't heard of the night that was last opened" {
+test "a bad link doesn't change which night a reload opens, in a tab that hasn't heard of it" {
   tab = open_tab("/")
   play_draft(tab, short_night())
   store_diary(tab, last_opened: "On the bias", is_heard: false)
@@ -123,7 +126,7 @@ test "nor does a bad link, in a tab that hasn't heard of the night that was last
   expect after_reload(tab) == night_5
 }
 
-test "nor does a win, in a tab that couldn't save its choice of night" {
+test "a win doesn't change which night a reload opens, in a tab that couldn't save its choice" {
   (first, second) = (open_tab("/"), open_tab("/"))
   first.set_storage_full(true)
   choose_night(first, 4)
@@ -133,7 +136,7 @@ test "nor does a win, in a tab that couldn't save its choice of night" {
   expect after_reload(second) == night_5
 }
 
-test "choosing the night that you're on does, and keeps the offer to undo a Restart" {
+test "choosing the night that you're on makes a reload open it, and keeps the offer to undo" {
   (first, second) = (open_tab("/"), open_tab("/"))
   play(first, "O<")
   first.press("r")
@@ -143,14 +146,14 @@ test "choosing the night that you're on does, and keeps the offer to undo a Rest
   expect after_reload(each(first, second)) == night_1
 }
 
-test "so does choosing it in a tab that hasn't heard of the other's choice" {
+test "a reload opens the night that a tab chose again, though it hadn't heard of another's choice" {
   tab = driving.open_night(5)
   store_diary(tab, last_opened: "Overboard", is_heard: false)
   choose_night(tab, 5)
   expect after_reload(tab) == night_5
 }
 
-test "so do Next night, and removing the night that you're on" {
+test "Next night, and removing the night that you're on, each set the night that a reload opens" {
   (first, second) = (driving.open_night(4), open_tab("/"))
   play(first, "O< A< A>")
   choose_night(second, 2)

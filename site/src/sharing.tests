@@ -1,6 +1,9 @@
 import test_tabs { BrowserTab, css, open_tab, wait }
 import ./plan { Plan }
-import ./testing/driving { choose_night, follow, link_to, open_editor, open_night, play, play_draft, text_of, use_tool, x_of, your_nights }
+import ./testing/driving {
+  choose_night, follow, link_to, open_editor, open_night, play, play_draft, text_of, use_tool, x_of,
+  your_nights,
+}
 import ./testing/plans { long_night, short_night }
 
 with test_tabs
@@ -106,7 +109,7 @@ test "the whole link ends the complaint about one that was cut short" {
   expect your_nights(tab) == "1 The burrito 1 roll so far"
 }
 
-test "so does choosing the night that you're on" {
+test "choosing the night that you're on ends the complaint about a bad link" {
   tab = open_night(4)
   follow(tab, "/#night=scribble")
   expect text_of(tab, ".news") == complaint
@@ -116,7 +119,7 @@ test "so does choosing the night that you're on" {
 
 type Way = by_link | by_list | by_editor
 
-test "so does any way of opening any night, and it costs no offer to undo a Restart" {
+test "any way of opening any night ends the complaint about a bad link, and costs no offer to undo" {
   plans = [short_night(), short_night(otto_on: 3)]
   tab = open_tab("/")
   for plan in plans { follow(tab, link_to(plan)) }

@@ -1,6 +1,9 @@
 import test_tabs { BrowserTab, css, open_tab, wait }
 import ./calendar { nights }
-import ./testing/driving { ask_to_remove_first, choose_night, open_editor, play, play_draft, remove_first, text_of, use_tool, your_nights }
+import ./testing/driving {
+  ask_to_remove_first, choose_night, open_editor, play, play_draft, remove_first, text_of, use_tool,
+  your_nights,
+}
 import ./testing/plans { long_night, short_night }
 
 with test_tabs
@@ -32,7 +35,7 @@ test "two tabs keep each other's nights, and their own beds" {
   }
 }
 
-test "so does a tab that hasn't heard of the other's" {
+test "a tab keeps another's night, even if it hasn't heard of it" {
   tab = open_tab("/")
   play_draft(tab, short_night())
   open_editor(tab)

@@ -1,7 +1,7 @@
 import ./calendar { nights }
 import ./diagram
 
-test "it finds the shortest way" {
+test "the search finds the shortest way" {
   (bed, start) = diagram.parse("""
     .  A  _  _  O  .
     .  <1 #  #  .  .
@@ -11,7 +11,7 @@ test "it finds the shortest way" {
   expect shortest_solution(bed, start) is some([Roll { who: :ada, toward: :right }])
 }
 
-test "it finds no way if the blanket can't span the toddler" {
+test "the search finds no way if the blanket can't span the toddler" {
   (bed, start) = diagram.parse("""
     .  A  T  T  O  _  .
     .  #  #  #  .  .  .
@@ -21,7 +21,7 @@ test "it finds no way if the blanket can't span the toddler" {
   expect shortest_solution(bed, start) is none
 }
 
-test "it looks as far ahead as it's asked to, and no further" {
+test "the search looks as far ahead as it's asked to, and no further" {
   night = nights[each(0..nights.size)]
   fewest = night.solution.size
   expect shortest_solution(night.bed, night.start, within: fewest)?.size == fewest

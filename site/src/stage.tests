@@ -119,20 +119,20 @@ test "the position can be counted off the picture all the way through every nigh
   expect_countable(number, nights[number - 1].solution)
 }
 
-test "so can the most wraps, the deepest heap, the longest stripe, and a wrapped fall" {
+test "the most wraps, the deepest heap, the longest stripe and a wrapped fall can all be counted" {
   set_time_limit(120s)
   (number, rolls) = each((4, "O> O>"), (15, "A> O> A> A> A<"), (8, "A< A> O> A> O<"), (1, "A<"))
   expect_countable(number, parse_rolls(rolls))
 }
 
-test "so can wherever some aimless rolls lead in each night" {
+test "the position can be counted off the picture wherever some aimless rolls lead in each night" {
   set_time_limit(120s)
   number = each(1..=nights.size)
   var dice = random.new(number)
   expect_countable(number, List.filled_by(6, _ => every_roll[dice.below(every_roll.size)]))
 }
 
-test "so can made nights, up to six wraps on a sleeper and six folds in a heap" {
+test "six wraps on a sleeper, or six folds in a heap, can be counted off a made night's picture" {
   set_time_limit(120s)
   wants_wraps = each(false, true)
   var seed = each(0, 1000, 2000)

@@ -31,7 +31,7 @@ test "each stripe is strained or slack by itself" {
   expect strained_at_rest(tab) == strained
 }
 
-test "the lines show even if the cat would stop the roll" {
+test "strain lines show even if the cat would stop the roll" {
   tab = open_night(8)
   play(tab, "O<")
   expect strained_at_rest(tab) == "chest knees toes"

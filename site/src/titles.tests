@@ -51,7 +51,9 @@ test "of all the characters that there are, just the invisible ones make an empt
   }
 }
 
-test "any mix of those is empty, and is kept whole beside a letter" (picks: List<u16>) {
+test "any mix of invisible characters is an empty title, and is kept whole beside a letter" (
+  picks: List<u16>,
+) {
   codes = invisible_codes().keys()
   blank = picks.map(pick => "{Char(codes[Int(pick) % codes.size])}").join("")
   expect said_of_title(blank.repeat(50)) == "The title is empty."
@@ -101,7 +103,8 @@ test "a night that's already kept under an invisible title is unfit, and costs n
   expect tab.count(css(".made-night")) == 1 and text_of(tab, ".made-night small") == "in 3"
 }
 
-test "so is the widest made night, under the longest title" with test_tabs {
+test "the widest made night is legible on a phone without scrolling, under the longest title"
+    with test_tabs {
   set_time_limit(120s)
   tab = open_on_phone()
   tab.set_reduced_motion(true)

@@ -19,7 +19,7 @@ test "any of the nights can be turned into any other" {
   }
 }
 
-test "so can any fit night" {
+test "any generated night can be turned into another" {
   seed = each(0..100)
   var plan = made_night(seed).plan()
   goal = made_night(seed + 1).plan()

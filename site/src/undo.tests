@@ -104,7 +104,7 @@ test "Undo takes back a restart, even after a second one and a hint" {
   expect tab.is_visible("Night 4: Spin cycle, solved in 3") and tab.count(css(".fewest")) == 1
 }
 
-test "a refused roll, and choosing the same night, leave the offer standing" {
+test "a refused roll, and choosing the same night, leave the offer to undo a Restart standing" {
   tab = open_night(8)
   play(tab, "A<")
   tab.click("Restart")
@@ -116,7 +116,7 @@ test "a refused roll, and choosing the same night, leave the offer standing" {
   expect glance(tab) == "1 roll, Ada on 1, Otto on 5"
 }
 
-test "a roll, a reload or a change of night ends the offer" {
+test "a roll, a reload or a change of night ends the offer to undo a Restart" {
   tab = open_night(4)
   play(tab, "O< A<")
   tab.click("Restart")
@@ -130,7 +130,7 @@ test "a roll, a reload or a change of night ends the offer" {
   expect tab.is_disabled("Undo") and text_of(tab, ".news") == ""
 }
 
-test "restarting a won night makes no offer" {
+test "restarting a won night makes no offer to undo it" {
   tab = open_night(4)
   play(tab, "O< A< A>")
   tab.press("r")

@@ -76,7 +76,7 @@ test "every roll that a player can make leaves each layer of cloth where the mod
   }
 }
 
-test "so does any roll in any bed" (seed: u32) {
+test "any roll in any bed leaves each layer of cloth where the model does" (seed: u32) {
   set_time_limit(120s)
   var dice = random.new(seed)
   for _ in 0..300 {

@@ -4,7 +4,9 @@ import ../plan { Plan }
 import ../tools { Edit, Spot, Tool }
 
 // Columns count from 0, as they do in a Plan.
-pub fn use_at(tool: Tool, column: Int, row: Row? = none) -> Edit { :use(tool, Spot { column, row }) }
+pub fn use_at(tool: Tool, column: Int, row: Row? = none) -> Edit {
+  :use(tool, Spot { column, row })
+}
 
 // One way to turn a plan into another: clear the bed, and lay out the goal.
 pub fn edits_between(plan: Plan, goal: Plan) -> List<Edit> {
