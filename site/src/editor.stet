@@ -5,7 +5,7 @@ import ./draft
 import ./fitness { FitNight }
 import ./keys
 import ./narration
-import ./plan { shown_title }
+import ./titles { shown_title }
 import ./tools { Tool }
 
 pub view Editor(on.play: FitNight) {

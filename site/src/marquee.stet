@@ -1,9 +1,9 @@
 // The words above the bed.
 import ./game
-import ./plan { shown_title }
 import ./playback
 import ./sharing { CopyLink }
 import ./shelf
+import ./titles { shown_title }
 
 pub view Marquee() {
   <div class="marquee">

@@ -5,8 +5,8 @@ import ./calendar { chapters, nights }
 import ./diary
 import ./night { Night }
 import ./opening { Wish }
-import ./plan { shown_title }
 import ./shelf
+import ./titles { shown_title }
 
 pub view NightPicker(current_id: Str, on.pick: Wish) {
   <p class="progress">

@@ -1,7 +1,8 @@
 // What's asked of a made night, worded apart from the code in plan.stet that checks it.
 import ./bed { Pair, Who }
-import ./plan { Plan, title_length }
+import ./plan { Plan }
 import ./stripe { cloth }
+import ./titles { title_length }
 
 // All that makes a night fit, except that it can be won in time.
 pub spec fn is_well_made(plan: Plan) -> Bool {

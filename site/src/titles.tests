@@ -1,6 +1,5 @@
 // Which titles are fit, wherever they come from, and how they're shown.
 import test_tabs { css, open_blank_tab, open_tab, wait }
-import unicode
 import ./calendar { nights }
 import ./code
 import ./diagram
