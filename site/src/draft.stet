@@ -46,7 +46,7 @@ pub fn open() {
 
 fn saved_draft() -> Plan? {
   saved = try code.decode(try Storage.get(:local, draft_key))
-  if saved.impossibility() is none { saved } else { none }
+  if saved.refused_flaw() is none { saved } else { none }
 }
 
 pub fn apply(change: Edit) {

@@ -82,7 +82,7 @@ fn of_flaw(flaw: Flaw) -> Text {
 
 pub fn of_refusal(refusal: Refusal) -> Text {
   match refusal {
-    :impossible(flaw) => of_flaw(flaw)
+    :flawed(flaw) => of_flaw(flaw)
     :no_stripe => "Choose a square below the pillows."
     :no_cloth => "There's no cloth there to fold."
     :no_fold => "There's no fold there."

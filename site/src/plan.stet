@@ -43,9 +43,10 @@ pub type Flaw =
 
 pub fn Plan.trimmed(self) -> Plan { Plan { ..self, title: unicode.trim(@title) } }
 
-// A flaw in one thing by itself, which no change to the rest could mend. A plan may come from
-// anywhere, so this does no sums on a number until it has seen that it's small.
-pub fn Plan.impossibility(self) -> Flaw? {
+// A flaw that the editor refuses to put in a draft, which keeps every draft small enough to draw.
+// It makes an edit that leaves any other flaw. A plan may come from anywhere, so this does no sums
+// on a number until it has seen that it's small.
+pub fn Plan.refused_flaw(self) -> Flaw? {
   if not (least_width <= @bed.width <= most_width) { return :bad_width }
   last = @bed.width - 1
   for thing in Thing.all {
@@ -93,7 +94,7 @@ fn Plan.column_of(self, thing: Thing) -> Int? {
 pub fn Plan.flaw(self) -> Flaw? {
   claim (result is none) == is_well_made(self)
 
-  if @impossibility() is some(flaw) { return flaw }
+  if @refused_flaw() is some(flaw) { return flaw }
   characters = title_length(@title)
   if characters < 1 { return :empty_title }
   if characters > longest_title { return :long_title }

@@ -26,11 +26,11 @@ pub data Spot { column: Int, row: Row? }
 
 pub type Edit = retitle(Text) | widen(Int) | use(Tool, Spot)
 
-pub type Refusal = impossible(Flaw) | no_stripe | no_cloth | no_fold | no_sleeper | no_wrap
+pub type Refusal = flawed(Flaw) | no_stripe | no_cloth | no_fold | no_sleeper | no_wrap
 
 // Fails with a Refusal.
 pub fn edited(plan: Plan, change: Edit) -> Plan {
-  claim if succeeds { result.impossibility() is none }
+  claim if succeeds { result.refused_flaw() is none }
 
   var next = copy plan
   match change {
@@ -39,7 +39,7 @@ pub fn edited(plan: Plan, change: Edit) -> Plan {
     :use(tool, spot) => use_tool(edit next, tool, spot)
   }
 
-  if next.impossibility() is some(flaw) { fail Refusal.impossible(flaw) }
+  if next.refused_flaw() is some(flaw) { fail Refusal.flawed(flaw) }
   next
 }
 

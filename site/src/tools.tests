@@ -46,7 +46,7 @@ test "winding against a wrap takes it off" {
   expect after(1, [use_at(:wrap_right, 0, :toes)]) == after(1, [use_at(:unwrap, 0, :toes)])
 }
 
-test "an impossible edit is refused, with the reason" {
+test "an edit that the editor refuses gives its reason" {
   (change, reason) = each(
     (Edit.widen(-1), "A bed is 5 to 9 squares wide."),
     (use_at(:ada, -1), "Ada has to be on the bed."),
@@ -66,5 +66,5 @@ test "an impossible edit is refused, with the reason" {
 }
 
 test "a bed isn't narrowed from under anyone" {
-  expect after(9, [:widen(-1)]) fails Refusal.impossible(:off_the_bed(:otto))
+  expect after(9, [:widen(-1)]) fails Refusal.flawed(:off_the_bed(:otto))
 }
