@@ -1,6 +1,6 @@
 // Says in words what the picture shows.
 import ./art/frame { Frame, frames_of }
-import ./bed { Bed, Row, Side, Who }
+import ./bed { Bed, Row, Who }
 import ./fitness { Verdict, most_rolls }
 import ./plan { Flaw, Thing, least_cloth, least_width, longest_title, most_cloth, most_width }
 import ./position { Position }
@@ -124,10 +124,8 @@ fn of_stripe(position: Position, row: Row) -> Text {
   var text = "The {row.name} stripe covers {stripe.left + 1} to {stripe.right + 1}"
   for fold in stripe.folds { text += ", with a fold at {fold + 1}" }
   for who in Who.all {
-    wraps = stripe.wraps_on(who)
-    if wraps == 0 { continue }
-    unwinding: Side = if stripe.wraps.get(who) > 0 { :left } else { :right }
-    text += ", with {wraps.with_noun("wrap", "wraps")} on {who.title}"
+    unwinding = stripe.unwinding(who) else continue
+    text += ", with {stripe.wraps_on(who).with_noun("wrap", "wraps")} on {who.title}"
     text += ", paid out by rolling {unwinding.name}"
   }
 

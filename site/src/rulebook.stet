@@ -22,7 +22,7 @@ pub view Rulebook() {
       name="Wraps."
       text="Each takes a square of cloth. Roll with the arrow to pay one out, or against it to wind another. Toes poke out of a wrap, so their stripe must lie flat."
     >
-      <g transform="translate(0 -55)"><Cocoon row={:chest} wraps={-2}/></g>
+      <g transform="translate(0 -55)"><Cocoon row={:chest} count={2} unwinding={:right}/></g>
     </Rule>
     <Rule
       name="Taut."

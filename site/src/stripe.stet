@@ -104,6 +104,16 @@ pub fn Stripe.edge(self, side: Side) -> Int {
 
 pub fn Stripe.wraps_on(self, who: Who) -> Int { @wraps.get(who).abs() }
 
+// The way to roll to pay out a sleeper's wraps, or none if there are none. The rules, the editor,
+// the picture and its description all go by this, so they agree.
+pub fn Stripe.unwinding(self, who: Who) -> Side? {
+  claim if result is some(side) { along(side, @wraps.get(who)) < 0 } else { @wraps.get(who) == 0 }
+
+  wraps = @wraps.get(who)
+  if wraps == 0 { return none }
+  if wraps > 0 { :left } else { :right }
+}
+
 pub fn Stripe.folds_at(self, column: Int) -> Int { @folds.count(fold => fold == column) }
 
 // A sleeper grips a stripe by being wrapped in it, or by lying under one of its edges.
@@ -115,9 +125,10 @@ pub type Spooling = winds | pays_out | slips
 
 // What it does to this stripe if a sleeper rolls out of the column `from`.
 pub fn Stripe.spooling(self, who: Who, from: Int, toward: Side) -> Spooling {
-  wound_that_way = if toward == :right { @wraps.get(who) } else { -@wraps.get(who) }
-  if wound_that_way < 0 { return :pays_out }
-  if wound_that_way > 0 or from == @edge(toward) { :winds } else { :slips }
+  match @unwinding(who) {
+    some(side) => if toward == side { :pays_out } else { :winds }
+    none => if from == @edge(toward) { :winds } else { :slips }
+  }
 }
 
 // Whether there's too little slack to wind, when the cloth is held at `held_at`. A wrap takes one
@@ -232,8 +243,8 @@ pub fn Stripe.pay_out(edit self, who: Who, toward: Side, fold_at: Int?) {
     @folds == old @folds and @edge(toward) == (old self).edge(toward) + along(toward, 1)
   }
 
-  if @wraps.get(who) == 0 { return }
-  @wraps.add(who, if @wraps.get(who) > 0 { -1 } else { 1 })
+  unwinding = @unwinding(who) else return
+  @wraps.add(who, unwinding.step)
   if fold_at is some(column) {
     @folds.push(column.clamp(@left, @right))
     @folds.sort()

@@ -83,8 +83,8 @@ fn reworked(position: Position, tool: Tool, square: Square) -> Stripe {
     :wrap_right => wraps.add(sleeper_at(position, column), Side.right.step)
     :unwrap => {
       who = sleeper_at(position, column)
-      if wraps.get(who) == 0 { fail Refusal.no_wrap }
-      wraps.add(who, if wraps.get(who) > 0 { -1 } else { 1 })
+      unwinding = stripe.unwinding(who) else fail Refusal.no_wrap
+      wraps.add(who, unwinding.step)
     }
     else => panic("that tool isn't for cloth")
   }

@@ -1,5 +1,5 @@
 // The blanket, drawn so that each square, fold and wrap can be counted.
-import ../bed { Row, Who }
+import ../bed { Row, Side, Who }
 import ../position { Position }
 import ./brush
 import ./ink { Ink, Shape }
@@ -76,11 +76,10 @@ view TagCard() {
 
 // A band for each wrap, and a tag with their number and the way to roll to unwind them. The toes'
 // roll is short, since they poke out of it.
-pub view Cocoon(row: Row, wraps: Int) {
-  count = wraps.abs()
+pub view Cocoon(row: Row, count: Int, unwinding: Side) {
   x = 37 + 3 * count
   foot = if row == :toes { 62 } else { 110 }
-  unwinding = if wraps > 0 { -1 } else { 1 }
+  flip = unwinding.step
 
   <g class="cocoon">
     <Shape
@@ -91,13 +90,13 @@ pub view Cocoon(row: Row, wraps: Int) {
       y = foot * (band + 1) / (count + 1)
       <path
         class="band"
-        d={brush.strokes("{4 - x},{y - 6 * unwinding} 0,{y + 3} {x - 2},{y + 6 * unwinding}", 8.0)}
+        d={brush.strokes("{4 - x},{y - 6 * flip} 0,{y + 3} {x - 2},{y + 6 * flip}", 8.0)}
       />
     }
     <g class="tag" transform="translate(0 {foot / 2 + 2})">
       <TagCard/>
-      <text x="{-0.38 * F64(unwinding)}em" y="0.36em">"{count}"</text>
-      <path class="unwind" transform="scale({unwinding} 1)" d="M3 0 H18 m-6 -7 l7 7 l-7 7"/>
+      <text x="{-0.38 * F64(flip)}em" y="0.36em">"{count}"</text>
+      <path class="unwind" transform="scale({flip} 1)" d="M3 0 H18 m-6 -7 l7 7 l-7 7"/>
     </g>
   </g>
 }

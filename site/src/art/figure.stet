@@ -62,8 +62,8 @@ view Covering(position: Position, who: Who, row: Row) {
   stripe = position.stripe(row)
 
   <g class={row.name} transform="translate(0 {top_y(row)})">
-    if stripe.wraps_on(who) > 0 {
-      <Cocoon row={row} wraps={stripe.wraps.get(who)}/>
+    if stripe.unwinding(who) is some(side) {
+      <Cocoon row={row} count={stripe.wraps_on(who)} unwinding={side}/>
     } else {
       for side in Side.all {
         if stripe.edge(side) == position.column(who) {
