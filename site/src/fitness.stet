@@ -1,15 +1,12 @@
 // Decides whether a made night is fit to play.
 import ./attempt { Attempt }
-import ./bed { Bed }
 import ./calendar { nights }
 import ./code
 import ./night { Night }
 import ./plan { Flaw, Plan }
-import ./position { Position }
 import ./sense { is_sensible }
 import ./solver { is_win, shortest_solution }
 import ./standards { is_well_made }
-import ./turn { Roll, play }
 
 pub const most_rolls = 15
 
@@ -17,7 +14,7 @@ pub const most_rolls = 15
 pub type FitNight { pub readonly night: Night }
   // So all that's claimed of turns and attempts holds in a made night.
   claim is_sensible(@night.bed, @night.start)
-  claim 1 <= @night.solution.size <= 15 and wins(@night.bed, @night.start, @night.solution)
+  claim 1 <= @night.solution.size <= 15 and @night.is_solvable()
 
 pub type Verdict = fit(FitNight) | unfit(Flaw)
 
@@ -77,18 +74,6 @@ pub fn judge(plan: Plan) -> Verdict {
     otto_says: "Beautifully. They must do it again.",
   }
 
-  if not wins(bed, start, solution) { panic("the search's answer doesn't win") }
+  if not night.is_solvable() { panic("the search's answer doesn't win") }
   :fit(FitNight { night })
-}
-
-// Every roll can be played, and the last leaves them asleep.
-fn wins(bed: Bed, start: Position, rolls: [Roll]) -> Bool {
-  var position = start
-  for roll in rolls {
-    if position.status(bed) != :restless { return false }
-    turn = play(bed, position, roll) else return false
-    position = turn.end
-  }
-
-  position.status(bed) == :asleep
 }

@@ -4,7 +4,7 @@ import ./bed { Bed, Side, Who }
 import ./diagram
 import ./plan { Plan }
 import ./position { Position }
-import ./turn { Roll, every_roll }
+import ./turn { Roll, every_roll, play }
 
 pub data Night {
   // Its score and rolls are kept under this. For one of the month's, it's the title.
@@ -68,12 +68,14 @@ pub fn Night.plan(self) -> Plan { Plan { title: @title, bed: @bed, start: @start
 
 pub fn Night.fewest_rolls(self) -> Int { @solution.size }
 
-// Plays the solution just as the page would, and sees whether it leaves them both asleep.
+// Every roll of the solution can be played, and the last leaves them both asleep.
 pub fn Night.is_solvable(self) -> Bool {
-  var attempt = Attempt(@bed, @start)
+  var position = @start
   for roll in @solution {
-    if not attempt.roll(roll) { return false }
+    if position.status(@bed) != :restless { return false }
+    turn = play(@bed, position, roll) else return false
+    position = turn.end
   }
 
-  attempt.status() == :asleep
+  position.status(@bed) == :asleep
 }
