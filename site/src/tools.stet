@@ -53,10 +53,13 @@ fn use_tool(edit plan: Plan, tool: Tool, spot: Spot) {
     :cold_feet => toggle(edit plan.bed.cold_feet, sleeper_at(plan.start, column))
     :gap => toggle(edit plan.bed.gap, column)
     :spring => toggle(edit plan.bed.spring, column)
-    else => {
-      row = row_of(spot)
-      plan.start.stripes[Int(row)] = reworked(plan.start, tool, Square { column, row })
-    }
+    :left_edge => rework(edit plan.start, :move_left_edge, spot)
+    :right_edge => rework(edit plan.start, :move_right_edge, spot)
+    :fold => rework(edit plan.start, :fold, spot)
+    :unfold => rework(edit plan.start, :unfold, spot)
+    :wrap_left => rework(edit plan.start, :wind(:left), spot)
+    :wrap_right => rework(edit plan.start, :wind(:right), spot)
+    :unwrap => rework(edit plan.start, :unwrap, spot)
   }
 }
 
@@ -70,26 +73,28 @@ fn sleeper_at(position: Position, column: Int) -> Who {
   Who.all.first_where(who => position.column(who) == column) else fail Refusal.no_sleeper
 }
 
-fn reworked(position: Position, tool: Tool, square: Square) -> Stripe {
-  (stripe, column) = (position.stripe(square.row), square.column)
+type ClothEdit = move_left_edge | move_right_edge | fold | unfold | wind(Side) | unwrap
+
+fn rework(edit position: Position, change: ClothEdit, spot: Spot) {
+  (row, column) = (row_of(spot), spot.column)
+  stripe = position.stripe(row)
   var left = stripe.left, right = stripe.right
   var folds = copy stripe.folds, wraps = copy stripe.wraps
-  match tool {
-    :left_edge => (left, right) = (column, max(column, right))
-    :right_edge => (left, right) = (min(left, column), column)
+  match change {
+    :move_left_edge => (left, right) = (column, max(column, right))
+    :move_right_edge => (left, right) = (min(left, column), column)
     :fold => if stripe.covers(column) { folds.push(column) } else { fail Refusal.no_cloth }
     :unfold => _ = folds.remove(folds.find(column) else fail Refusal.no_fold)
-    :wrap_left => wraps.add(sleeper_at(position, column), Side.left.step)
-    :wrap_right => wraps.add(sleeper_at(position, column), Side.right.step)
+    :wind(toward) => wraps.add(sleeper_at(position, column), toward.step)
     :unwrap => {
       who = sleeper_at(position, column)
       unwinding = stripe.unwinding(who) else fail Refusal.no_wrap
       wraps.add(who, unwinding.step)
     }
-    else => panic("that tool isn't for cloth")
   }
 
   // An edge that moves inward drops the folds that it passes.
   folds.retain(fold => left <= fold <= right)
-  Stripe.laid(left, right, folds, wraps) else panic("it's still in one piece")
+  reworked = Stripe.laid(left, right, folds, wraps) else panic("it's still in one piece")
+  position.stripes[Int(row)] = reworked
 }
