@@ -32,7 +32,7 @@ pub fn note_solved(night: Night, rolls: Int) {
 
 // Each half-played night's rolls have a key of their own, so that neither damage to them nor two
 // tabs saving at once can cost a score, or another night's rolls.
-pub const rolls_prefix = "blanket-rolls/"
+const rolls_prefix = "blanket-rolls/"
 
 fn rolls_key(night: Night) -> Text { rolls_prefix + night.id }
 
@@ -40,6 +40,21 @@ fn rolls_key(night: Night) -> Text { rolls_prefix + night.id }
 pub fn latest_attempt(night: Night) -> Attempt {
   if @unsaved.get(rolls_key(night)) is some(rolls) { return night.resume(rolls) }
   night.resume(Storage.get(:local, rolls_key(night)) else "")
+}
+
+// Follows the count of a night's latest attempt as other tabs play it. A live value can't read
+// storage, so this has to be told when to count again.
+pub helper latest_count(night: Night?) {
+  pub var rolls = 0
+  live other_tabs = storage.watch(rolls_prefix, on.outside_change: recount())
+
+  task follow_night {
+    restart on night
+
+    recount()
+  }
+
+  fn recount() { @rolls = latest_attempt(night else return).count() }
 }
 
 pub fn note_attempt(night: Night, attempt: Attempt) {

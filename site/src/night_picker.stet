@@ -1,5 +1,4 @@
 import icons { Icon }
-import storage
 import widgets/dialog
 import ./calendar { chapters, nights }
 import ./diary
@@ -85,23 +84,11 @@ action ask_to_remove(entry: shelf.Entry) {
 
 // `night` is none until a made night has been judged.
 view Tile(kind: Str, number: Int, title: Str, night: Night?, is_current: Bool, ...button) {
-  var rolls_so_far = 0
-  live other_tabs = storage.watch(diary.rolls_prefix, on.outside_change: recount())
-
-  fn recount() {
-    @rolls_so_far = diary.latest_attempt(night else return).count()
-  }
-
-  task count {
-    restart on night
-
-    recount()
-  }
-
+  live so_far = diary.latest_count(night)
   live best: Int? = if night is some(judged) { diary.best_rolls(judged) } else { none }
   live outcome = if @best is some(rolls) { ", solved in {rolls}" } else { "" }
-  live progress = "{@rolls_so_far.with_noun("roll", "rolls")} so far"
-  live unfinished = if @rolls_so_far > 0 { ", {@progress}" } else { "" }
+  live progress = "{@so_far.rolls.with_noun("roll", "rolls")} so far"
+  live unfinished = if @so_far.rolls > 0 { ", {@progress}" } else { "" }
 
   <button
     class="tile"
@@ -123,7 +110,7 @@ view Tile(kind: Str, number: Int, title: Str, night: Night?, is_current: Bool, .
           "in {rolls}"
         </small>
       }
-      if @rolls_so_far > 0 { <small class="so-far">{@progress}</small> }
+      if @so_far.rolls > 0 { <small class="so-far">{@progress}</small> }
     </span>
   </button>
 }
