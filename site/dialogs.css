@@ -15,13 +15,14 @@ dialog:has(> .dialog-top) { --inset: min(1.3rem, 4vw); padding: 0 var(--inset) v
 dialog h2 { flex: 1; font-size: clamp(1.15rem, 5vw, 1.6rem); }
 dialog p { color: inherit; }
 dialog.confirm { width: min(26rem, 100% - 2rem); overflow-wrap: anywhere; }
-dialog.confirm h2 { margin-bottom: 0.6rem; contain: inline-size; overflow-x: clip; text-overflow: ellipsis; }
+dialog.confirm h2 { margin-bottom: 0.6rem; overflow-x: clip; text-overflow: ellipsis; }
 
 .chapter { display: grid; gap: 0.2rem; }
 .tiles { display: grid; grid-template-columns: repeat(auto-fill, minmax(min(13rem, 100%), 1fr)); gap: 0.3rem; }
 .tile { justify-content: start; gap: 0.5rem; min-height: 2.9rem; padding: 0.2rem 0.5rem; line-height: 1.15; text-align: start; white-space: normal; }
 .tile b { flex: none; min-width: 1.2em; font-size: 1.25rem; text-align: center; }
 .tile .about { display: flex; flex: 1; flex-wrap: wrap; gap: 0 0.6rem; }
+/* One very wide letter can't be broken. Containing it keeps it from stretching the list sideways. */
 .tile .title { width: 100%; contain: inline-size; overflow-x: clip; text-overflow: ellipsis; font-size: 1rem; overflow-wrap: anywhere; white-space: pre-wrap; }
 .tile .so-far { font-style: italic; }
 .tile small { display: flex; gap: 0.15em; align-items: center; color: inherit; font-size: 0.8rem; }

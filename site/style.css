@@ -60,12 +60,21 @@ button.ghost { border-color: transparent; background: none; color: inherit; }
 .marquee { z-index: 1; display: grid; place-content: center; min-height: 6.6rem; text-align: center; }
 .marquee h2 { font-size: 1.8rem; }
 .marquee h2 span { margin-right: 0.3em; color: var(--deep-red); font-style: italic; font-weight: 400; }
-.marquee .made { line-height: 1.15; overflow-wrap: anywhere; white-space: pre-wrap; }
 .marquee .copy-link { justify-self: center; min-height: 2rem; margin-top: 0.25rem; padding-block: 0; font-size: 1rem; }
 .marquee > p { max-width: 40rem; line-height: 1.3; text-wrap: balance; }
 
 /* A title that would push the bed down ends in an ellipsis. The padding leaves room for accents. */
-.marquee .made { display: -webkit-box; -webkit-box-orient: vertical; -webkit-line-clamp: 3; overflow: hidden; margin-top: -0.3em; padding-top: 0.3em; }
+.marquee .made {
+  display: -webkit-box;
+  -webkit-box-orient: vertical;
+  -webkit-line-clamp: 3;
+  margin-top: -0.3em;
+  padding-top: 0.3em;
+  overflow: hidden;
+  overflow-wrap: anywhere;
+  line-height: 1.15;
+  white-space: pre-wrap;
+}
 
 .waiting { grid-area: 2 / 1 / -1 / -1; place-self: center; font-style: italic; }
 .stage { display: grid; place-items: center; container-type: size; }
