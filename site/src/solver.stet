@@ -61,12 +61,7 @@ fn try_each_roll(bed: Bed, position: Position, rolls: [Roll], edit ways: Ways) {
   claim has_grown(ways, old ways, rolls.size + 1)
   claim every roll: Roll { is_tried(bed, ways, position, rolls.size, roll) }
 
-  for index, roll in every_roll {
-    invariant has_grown(ways, old ways, rolls.size + 1)
-    invariant every earlier in 0..index {
-      is_tried(bed, ways, position, rolls.size, every_roll[earlier])
-    }
-
+  for roll in every_roll {
     turn = play(bed, position, roll) else continue
     if not ways.has(turn.end) { ways[turn.end] = rolls + [roll] }
   }

@@ -94,7 +94,7 @@ fn Turn.roll(edit self, bed: Bed, roll: Roll) {
   is_spun = spin_if_taut(bed, edit next, roll)
   proof if is_playable(bed, @end) {
     prove not (is_shoved and is_spun)
-    prove is_ready(bed, next, @end, roll, is_spun) by { cases is_shoved }
+    prove is_ready(bed, next, @end, roll, is_spun)
   }
 
   motion.turn_over(bed, edit next, roll.who, roll.toward)
@@ -103,7 +103,7 @@ fn Turn.roll(edit self, bed: Bed, roll: Roll) {
     prove not laws.tugs_cat(bed, @end, roll)
     prove laws.sleeper(next, partner) == expected.sleeper(partner)
     prove laws.sleeper(next, roll.who) == expected.sleeper(roll.who)
-    prove not laws.reaches_cat(bed, @end, expected) by { cases roll.who }
+    prove not laws.reaches_cat(bed, @end, expected)
     prove could_follow(bed, next, @end)
   }
 

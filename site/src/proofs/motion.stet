@@ -281,7 +281,6 @@ proof fn holds_near_side(column: Int, after: Stripe, before: Stripe, sleepers: P
 
   claim is_held_at(column, after, sleepers, before, sleepers)
 
-  // Split both totals at the column, and compare the parts.
+  // Split the total at the column, and compare the parts.
   cloth_splits_at(before, column)
-  cloth_splits_at(after, column)
 }
