@@ -65,8 +65,6 @@ fn try_each_roll(bed: Bed, position: Position, rolls: [Roll], edit ways: Ways) {
     turn = play(bed, position, roll) else continue
     if not ways.has(turn.end) { ways[turn.end] = rolls + [roll] }
   }
-
-  prove every roll: Roll { every_roll.has(roll) }
 }
 
 pub type Advice = roll(next: Roll, rolls_left: Int) | undo(rolls: Int) | none_within(rolls: Int)

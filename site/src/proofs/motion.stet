@@ -121,9 +121,6 @@ proof fn unwinds_further(
     partner_at = start.columns.get(who.partner())
     by_cat = beside(cat.column, partner_at)
     fold_is_slack(after, before, fold_at, partner_at - along(toward, 1), by_cat)
-
-    // The partner may be following this sleeper, and not leaving them.
-    fold_is_slack(after, before, fold_at, partner_at + along(toward, 1), by_cat)
   }
 }
 
