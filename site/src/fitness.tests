@@ -1,4 +1,4 @@
-import ./bed { Bed, Pair, Square }
+import ./bed { Pair, Square }
 import ./calendar { nights }
 import ./narration
 import ./stripe { Stripe }

@@ -1,5 +1,5 @@
 // A half-played night's rolls are kept, through reloads, other nights and other tabs.
-import test_tabs { BrowserTab, css, open_blank_tab, open_tab, wait }
+import test_tabs { css, open_blank_tab, open_tab, wait }
 import ./testing/driving { at_rest, choose_night, glance, open_night, play, store_diary, text_of }
 
 with test_tabs

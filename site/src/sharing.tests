@@ -1,4 +1,4 @@
-import test_tabs { BrowserTab, css, open_tab, wait }
+import test_tabs { css, open_tab, wait }
 import ./plan { Plan }
 import ./testing/driving {
   choose_night, follow, link_to, open_editor, open_night, play, play_draft, text_of, use_tool, x_of,

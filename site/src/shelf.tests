@@ -1,4 +1,4 @@
-import test_tabs { BrowserTab, css, open_tab, wait }
+import test_tabs { css, open_tab, wait }
 import ./calendar { nights }
 import ./testing/driving {
   ask_to_remove_first, choose_night, open_editor, play, play_draft, remove_first, text_of, use_tool,
