@@ -1,5 +1,4 @@
 // Beds and nights that nobody chose, with any mix of hazards.
-import arrays
 import random
 import ../bed { Bed, Pair, Row, Square, Who }
 import ../fitness { judge }
@@ -27,9 +26,11 @@ pub fn any_plan(edit dice: random.Rng) -> Plan {
   bed = any_bed(edit dice, narrowest: 5, hazard_one_in: 2)
   columns = Pair { ada: dice.below(bed.width), otto: dice.below(bed.width) }
   cloth = min(3 + dice.below(8), 7)
-  stripes = arrays.map(Row.all, _ => stripe_with(edit dice, cloth, bed.width, columns))
+  chest = stripe_with(edit dice, cloth, bed.width, columns)
+  knees = stripe_with(edit dice, cloth, bed.width, columns)
+  toes = stripe_with(edit dice, cloth, bed.width, columns)
   toddler = perhaps_below(edit dice, bed.width, one_in: 2)
-  Plan { title: "Pot luck", bed, start: Position { columns, stripes, toddler } }
+  Plan { title: "Pot luck", bed, start: Position { columns, stripes: [chest, knees, toes], toddler } }
 }
 
 // This goes where no night can, with beds as narrow as 3 and stripes of any length. It isn't always
@@ -38,9 +39,11 @@ pub fn any_layout(edit dice: random.Rng) -> (Bed, Position) {
   bed = any_bed(edit dice, narrowest: 3, hazard_one_in: 3)
   ada = between(edit dice, 0, bed.width - 2)
   columns = Pair { ada, otto: between(edit dice, ada + 1, bed.width - 1) }
-  stripes = arrays.map(Row.all, _ => any_stripe(edit dice, bed.width, columns))
+  chest = any_stripe(edit dice, bed.width, columns)
+  knees = any_stripe(edit dice, bed.width, columns)
+  toes = any_stripe(edit dice, bed.width, columns)
   toddler = perhaps_below(edit dice, bed.width, one_in: 3)
-  (bed, Position { columns, stripes, toddler })
+  (bed, Position { columns, stripes: [chest, knees, toes], toddler })
 }
 
 fn any_bed(edit dice: random.Rng, narrowest: Int, hazard_one_in: Int) -> Bed {
