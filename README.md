@@ -264,7 +264,7 @@ site/dist.
 | bed, stripe, position, motion, turn, attempt, visit | The rules of play, and their claims |
 | laws, sense, promises | What's claimed of a turn, worded apart from the code |
 | proofs/ | Lemmas, which a reader of the claims can skip |
-| diagram, night, nights/, calendar, solver | The 31 nights, drawn in text, and the search for hints |
+| diagram, night, nights/, calendar, solver | The nights, drawn in text, and the search for hints |
 | plan, titles, fitness, standards | What makes a night fit, and the same worded for the proof |
 | tools, code, link | A draft's edits, and a night as text and as a link |
 | opening | Which night is played, and every way to open one |
