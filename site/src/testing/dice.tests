@@ -30,7 +30,11 @@ pub fn any_plan(edit dice: random.Rng) -> Plan {
   knees = stripe_with(edit dice, cloth, bed.width, columns)
   toes = stripe_with(edit dice, cloth, bed.width, columns)
   toddler = perhaps_below(edit dice, bed.width, one_in: 2)
-  Plan { title: "Pot luck", bed, start: Position { columns, stripes: [chest, knees, toes], toddler } }
+  Plan {
+    title: "Pot luck",
+    bed,
+    start: Position { columns, stripes: [chest, knees, toes], toddler },
+  }
 }
 
 // This goes where no night can, with beds as narrow as 3 and stripes of any length. It isn't always
